@@ -1,0 +1,92 @@
+// Positions on the face of a rack. Left and right are always as seen from the front.
+
+// The most bays that a drawing can divide a slot into.
+pub const max_bays = 24
+
+// The width of a rack's opening. Every count of bays divides it, so no width is ever rounded.
+pub const full_width = 5_354_228_880
+
+// A number that's written in a drawing: a slot, a depth in millimeters or a power in watts.
+pub type Number = Int where 0 <= it <= 999_999_999
+
+pub type Offset = Int where 0 <= it <= full_width
+
+// A part of a slot's width, from `left` up to but not including `right`.
+pub data Span { left: Offset, right: Offset } where left < right
+
+pub const whole_span = Span { left: 0, right: full_width }
+
+pub spec fn Span.has(self, x: Int) -> Bool { @left <= x < @right }
+
+// The bay at `index`, counted from the left, of a slot that's divided into `count` equal bays.
+pub fn bay_span(index: Int, count: Int) -> Span {
+  require 0 <= index < count <= max_bays
+
+  width = full_width / count
+  Span { left: index * width, right: (index + 1) * width }
+}
+
+// The same span as it looks from the other side of the rack.
+pub fn Span.mirrored(self) -> Span {
+  claim every x: Int { result.has(x) == @has(full_width - 1 - x) }
+
+  Span { left: full_width - @right, right: full_width - @left }
+}
+
+fn fraction(offset: Int) -> Text {
+  divisor = offset.gcd(full_width)
+  "{offset / divisor}/{full_width / divisor}"
+}
+
+pub fn Span.describe(self) -> Text {
+  if self == whole_span { return "full width" }
+  width = fraction(@right - @left)
+  if @left == 0 { return "left {width}" }
+  if @right == full_width { return "right {width}" }
+  if self == @mirrored() { return "middle {width}" }
+  "{width} wide, {fraction(@left)} from the left"
+}
+
+// A rectangle that includes both its bottom slot and its top slot.
+pub data Area { bottom: Number, top: Number, span: Span } where bottom <= top
+
+pub spec fn Area.has(self, slot: Int, x: Int) -> Bool { @bottom <= slot <= @top and @span.has(x) }
+
+pub fn Area.height(self) -> Int { @top - @bottom + 1 }
+
+pub fn Area.width(self) -> Int { @span.right - @span.left }
+
+// The part that both areas cover. Areas that only touch have none.
+pub fn Area.overlap(self, other: Area) -> Area? {
+  claim every slot: Int, x: Int {
+    (result is some(both) and both.has(slot, x)) == (@has(slot, x) and other.has(slot, x))
+  }
+
+  bottom = max(@bottom, other.bottom)
+  top = min(@top, other.top)
+  left = max(@span.left, other.span.left)
+  right = min(@span.right, other.span.right)
+  if bottom > top or left >= right { return none }
+  Area { bottom, top, span: Span { left, right } }
+}
+
+pub fn Area.overlaps(self, other: Area) -> Bool { @overlap(other) is not none }
+
+pub fn Area.contains(self, other: Area) -> Bool { @overlap(other) == other }
+
+// The smallest area that contains both.
+pub fn Area.joined(self, other: Area) -> Area {
+  claim result.contains(self) and result.contains(other)
+
+  span = Span { left: min(@span.left, other.span.left), right: max(@span.right, other.span.right) }
+  Area { bottom: min(@bottom, other.bottom), top: max(@top, other.top), span }
+}
+
+pub fn Area.describe_slots(self) -> Text {
+  if @bottom == @top { "U{@bottom}" } else { "U{@bottom}-{@top}" }
+}
+
+// Such as "U3-4", or "U3 (left 1/2)".
+pub fn Area.describe(self) -> Text {
+  if @span == whole_span { @describe_slots() } else { "{@describe_slots()} ({@span.describe()})" }
+}

@@ -1,0 +1,34 @@
+test "bays fill a slot exactly, and mirror onto each other" {
+  count = each(1..max_bays + 1)
+  expect bay_span(0, count).left == 0 and bay_span(count - 1, count).right == full_width
+  for index in 0..count {
+    expect bay_span(index, count).mirrored() == bay_span(count - 1 - index, count)
+    if index > 0 {
+      expect bay_span(index - 1, count).right == bay_span(index, count).left
+    }
+  }
+}
+
+test "a span is described in fractions of the width" {
+  expect bay_span(0, 1).describe() == "full width"
+  expect bay_span(0, 2).describe() == "left 1/2"
+  expect bay_span(23, 24).describe() == "right 1/24"
+  expect bay_span(1, 3).describe() == "middle 1/3"
+  expect bay_span(2, 4).describe() == "1/4 wide, 1/2 from the left"
+}
+
+test "areas overlap only if they share more than an edge" {
+  left_half = Area { bottom: 1, top: 2, span: bay_span(0, 2) }
+  expect not left_half.overlaps(Area { bottom: 1, top: 2, span: bay_span(1, 2) })
+  expect not left_half.overlaps(Area { bottom: 3, top: 3, span: whole_span })
+
+  both = left_half.overlap(Area { bottom: 2, top: 5, span: bay_span(1, 3) })
+  expect both?.describe() == "U2 (1/6 wide, 1/3 from the left)"
+}
+
+test "two areas are joined into the rectangle around them" {
+  low = Area { bottom: 1, top: 1, span: bay_span(0, 2) }
+  joined = low.joined(Area { bottom: 3, top: 4, span: bay_span(1, 2) })
+  expect joined.describe() == "U1-4"
+  expect joined.contains(low) and not low.contains(joined)
+}
