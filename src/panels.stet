@@ -1,0 +1,101 @@
+// Chooses the blank panels that close the front of a rack.
+import ./geometry { Area, Number, Span, full_width, whole_span }
+
+// A panel's height in slots.
+pub type Height = Int where it >= 1
+
+// The parts of `spans` that are outside `cut`.
+fn without(spans: [Span], cut: Span) -> List<Span> {
+  claim every x: Int {
+    result.count(span => span.has(x))
+      == if cut.has(x) { 0 } else { spans.count(span => span.has(x)) }
+  }
+
+  var kept = List<Span>()
+  for span in spans {
+    if span.left < cut.left {
+      kept.push(Span { left: span.left, right: min(span.right, cut.left) })
+    }
+
+    if cut.right < span.right {
+      kept.push(Span { left: max(span.left, cut.right), right: span.right })
+    }
+  }
+
+  kept
+}
+
+pub spec fn is_open(closed: [Area], slot: Int, x: Int) -> Bool {
+  0 <= x < full_width and every area in closed { not area.has(slot, x) }
+}
+
+// The openings in one slot, from left to right.
+fn openings(closed: [Area], slot: Number) -> List<Span> {
+  claim every x: Int {
+    result.count(span => span.has(x)) == Int(is_open(closed, slot, x))
+  }
+
+  var open: List<Span> = [whole_span]
+  for area in closed {
+    if area.bottom <= slot <= area.top { open = without(open, area.span) }
+  }
+
+  open
+}
+
+// How many of the panels cover a point.
+pub spec fn layers(panels: [Area], slot: Int, x: Int) -> Int {
+  panels.count(panel => panel.has(slot, x))
+}
+
+// Covers one opening, by making the panel below it taller if that's allowed.
+fn cover(edit panels: List<Area>, slot: Number, span: Span, tallest: Height) {
+  claim every at: Int, x: Int {
+    layers(panels, at, x) == layers(old panels, at, x) + Int(at == slot and span.has(x))
+  }
+
+  claim if (old panels).all(panel => panel.height() <= tallest) {
+    panels.all(panel => panel.height() <= tallest)
+  }
+
+  below = panels.find_last_where(panel => panel.top == slot - 1 and panel.span == span)
+  if below is some(index) and panels[index].height() < tallest {
+    panels[index] = Area { bottom: panels[index].bottom, top: slot, span }
+  } else {
+    panels.push(Area { bottom: slot, top: slot, span })
+  }
+}
+
+// The panels for the slots from `bottom` to `top`, from the bottom up. `closed` is all that
+// already fills the front, in any order, and its areas may overlap.
+pub fn blank_panels(bottom: Number, top: Number, closed: [Area], tallest: Height) -> List<Area> {
+  // Each open point is behind exactly one panel, and no other point is behind any.
+  claim every slot: Int, x: Int {
+    layers(result, slot, x) == Int(bottom <= slot <= top and is_open(closed, slot, x))
+  }
+
+  claim result.all(panel => panel.height() <= tallest)
+
+  var panels = List<Area>()
+  for slot in bottom..top + 1 {
+    invariant every at: Int, x: Int {
+      layers(panels, at, x) == Int(bottom <= at < slot and is_open(closed, at, x))
+    }
+
+    spans = openings(closed, slot)
+    for done, span in spans {
+      invariant every at: Int, x: Int {
+        layers(panels, at, x)
+          == if at == slot {
+            spans[..done].count(each => each.has(x))
+          } else {
+            Int(bottom <= at < slot and is_open(closed, at, x))
+          }
+      }
+
+      cover(edit panels, slot, span, tallest)
+    }
+  }
+
+  panels
+}

@@ -1,0 +1,30 @@
+import ./geometry { bay_span }
+
+fn listed(top: Number, closed: [Area], tallest: Height = 4) -> Text {
+  blank_panels(1, top, closed, tallest).map(panel => panel.describe()).join("; ")
+}
+
+fn bay(slot: Number, index: Int, count: Int) -> Area {
+  Area { bottom: slot, top: slot, span: bay_span(index, count) }
+}
+
+test "a tall opening takes the tallest panels that are allowed" {
+  expect listed(9, []) == "U1-4; U5-8; U9"
+  expect listed(3, [], tallest: 1) == "U1; U2; U3"
+  expect listed(42, [], tallest: 100) == "U1-42"
+}
+
+test "a full rack needs no panels" {
+  expect listed(4, [Area { bottom: 1, top: 4, span: whole_span }]) == ""
+}
+
+test "panels go around small devices" {
+  expect listed(3, [bay(2, 1, 3)]) == "U1; U2 (left 1/3); U2 (right 1/3); U3"
+  expect listed(2, [bay(2, 0, 2), bay(1, 0, 2)]) == "U1-2 (right 1/2)"
+}
+
+test "neighboring empty bays take one panel" { expect listed(1, [bay(1, 3, 4)]) == "U1 (left 3/4)" }
+
+test "closed areas may overlap" {
+  expect listed(1, [bay(1, 0, 2), bay(1, 1, 3), bay(1, 0, 2)]) == "U1 (right 1/3)"
+}
