@@ -9,6 +9,8 @@ pub const full_width = 5_354_228_880
 // A number that's written in a drawing: a slot, a depth in millimeters or a power in watts.
 pub type Number = Int where 0 <= it <= 999_999_999
 
+pub type Side = front | rear
+
 pub type Offset = Int where 0 <= it <= full_width
 
 // A part of a slot's width, from `left` up to but not including `right`.

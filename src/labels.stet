@@ -1,0 +1,96 @@
+// Reads what's written in one bay of a drawing, such as `web1 750mm 400W ^`.
+import unicode
+import ./geometry { Number, Side }
+import ./source { Source }
+
+pub type Depth = Number where it >= 1
+
+// The way that a device moves air, as seen from the front.
+pub table Airflow | text: Str {
+  front_to_rear   | "front to rear"
+  rear_to_front   | "rear to front"
+  left_to_right   | "left to right"
+  right_to_left   | "right to left"
+  no_fan          | "no fan"
+}
+
+// Any of these may be left to another bay of the same device, or to the other drawing.
+pub data Facts { depth: Depth? = none, watts: Number? = none, airflow: Airflow? = none }
+
+pub type Label =
+  | empty
+  | blank  // a blank panel that's already fitted
+  | device(name: Text, Facts)
+  | ditto(Facts)  // the device on the line above
+
+// An arrow is drawn as its viewer sees it, so each one means the opposite in a rear drawing.
+table airflow_of(arrow: Str, side: Side) -> Airflow? {
+  "^" or "↑" | :front => :front_to_rear
+  "^" or "↑" | :rear  => :rear_to_front
+  "v" or "↓" | :front => :rear_to_front
+  "v" or "↓" | :rear  => :front_to_rear
+  ">" or "→" | :front => :left_to_right
+  ">" or "→" | :rear  => :right_to_left
+  "<" or "←" | :front => :right_to_left
+  "<" or "←" | :rear  => :left_to_right
+  "o"        | _      => :no_fan
+  _          | _      => none
+}
+
+// Reads a word such as `750mm`. Returns none if it isn't digits followed by this unit.
+fn measurement(word: Str, unit: Str, source: Source) -> Number? {
+  lower = word.lower_ascii()
+  digits = try lower.strip_suffix(unit)
+  if digits.is_empty() or not digits.bytes.all(byte => byte.is_digit()) { return none }
+  if digits.parse_digits(10) is some(value) and Number.of(value) is some(number) { return number }
+  fail source.mistake("`{word}` is too large: a number has at most nine digits")
+}
+
+pub fn read_depth(word: Str, source: Source) -> Depth? {
+  millimeters = try measurement(word, "mm", source)
+  depth = Depth.of(millimeters) else fail source.mistake("a depth can't be 0mm")
+  depth
+}
+
+// Returns none if the word isn't a depth, a power or an arrow.
+fn read_fact(word: Str, side: Side, source: Source) -> Facts? {
+  if read_depth(word, source) is some(depth) { return Facts { depth } }
+  if measurement(word, "w", source) is some(watts) { return Facts { watts } }
+  Facts { airflow: try airflow_of(word, side) }
+}
+
+pub fn differ<T: Equal>(first: T?, second: T?) -> Bool {
+  first is some(a) and second is some(b) and a != b
+}
+
+// Adds more of what one drawing says about the device called `name`.
+pub fn Facts.add(edit self, more: Facts, name: Str, source: Source) {
+  if differ(@depth, more.depth) { fail source.mistake("{name} is given two depths") }
+  if differ(@watts, more.watts) { fail source.mistake("{name} is given two powers") }
+  if differ(@airflow, more.airflow) { fail source.mistake("{name} is given two arrows") }
+  @depth = @depth else more.depth
+  @watts = @watts else more.watts
+  @airflow = @airflow else more.airflow
+}
+
+pub fn read_label(text: Str, side: Side, source: Source) -> Label {
+  words = unicode.words(text)
+  if words.is_empty() { return :empty }
+  if words.all(word => word.bytes.all(byte => byte == '#')) { return :blank }
+
+  name = words[0]
+  if read_fact(name, side, source) is not none {
+    fail source.mistake("a device's name has to come before `{name}`")
+  }
+
+  var facts = Facts {}
+  for word in words[1..] {
+    fact = read_fact(word, side, source) else fail source.mistake(
+      "`{word}` isn't a depth (750mm), a power (400W) or an arrow (^ v < > o)"
+    )
+
+    facts.add(fact, name, source)
+  }
+
+  if name == `"` { :ditto(facts) } else { :device(name, facts) }
+}
