@@ -1,0 +1,206 @@
+// Reads text drawings. A rear drawing is mirrored as it's read, so that everything that leaves this
+// module, from the order of the racks to the arrows, is as seen from the front.
+import unicode
+import ./geometry { Area, Number, Side, Span, bay_span, max_bays }
+import ./labels { Depth, Facts, read_depth, read_label }
+import ./source { Source }
+
+pub data DrawnRack {
+  name: Text,
+  depth: Depth?,
+  blanks: List<Area> = [],
+  empty_bays: List<Area> = [],
+}
+
+// All that one drawing shows of one device.
+pub data Sighting {
+  name: Text,
+  source: Source,  // its first line
+  rack: Size,      // an index into the drawing's racks
+  bays: List<Area> = [],
+  facts: Facts = Facts {},
+}
+
+// One row of racks, as seen from one aisle.
+pub data Drawing {
+  row: Text,
+  side: Side,
+  source: Source,  // its heading
+  racks: List<DrawnRack>,
+  bottom: Number,
+  top: Number,
+  sightings: Map<Text, Sighting> = Map(),  // by `unicode.name_key`
+}
+
+data Line { source: Source, text: Str }
+
+// A bay that holds a device, which a ditto mark on the next line may refer to.
+data Occupied { span: Span, name: Text }
+
+fn is_border(text: Str) -> Bool {
+  text.chars.all(c => c is '+' | '-' | '=' | '|' | ' ') and (text.has('-') or text.has('='))
+}
+
+fn is_heading(line: Line) -> Bool {
+  unicode.words(line.text).first() is some(word) and word.lower_ascii() == "row"
+}
+
+fn read_heading(line: Line) -> (Text, Side) {
+  words = unicode.words(line.text)
+  if is_heading(line) and words.size >= 3 {
+    side = Side.from_name(words[words.size - 1].lower_ascii())
+    if side is some(named) { return (words[1..words.size - 1].join(" "), named) }
+  }
+
+  fail line.source.mistake("expected a heading, such as `ROW A FRONT` or `ROW A REAR`")
+}
+
+// Returns what's before the first bar, and the cells between bars in the front's order.
+fn split_cells(line: Line, side: Side) -> (Str, List<Str>) {
+  parts = line.text.split('|').list()
+  if parts.size < 3 or not parts[parts.size - 1].is_empty() {
+    fail line.source.mistake("expected each rack to have a `|` before and after it")
+  }
+
+  cells = parts[1..parts.size - 1]
+  (unicode.trim(parts[0]), if side is :rear { cells.reversed() } else { copy cells })
+}
+
+fn read_racks(line: Line, side: Side) -> List<DrawnRack> {
+  wrong = line.source.mistake("expected the racks' names, such as `| A1 1000mm | A2 800mm |`")
+  (margin, cells) = split_cells(line, side)
+  if not margin.is_empty() { fail wrong }
+
+  var racks = List<DrawnRack>(), keys = Set<Text>()
+  for cell in cells {
+    words = unicode.words(cell)
+    if not 1 <= words.size <= 2 or read_depth(words[0], line.source) is not none { fail wrong }
+    var rack = DrawnRack { name: words[0], depth: none }
+    if words.get(1) is some(word) { rack.depth = read_depth(word, line.source) else fail wrong }
+    if not keys.add(unicode.name_key(rack.name)) {
+      fail line.source.mistake("two racks are called {rack.name}")
+    }
+
+    racks.push(rack)
+  }
+
+  racks
+}
+
+fn read_slot(line: Line) -> Number {
+  margin = unicode.trim(line.text.cut('|').0).lower_ascii()
+  if margin.trim_prefix("u").parse_digits(10) is some(n) and Number.of(n) is some(slot) {
+    return slot
+  }
+
+  fail line.source.mistake("expected a slot's number before the first `|`")
+}
+
+fn Drawing.add_device(edit self, name: Str, facts: Facts, rack: Size, bay: Area, source: Source) {
+  edit sighting = @sightings.get_or_insert(unicode.name_key(name), Sighting { name, source, rack })
+  if sighting.rack != rack {
+    other = @racks[sighting.rack].name
+    fail source.mistake("{name} is also in rack {other}: give each device in a row its own name")
+  }
+
+  sighting.facts.add(facts, name, source)
+  sighting.bays.push(bay)
+}
+
+// Adds one slot of one rack, and returns the bays that hold devices.
+fn Drawing.add_cell(
+  edit self,
+  cell: Line,
+  rack: Size,
+  slot: Number,
+  above: [Occupied],
+) -> List<Occupied> {
+  texts = cell.text.split(':').list()
+  if texts.size > max_bays {
+    fail cell.source.mistake("a slot has at most {max_bays} bays")
+  }
+
+  var occupied = List<Occupied>()
+  for index, text in texts {
+    drawn = bay_span(index, texts.size)
+    span = if @side is :rear { drawn.mirrored() } else { drawn }
+    bay = Area { bottom: slot, top: slot, span }
+    match read_label(text, @side, cell.source) {
+      :empty => @racks[rack].empty_bays.push(bay)
+      :blank => @racks[rack].blanks.push(bay)
+      :device(name, facts) => {
+        @add_device(name, facts, rack, bay, cell.source)
+        occupied.push(Occupied { span, name })
+      }
+      :ditto(facts) => {
+        upper = above.first_where(it => it.span.left <= span.left and span.right <= it.span.right)
+          else fail cell.source.mistake("a ditto mark has to be right below one device")
+
+        @add_device(upper.name, facts, rack, bay, cell.source)
+        occupied.push(Occupied { span, name: upper.name })
+      }
+    }
+  }
+
+  occupied
+}
+
+// `lines` has the heading, the racks' names and then a line for each slot.
+fn read_drawing(lines: [Line]) -> Drawing {
+  source = lines[0].source
+  (row, side) = read_heading(lines[0])
+  if lines.size < 3 {
+    fail source.mistake("a drawing needs a line of racks and at least one slot")
+  }
+
+  racks = read_racks(lines[1], side)
+
+  first = read_slot(lines[2])
+  step = if lines.size > 3 and read_slot(lines[3]) > first { 1 } else { -1 }
+  var drawing = Drawing { row, side, source, racks, bottom: first, top: first }
+  var above = List.filled(racks.size, List<Occupied>())
+  for index, line in lines[2..] {
+    slot = read_slot(line)
+    if slot != first + index * step {
+      fail line.source.mistake("slot {slot} is out of order: draw each slot once, and skip none")
+    }
+
+    drawing.bottom = min(drawing.bottom, slot)
+    drawing.top = max(drawing.top, slot)
+    (_, cells) = split_cells(line, side)
+    if cells.size != racks.size {
+      fail line.source.mistake(
+        "expected {racks.size.with_noun("rack", "racks")}, but found {cells.size}"
+      )
+    }
+
+    for rack, text in cells {
+      above[rack] = drawing.add_cell(Line { source: line.source, text }, rack, slot, above[rack])
+    }
+  }
+
+  drawing
+}
+
+// Reads every drawing in a file. `file` is only used in messages.
+pub fn read_drawings(file: Str, contents: Str) -> List<Drawing> {
+  var groups = List<List<Line>>()
+  for index, whole in contents.lines() {
+    line = Line { source: Source { file, line: index + 1 }, text: unicode.trim(whole) }
+    if line.text.is_empty() or line.text.starts_with("//") or is_border(line.text) { continue }
+
+    // Names are printed as they're written, so they mustn't be able to control a terminal.
+    if line.text.chars.any(c => c != '\t' and c.is_unsafe_to_print()) {
+      fail line.source.mistake("the line has a control character")
+    }
+
+    if groups.is_empty() or is_heading(line) { groups.push([]) }
+    groups[groups.size - 1].push(line)
+  }
+
+  if groups.is_empty() {
+    fail Source { file, line: 1 }.mistake("the file has no drawing")
+  }
+
+  groups.map(lines => read_drawing(lines))
+}

@@ -1,0 +1,75 @@
+fn read_one(text: Str) -> Drawing { read_drawings("f", text)[0] }
+
+fn Drawing.places(self) -> List<Text> {
+  @sightings.values().map(seen => {
+    "{seen.name} {@racks[seen.rack].name} {seen.bays.map(bay => bay.describe()).join(", ")}"
+  })
+}
+
+fn refusal(text: Str) -> Text {
+  _ = read_drawings("f", text) catch e { return e.describe() }
+  "accepted"
+}
+
+const grid = "| A1 900mm | A2 |\n3 | web 700mm | a : b |\n2 | \" 300W | ## |\n1 | | : B |\n"
+
+test "a front drawing is read as it's drawn" {
+  drawing = read_one("ROW Hall 2 FRONT\n{grid}")
+  expect (drawing.row, drawing.side, drawing.bottom, drawing.top) == ("Hall 2", :front, 1, 3)
+  expect drawing.racks.map(rack => (rack.name, rack.depth)) == [("A1", 900), ("A2", none)]
+  expect drawing.places()
+    == ["web A1 U3, U2", "a A2 U3 (left 1/2)", "b A2 U3 (right 1/2), U1 (right 1/2)"]
+  expect drawing.sightings["web"].facts == Facts { depth: 700, watts: 300 }
+  expect drawing.racks[1].blanks.map(bay => bay.describe()) == ["U2"]
+  expect drawing.racks[1].empty_bays.map(bay => bay.describe()) == ["U1 (left 1/2)"]
+}
+
+test "a rear drawing's racks and bays are mirrored" {
+  drawing = read_one("row A rear\n{grid}")
+  expect drawing.racks.map(rack => rack.name) == ["A2", "A1"]
+  expect drawing.places()
+    == ["a A2 U3 (right 1/2)", "b A2 U3 (left 1/2), U1 (left 1/2)", "web A1 U3, U2"]
+}
+
+test "borders, comments and Windows line ends are skipped, and slots may count upward" {
+  text = "\u{feff}// May\r\nROW A FRONT\r\n +==+\r\n | R |\r\n\r\nU1 | a |\r\n|--|\r\nU2 | \" |\r\n"
+  expect read_one(text).places() == ["a R U1, U2"]
+}
+
+test "a file may hold several drawings" {
+  drawings = read_drawings("f", "ROW A FRONT\n{grid}ROW A REAR\n{grid}")
+  expect drawings.map(drawing => (drawing.side, drawing.source.line)) == [(:front, 1), (:rear, 6)]
+}
+
+test refusal {
+  ""                   => "f:1: the file has no drawing"
+  "\n| R |"            => "f:2: expected a heading, such as `ROW A FRONT` or `ROW A REAR`"
+  "ROW A SIDE"         => "f:1: expected a heading, such as `ROW A FRONT` or `ROW A REAR`"
+  "ROW A FRONT\n| R |" => "f:1: a drawing needs a line of racks and at least one slot"
+}
+
+fn racks_refusal(racks: Str) -> Text { refusal("ROW A FRONT\n{racks}\n1 | | |") }
+
+test racks_refusal {
+  "2 | a | b |"   => "f:2: expected the racks' names, such as `| A1 1000mm | A2 800mm |`"
+  "| R 9cm | S |" => "f:2: expected the racks' names, such as `| A1 1000mm | A2 800mm |`"
+  "| 900mm | S |" => "f:2: expected the racks' names, such as `| A1 1000mm | A2 800mm |`"
+  "| R | r |"     => "f:2: two racks are called r"
+  "| R | S"       => "f:2: expected each rack to have a `|` before and after it"
+}
+
+fn slots_refusal(slots: Str) -> Text { refusal("ROW A FRONT\n| R | S |\n{slots}") }
+
+test slots_refusal {
+  "| a | b |"                   => "f:3: expected a slot's number before the first `|`"
+  "1 | a |"                     => "f:3: expected 2 racks, but found 1"
+  "3 | | |\n1 | | |"            => "f:4: slot 1 is out of order: draw each slot once, and skip none"
+  "1 | | |\n1 | | |"            => "f:4: slot 1 is out of order: draw each slot once, and skip none"
+  "1 | a | A |"                 => "f:3: A is also in rack R: give each device in a row its own name"
+  "2 | a 1W | |\n1 | \" 2W | |" => "f:4: a is given two powers"
+  "2 | a : b | |\n1 | \" | |"   => "f:4: a ditto mark has to be right below one device"
+  "2 | a | |\n1 | | \" |"       => "f:4: a ditto mark has to be right below one device"
+  "1 | a\u{1b}[2J | |"          => "f:3: the line has a control character"
+  "1 | {":".repeat(23)} | |"    => "accepted"
+  "1 | {":".repeat(24)} | |"    => "f:3: a slot has at most 24 bays"
+}
