@@ -1,0 +1,51 @@
+import ./sketches { sketch }
+
+fn listed(front: Str, rear: Str) -> Text {
+  row = match_views(sketch(front, rear)) catch e { return e.describe() }
+  row.devices
+    .map(it => {
+      place = "{row.racks[it.rack].name} {it.area.describe()} {it.rails.name}"
+      "{it.name} {place} {it.depth}mm {it.watts}W {it.airflow.text}"
+    })
+    .join("; ")
+}
+
+test "a device that's seen from both sides is one device, with the facts of both" {
+  expect listed("R 900mm | S 900mm / Web 700mm |", "S | R / | web 400W v")
+    == "Web R U1 front 700mm 400W front to rear"
+}
+
+test "a device that's only in the rear drawing is on the rear rails" {
+  expect listed("R / a 100mm 0W", "R 900mm / b 200mm 5W o :")
+    == "a R U1 front 100mm 0W no fan; b R U1 (right 1/2) rear 200mm 5W no fan"
+}
+
+test "another device may hide the middle of one from the rear" {
+  expect listed("R 900mm / a 700mm 0W / a / a", "R / a / b 90mm 0W / a")
+    == "a R U1-3 front 700mm 0W no fan; b R U2 rear 90mm 0W no fan"
+}
+
+test "the more dangerous reading is kept, whichever drawing has it" {
+  worst = "a R U1 front 800mm 500W rear to front"
+  expect listed("R 900mm / a 700mm 500W ^", "R / a 800mm 400W ^") == worst
+  expect listed("R 900mm / a 800mm 400W v", "R / a 700mm 500W v") == worst
+  expect match_views(sketch("R 900mm / ", "R 800mm / ")).racks[0].depth == 800
+  expect match_views(sketch("R 800mm / ", "R 900mm / ")).racks[0].depth == 800
+}
+
+test "two devices can't have one name" {
+  message = "a isn't one rectangle: give each device in a row its own name"
+  expect listed("R 900mm / a 9mm 0W / / a", "R / / /") == "f:3: {message}"
+  expect listed("R 900mm / /", "R / a 9mm 0W : / a") == "f:7: {message}"
+}
+
+test "a missing fact is never guessed" {
+  expect listed("R 900mm / a 5W ^", "R / a")
+    == "f:3: neither drawing gives the depth of a, such as 750mm"
+  expect listed("R 900mm / a 9mm ^", "R / a")
+    == "f:3: neither drawing gives the power of a, such as 400W or 0W"
+  expect listed("R 900mm / a 9mm 5W", "R / a")
+    == "f:3: neither drawing gives a an arrow, or `o` for no fan"
+  expect listed("R /", "R /")
+    == "f:1: neither drawing gives the depth of rack R, such as `R 1000mm`"
+}
