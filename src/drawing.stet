@@ -183,15 +183,17 @@ fn read_drawing(lines: [Line]) -> Drawing {
 }
 
 // Reads every drawing in a file. `file` is only used in messages.
-pub fn read_drawings(file: Str, contents: Str) -> List<Drawing> {
+pub fn read_drawings(file: Str, contents: [u8]) -> List<Drawing> {
   var groups = List<List<Line>>()
-  for index, whole in contents.lines() {
-    line = Line { source: Source { file, line: index + 1 }, text: unicode.trim(whole) }
+  for index, bytes in contents.split('\n').list() {
+    source = Source { file, line: index + 1 }
+    whole = bytes.utf8() else fail source.mistake("the line isn't UTF-8")
+    line = Line { source, text: unicode.trim(whole.trim_prefix("\u{feff}")) }
     if line.text.is_empty() or line.text.starts_with("//") or is_border(line.text) { continue }
 
     // Names are printed as they're written, so they mustn't be able to control a terminal.
     if line.text.chars.any(c => c != '\t' and c.is_unsafe_to_print()) {
-      fail line.source.mistake("the line has a control character")
+      fail source.mistake("the line has a control character")
     }
 
     if groups.is_empty() or is_heading(line) { groups.push([]) }

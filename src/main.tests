@@ -1,0 +1,72 @@
+// These tests run the real main on a simulated machine.
+import server/scenarios { CommandResult, run_command }
+
+const front = """
+  ROW A FRONT
+    | A1 1000mm         | A2 800mm      |
+  2 | web 750mm 400W ^  | ############# |
+  1 | "                 | patch 90mm 0W |
+
+  """
+
+const rear = """
+  ROW A REAR
+    | A2                | A1            |
+  2 |                   | web 400W v    |
+  1 | pdu 80mm 5W o :   | "             |
+
+  """
+
+const tidy_report = """
+  ROW A
+
+  Inventory
+    Rack  Slots           Device  Rails  Seen    Depth   Heat  Airflow
+    A1    U1-2            web     front  both   750 mm  400 W  front to rear
+    A2    U1              patch   front  front   90 mm    0 W  no fan
+    A2    U1 (right 1/2)  pdu     rear   rear    80 mm    5 W  no fan
+
+  Heat
+    A1     400 W  1,365 BTU/h
+    A2       5 W     17 BTU/h
+    Total  405 W  1,382 BTU/h
+
+  SUMMARY
+
+  3 devices in 2 racks: 405 W, 1,382 BTU/h
+
+  """
+
+fn with_tool(scene: fn()) {
+  scenarios.run(main, autostart: false, files: [("front", front), ("rear", rear)], scene)
+}
+
+fn refused(message: Str) -> CommandResult {
+  CommandResult { exit_code: 2, stderr: "racks: {message}\n" }
+}
+
+test "the drawings come from files in any order, or from standard input" with scenarios {
+  with_tool(() => {
+    expect run_command("front rear") == CommandResult { stdout: tidy_report }
+    expect run_command("rear front") == CommandResult { stdout: tidy_report }
+    expect run_command("-", input: front + rear) == CommandResult { stdout: tidy_report }
+  })
+}
+
+test "the summary adds up the rows, which may use the same names" with scenarios {
+  with_tool(() => {
+    result = run_command("front rear -", input: (front + rear).replace("ROW A", "ROW B"))
+    expect result.stdout.contains("\n6 devices in 4 racks: 810 W, 2,764 BTU/h\n")
+  })
+}
+
+test "nothing is reported if any input can't be understood" with scenarios {
+  with_tool(() => {
+    expect run_command("front rear x") == refused("x: no such file or folder")
+    expect run_command("front") == refused("front:1: row A is only drawn from the front")
+    expect run_command("front rear -") == refused("-:1: the file has no drawing")
+    scenarios.write_file("latin", concat(["ROW B FRONT\n| caf", [0xe9], " |\n"]))
+    expect run_command("front rear latin") == refused("latin:2: the line isn't UTF-8")
+    expect run_command("").exit_code == 2
+  })
+}

@@ -1,0 +1,63 @@
+// Lays out the report.
+import unicode
+import ./audit { Audit }
+import ./heat
+
+// A section with no lines is left out.
+fn section(title: Str, lines: [Text]) -> Text {
+  if lines.is_empty() { "" } else { "\n{title}\n" + lines.map(line => "  {line}\n").join("") }
+}
+
+fn columns(rows: [List<Text>], alignments: [unicode.Align] = []) -> List<Text> {
+  unicode.format_table(rows, alignments).lines().map(line => "{line}")
+}
+
+fn inventory_lines(audit: Audit) -> List<Text> {
+  var rows: List<List<Text>> = [
+    ["Rack", "Slots", "Device", "Rails", "Seen", "Depth", "Heat", "Airflow"],
+  ]
+  for each_rack in audit.racks {
+    for device in each_rack.devices {
+      rows.push([
+        each_rack.rack.name,
+        device.area.describe(),
+        device.name,
+        device.rails.name,
+        if device.is_seen_twice { "both" } else { device.rails.name },
+        "{device.depth} mm",
+        "{device.watts.with_commas()} W",
+        device.airflow.text,
+      ])
+    }
+  }
+
+  if rows.size == 1 { return ["No devices"] }
+  columns(rows, [:left, :left, :left, :left, :left, :right, :right])
+}
+
+fn heat_cells(name: Str, watts: Int) -> List<Text> {
+  [name, "{watts.with_commas()} W", "{heat.btu_per_hour(watts).with_commas()} BTU/h"]
+}
+
+fn heat_lines(audit: Audit) -> List<Text> {
+  racks = audit.racks.map(it => heat_cells(it.rack.name, it.watts))
+  columns(racks + [heat_cells("Total", audit.watts)], [:left, :right, :right])
+}
+
+fn row_report(audit: Audit) -> Text {
+  "ROW {audit.row}\n"
+    + section("Inventory", inventory_lines(audit))
+    + section("Heat", heat_lines(audit))
+}
+
+fn summary(audits: [Audit]) -> Text {
+  racks = audits.flat_map(audit => audit.racks)
+  devices = racks.sum(it => it.devices.size).with_noun("device", "devices")
+  watts = audits.sum(audit => audit.watts)
+  "SUMMARY\n\n{devices} in {racks.size.with_noun("rack", "racks")}: "
+    + "{watts.with_commas()} W, {heat.btu_per_hour(watts).with_commas()} BTU/h\n"
+}
+
+pub fn report(audits: [Audit]) -> Text {
+  audits.map(audit => row_report(audit) + "\n").join("") + summary(audits)
+}
