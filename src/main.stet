@@ -46,5 +46,5 @@ fn main() -> u8 {
     return complain(3, "the report is incomplete: {e}")
   }
 
-  0
+  if audits.any(row => row.needs_work()) { 1 } else { 0 }
 }

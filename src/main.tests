@@ -34,6 +34,7 @@ const tidy_report = """
   SUMMARY
 
   3 devices in 2 racks: 405 W, 1,382 BTU/h
+  Collisions: 0
 
   """
 
@@ -57,6 +58,22 @@ test "the summary adds up the rows, which may use the same names" with scenarios
   with_tool(() => {
     result = run_command("front rear -", input: (front + rear).replace("ROW A", "ROW B"))
     expect result.stdout.contains("\n6 devices in 4 racks: 810 W, 2,764 BTU/h\n")
+  })
+}
+
+// Runs the tool on the tidy row, with one piece of its text replaced.
+fn run_changed(from: Str, to: Str) -> CommandResult {
+  run_command("-", input: (front + rear).replace(from, to))
+}
+
+test "a collision is reported, and the exit code is 1" with scenarios {
+  with_tool(() => {
+    result = run_changed("pdu 80mm", "pdu 711mm")
+    expect result.exit_code == 1
+    expect result.stdout.contains(
+      "\nCollisions\n  A2 U1 (right 1/2): patch (90 mm) and pdu (711 mm)"
+    )
+    expect result.stdout.contains("\nCollisions: 1\n")
   })
 }
 

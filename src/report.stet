@@ -48,6 +48,7 @@ fn row_report(audit: Audit) -> Text {
   "ROW {audit.row}\n"
     + section("Inventory", inventory_lines(audit))
     + section("Heat", heat_lines(audit))
+    + section("Collisions", audit.racks.flat_map(it => it.collisions))
 }
 
 fn summary(audits: [Audit]) -> Text {
@@ -56,6 +57,7 @@ fn summary(audits: [Audit]) -> Text {
   watts = audits.sum(audit => audit.watts)
   "SUMMARY\n\n{devices} in {racks.size.with_noun("rack", "racks")}: "
     + "{watts.with_commas()} W, {heat.btu_per_hour(watts).with_commas()} BTU/h\n"
+    + "Collisions: {racks.sum(it => it.collisions.size)}\n"
 }
 
 pub fn report(audits: [Audit]) -> Text {
