@@ -1,23 +1,32 @@
 // Everything that's found out about one row.
 import ./collisions { find_collisions }
+import ./geometry { Area }
 import ./heat
 import ./inventory { Device, Rack, match_views }
+import ./panels { Height, close_front }
 import ./views { Views }
 
-pub data RackAudit { rack: Rack, devices: List<Device>, watts: Int, collisions: List<Text> }
+pub data RackAudit {
+  rack: Rack,
+  devices: List<Device>,
+  watts: Int,
+  collisions: List<Text>,
+  panels: List<Area>,
+}
 
 pub data Audit { row: Text, watts: Int, racks: List<RackAudit> }
 
-pub fn Audit.needs_work(self) -> Bool { @racks.any(it => not it.collisions.is_empty()) }
+pub fn Audit.needs_work(self) -> Bool { @racks.any(it => it.collisions.size + it.panels.size > 0) }
 
-pub fn audit(views: Views) -> Audit {
+pub fn audit(views: Views, tallest_panel: Height) -> Audit {
   row = match_views(views)
   watts = heat.watts_by_rack(row)
   var racks = List<RackAudit>()
   for index, rack in row.racks {
     devices = row.devices_in(index)
     collisions = find_collisions(rack, devices)
-    racks.push(RackAudit { rack, devices, watts: watts[index], collisions })
+    panels = close_front(row, index, tallest_panel)
+    racks.push(RackAudit { rack, devices, watts: watts[index], collisions, panels })
   }
 
   Audit { row: row.name, watts: watts.sum(), racks }

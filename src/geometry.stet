@@ -35,7 +35,8 @@ pub fn Span.mirrored(self) -> Span {
   Span { left: full_width - @right, right: full_width - @left }
 }
 
-fn fraction(offset: Int) -> Text {
+// A width or an offset in lowest terms, such as "2/3".
+pub fn fraction(offset: Int) -> Text {
   divisor = offset.gcd(full_width)
   "{offset / divisor}/{full_width / divisor}"
 }

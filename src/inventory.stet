@@ -17,6 +17,11 @@ pub data Device {
   airflow: Airflow,
 }
 
+// Whether the device comes as far as the rails on this side of its rack.
+pub fn Device.reaches(self, side: Side, rack: Rack) -> Bool {
+  @rails == side or @depth >= rack.depth
+}
+
 pub data Rack { name: Text, depth: Depth, front_blanks: List<Area> }
 
 pub data Row { name: Text, bottom: Number, top: Number, racks: List<Rack>, devices: List<Device> }

@@ -6,6 +6,7 @@ import io
 import system
 import ./audit { Audit, audit }
 import ./drawing { Drawing, read_drawings }
+import ./panels { Height }
 import ./report { report }
 import ./source { Mistake }
 import ./views { pair_up }
@@ -14,7 +15,8 @@ type Files = List<cli.FileOrDash> where it.size > 0
 
 // Reconciles front and rear drawings of rows of racks.
 data Options {
-  files: Files,  // files that have both drawings of each row, or - for standard input
+  files: Files,               // files that have both drawings of each row, or - for standard input
+  tallest_panel: Height = 4,  // list no blank panel that's more than N slots high
 }
 
 Options is cli.Cli { files as "FILE" }
@@ -26,7 +28,7 @@ fn audit_files(options: Options) -> List<Audit> {
     drawings.append(read_drawings(file.text(), contents))
   }
 
-  pair_up(drawings).map(views => audit(views))
+  pair_up(drawings).map(views => audit(views, options.tallest_panel))
 }
 
 fn complain(exit_code: u8, message: Str) -> u8 {

@@ -35,6 +35,7 @@ const tidy_report = """
 
   3 devices in 2 racks: 405 W, 1,382 BTU/h
   Collisions: 0
+  Blank panels to fit: 0
 
   """
 
@@ -74,6 +75,32 @@ test "a collision is reported, and the exit code is 1" with scenarios {
       "\nCollisions\n  A2 U1 (right 1/2): patch (90 mm) and pdu (711 mm)"
     )
     expect result.stdout.contains("\nCollisions: 1\n")
+  })
+}
+
+test "blank panels are listed and added up by size" with scenarios {
+  with_tool(() => {
+    empty = "| R 900mm |\n4 | |\n3 | |\n2 | |\n1 | : ## : |\n"
+    result = run_command("--tallest-panel 2 -", input: "ROW A FRONT\n{empty}ROW A REAR\n{empty}")
+    expect result.exit_code == 1
+    expect result.stdout.ends_with("""
+      Blank panels to fit, as seen from the front
+        R  U4    1U  full width
+        R  U2-3  2U  full width
+        R  U1    1U  left 1/3
+        R  U1    1U  right 1/3
+
+      SUMMARY
+
+      0 devices in 1 rack: 0 W, 0 BTU/h
+      Collisions: 0
+      Blank panels to fit: 4
+        1 x 2U, full width
+        1 x 1U, full width
+        2 x 1U, 1/3 width
+
+      """)
+    expect run_command("--tallest-panel 0 front rear").exit_code == 2
   })
 }
 

@@ -1,5 +1,6 @@
 // Chooses the blank panels that close the front of a rack.
 import ./geometry { Area, Number, Span, full_width, whole_span }
+import ./inventory { Device, Row }
 
 // A panel's height in slots.
 pub type Height = Int where it >= 1
@@ -25,7 +26,7 @@ fn without(spans: [Span], cut: Span) -> List<Span> {
   kept
 }
 
-pub spec fn is_open(closed: [Area], slot: Int, x: Int) -> Bool {
+spec fn is_open(closed: [Area], slot: Int, x: Int) -> Bool {
   0 <= x < full_width and every area in closed { not area.has(slot, x) }
 }
 
@@ -44,7 +45,7 @@ fn openings(closed: [Area], slot: Number) -> List<Span> {
 }
 
 // How many of the panels cover a point.
-pub spec fn layers(panels: [Area], slot: Int, x: Int) -> Int {
+spec fn layers(panels: [Area], slot: Int, x: Int) -> Int {
   panels.count(panel => panel.has(slot, x))
 }
 
@@ -68,7 +69,7 @@ fn cover(edit panels: List<Area>, slot: Number, span: Span, tallest: Height) {
 
 // The panels for the slots from `bottom` to `top`, from the bottom up. `closed` is all that
 // already fills the front, in any order, and its areas may overlap.
-pub fn blank_panels(bottom: Number, top: Number, closed: [Area], tallest: Height) -> List<Area> {
+fn blank_panels(bottom: Number, top: Number, closed: [Area], tallest: Height) -> List<Area> {
   // Each open point is behind exactly one panel, and no other point is behind any.
   claim every slot: Int, x: Int {
     layers(result, slot, x) == Int(bottom <= slot <= top and is_open(closed, slot, x))
@@ -98,4 +99,38 @@ pub fn blank_panels(bottom: Number, top: Number, closed: [Area], tallest: Height
   }
 
   panels
+}
+
+// Whether equipment is in the way of a panel. A device on the rear rails is only in the way if it's
+// deep enough to come through to the front.
+spec fn has_equipment(row: Row, rack: Size, slot: Int, x: Int) -> Bool {
+  any device in row.devices {
+    device.rack == rack
+      and device.area.has(slot, x)
+      and (device.rails is :front or device.depth >= row.racks[rack].depth)
+  }
+}
+
+// The panels that one rack still needs.
+pub fn close_front(row: Row, rack: Size, tallest: Height) -> List<Area> {
+  require rack < row.racks.size
+
+  // No panel covers any equipment.
+  claim every slot: Int, x: Int {
+    not has_equipment(row, rack, slot, x) or layers(result, slot, x) == 0
+  }
+
+  // Each point of the front that has neither equipment nor a fitted blank gets exactly one panel.
+  claim every slot: Int, x: Int {
+    layers(result, slot, x) == Int(
+      row.bottom <= slot <= row.top
+        and is_open(row.racks[rack].front_blanks, slot, x)
+        and not has_equipment(row, rack, slot, x)
+    )
+  }
+
+  equipment = row.devices
+    .filter(device => device.rack == rack and device.reaches(:front, row.racks[rack]))
+    .map(device => device.area)
+  blank_panels(row.bottom, row.top, row.racks[rack].front_blanks + equipment, tallest)
 }

@@ -1,4 +1,6 @@
 import ./geometry { bay_span }
+import ./inventory { match_views }
+import ./sketches { sketch }
 
 fn listed(top: Number, closed: [Area], tallest: Height = 4) -> Text {
   blank_panels(1, top, closed, tallest).map(panel => panel.describe()).join("; ")
@@ -27,4 +29,19 @@ test "neighboring empty bays take one panel" { expect listed(1, [bay(1, 3, 4)]) 
 
 test "closed areas may overlap" {
   expect listed(1, [bay(1, 0, 2), bay(1, 1, 3), bay(1, 0, 2)]) == "U1 (right 1/3)"
+}
+
+fn needed(front: Str, rear: Str) -> List<Text> {
+  row = match_views(sketch("R 900mm / {front}", "R / {rear}"))
+  close_front(row, 0, 4).map(panel => panel.describe())
+}
+
+test "a fitted blank closes the front only if it's in the front" {
+  expect needed("## / ## :", "/") == ["U1 (right 1/2)"]
+  expect needed("", "##") == ["U1"]
+}
+
+test "a device on the rear rails closes the front only if it comes through" {
+  expect needed("", "a 899mm 0W :") == ["U1"]
+  expect needed("", "a 900mm 0W :") == ["U1 (left 1/2)"]
 }

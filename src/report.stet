@@ -1,6 +1,7 @@
 // Lays out the report.
 import unicode
 import ./audit { Audit }
+import ./geometry { Area, fraction, full_width }
 import ./heat
 
 // A section with no lines is left out.
@@ -44,20 +45,53 @@ fn heat_lines(audit: Audit) -> List<Text> {
   columns(racks + [heat_cells("Total", audit.watts)], [:left, :right, :right])
 }
 
+fn panel_lines(audit: Audit) -> List<Text> {
+  var rows = List<List<Text>>()
+  for each_rack in audit.racks {
+    for panel in each_rack.panels.sorted_by(it => (-it.top, it.span.left)) {
+      rows.push([
+        each_rack.rack.name,
+        panel.describe_slots(),
+        "{panel.height()}U",
+        panel.span.describe(),
+      ])
+    }
+  }
+
+  columns(rows)
+}
+
+// How many panels there are of each size, widest and tallest first.
+fn shopping_list(panels: [Area]) -> Text {
+  var counts = Map<(Int, Int), Int>()
+  for panel in panels.sorted_by(it => (-it.width(), -it.height())) {
+    counts.increment((panel.width(), panel.height()))
+  }
+
+  counts
+    .map(((width, height), count) => {
+      "  {count} x {height}U, {if width == full_width { "full" } else { fraction(width) }} width\n"
+    })
+    .join("")
+}
+
 fn row_report(audit: Audit) -> Text {
   "ROW {audit.row}\n"
     + section("Inventory", inventory_lines(audit))
     + section("Heat", heat_lines(audit))
     + section("Collisions", audit.racks.flat_map(it => it.collisions))
+    + section("Blank panels to fit, as seen from the front", panel_lines(audit))
 }
 
 fn summary(audits: [Audit]) -> Text {
   racks = audits.flat_map(audit => audit.racks)
   devices = racks.sum(it => it.devices.size).with_noun("device", "devices")
   watts = audits.sum(audit => audit.watts)
+  panels = racks.flat_map(it => it.panels)
   "SUMMARY\n\n{devices} in {racks.size.with_noun("rack", "racks")}: "
     + "{watts.with_commas()} W, {heat.btu_per_hour(watts).with_commas()} BTU/h\n"
     + "Collisions: {racks.sum(it => it.collisions.size)}\n"
+    + "Blank panels to fit: {panels.size}\n{shopping_list(panels)}"
 }
 
 pub fn report(audits: [Audit]) -> Text {
