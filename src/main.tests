@@ -35,6 +35,8 @@ const tidy_report = """
 
   3 devices in 2 racks: 405 W, 1,382 BTU/h
   Collisions: 0
+  Devices that blow hot air into the cold aisle: 0
+  Other airflow problems: 0
   Blank panels to fit: 0
 
   """
@@ -78,6 +80,21 @@ test "a collision is reported, and the exit code is 1" with scenarios {
   })
 }
 
+test "hot air in the cold aisle is counted apart from other airflow problems" with scenarios {
+  with_tool(() => {
+    reversed = run_changed("0W |", "0W v |")
+    expect reversed.exit_code == 1
+    expect reversed.stdout.contains(
+      "\n  A2 U1: patch draws from the hot aisle and blows hot air into the cold aisle\n"
+    )
+    expect reversed.stdout.contains("the cold aisle: 1\nOther airflow problems: 0\n")
+
+    sideways = run_changed("5W o", "5W >")
+    expect sideways.exit_code == 1
+    expect sideways.stdout.contains("the cold aisle: 0\nOther airflow problems: 1\n")
+  })
+}
+
 test "blank panels are listed and added up by size" with scenarios {
   with_tool(() => {
     empty = "| R 900mm |\n4 | |\n3 | |\n2 | |\n1 | : ## : |\n"
@@ -94,6 +111,8 @@ test "blank panels are listed and added up by size" with scenarios {
 
       0 devices in 1 rack: 0 W, 0 BTU/h
       Collisions: 0
+      Devices that blow hot air into the cold aisle: 0
+      Other airflow problems: 0
       Blank panels to fit: 4
         1 x 2U, full width
         1 x 1U, full width

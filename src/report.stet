@@ -45,6 +45,10 @@ fn heat_lines(audit: Audit) -> List<Text> {
   columns(racks + [heat_cells("Total", audit.watts)], [:left, :right, :right])
 }
 
+fn air_lines(audit: Audit) -> List<Text> {
+  audit.racks.flat_map(it => it.air_problems.map(problem => problem.describe(it.rack)))
+}
+
 fn panel_lines(audit: Audit) -> List<Text> {
   var rows = List<List<Text>>()
   for each_rack in audit.racks {
@@ -80,6 +84,7 @@ fn row_report(audit: Audit) -> Text {
     + section("Inventory", inventory_lines(audit))
     + section("Heat", heat_lines(audit))
     + section("Collisions", audit.racks.flat_map(it => it.collisions))
+    + section("Airflow problems", air_lines(audit))
     + section("Blank panels to fit, as seen from the front", panel_lines(audit))
 }
 
@@ -87,10 +92,14 @@ fn summary(audits: [Audit]) -> Text {
   racks = audits.flat_map(audit => audit.racks)
   devices = racks.sum(it => it.devices.size).with_noun("device", "devices")
   watts = audits.sum(audit => audit.watts)
+  faults = racks.flat_map(it => it.air_problems.map(problem => problem.fault))
+  into_cold_aisle = faults.count(fault => fault.reaches_cold_aisle())
   panels = racks.flat_map(it => it.panels)
   "SUMMARY\n\n{devices} in {racks.size.with_noun("rack", "racks")}: "
     + "{watts.with_commas()} W, {heat.btu_per_hour(watts).with_commas()} BTU/h\n"
     + "Collisions: {racks.sum(it => it.collisions.size)}\n"
+    + "Devices that blow hot air into the cold aisle: {into_cold_aisle}\n"
+    + "Other airflow problems: {faults.size - into_cold_aisle}\n"
     + "Blank panels to fit: {panels.size}\n{shopping_list(panels)}"
 }
 

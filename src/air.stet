@@ -1,0 +1,92 @@
+// Checks where each device draws and expels air. The front faces the cold aisle.
+import ./geometry { Area }
+import ./inventory { Device, Rack }
+
+pub type Fault =
+  | heats_cold_aisle
+  | heats_cold_aisle_through_gap
+  | blows_forward  // but the front is closed there
+  | draws_exhaust(from: Text)
+  | draws_through_gap
+  | draws_from_inside
+  | blows_sideways
+
+pub data AirProblem { device: Device, fault: Fault }
+
+pub fn Fault.reaches_cold_aisle(self) -> Bool {
+  self is :heats_cold_aisle | :heats_cold_aisle_through_gap
+}
+
+fn Fault.describe(self) -> Text {
+  match self {
+    :heats_cold_aisle => "draws from the hot aisle and blows hot air into the cold aisle"
+    :heats_cold_aisle_through_gap => "blows hot air into the cold aisle through an open slot"
+    :blows_forward => "blows hot air toward the cold aisle, and it's trapped inside the rack"
+    :draws_exhaust(from) => "draws in the hot air behind {from}"
+    :draws_through_gap => "draws cold air through an open slot, and needs a duct once that's closed"
+    :draws_from_inside => "draws air from inside the rack, since the front is closed"
+    :blows_sideways => "draws and expels air at the sides of the rack, and not in the aisles"
+  }
+}
+
+pub fn AirProblem.describe(self, rack: Rack) -> Text {
+  "{rack.name} {@device.area.describe()}: {@device.name} {@fault.describe()}"
+}
+
+// `devices` are all of those in the rack, and `gaps` are the open parts of its front.
+fn fault_of(device: Device, rack: Rack, devices: [Device], gaps: [Area]) -> Fault? {
+  // A fan is only right if it draws straight from the cold aisle.
+  claim (result is none)
+    == (device.airflow is :no_fan
+      or (device.airflow is :front_to_rear and device.reaches(:front, rack)))
+
+  is_at_front = device.reaches(:front, rack)
+  is_behind_gap = gaps.any(gap => gap.overlaps(device.area))
+  match device.airflow {
+    :no_fan => none
+    :left_to_right | :right_to_left => :blows_sideways
+    :rear_to_front if is_at_front => :heats_cold_aisle
+    :rear_to_front if is_behind_gap => :heats_cold_aisle_through_gap
+    :rear_to_front => :blows_forward
+    :front_to_rear if is_at_front => none
+    :front_to_rear => {
+      ahead =
+        devices.first_where(other => warms_air_behind(other) and other.area.overlaps(device.area))
+      if ahead is some(other) { return :draws_exhaust(other.name) }
+      if is_behind_gap { :draws_through_gap } else { :draws_from_inside }
+    }
+  }
+}
+
+// Whether a device is on the front rails and warms the air behind it, with a fan or without one.
+fn warms_air_behind(device: Device) -> Bool {
+  device.rails is :front and device.watts > 0 and device.airflow is :front_to_rear | :no_fan
+}
+
+spec fn is_exposed(device: Device, rack: Rack, gaps: [Area]) -> Bool {
+  device.rails is :front
+    or device.depth >= rack.depth
+    or any gap in gaps { gap.overlaps(device.area) }
+}
+
+pub fn find_air_problems(rack: Rack, devices: [Device], gaps: [Area]) -> List<AirProblem> {
+  // Every device that blows toward the cold aisle is listed, wherever it's mounted.
+  claim every device in devices {
+    if device.airflow is :rear_to_front { result.any(problem => problem.device == device) }
+  }
+
+  // A device is said to heat the cold aisle just when it blows forward with nothing in the way.
+  claim every problem in result {
+    problem.fault.reaches_cold_aisle()
+      == (problem.device.airflow is :rear_to_front and is_exposed(problem.device, rack, gaps))
+  }
+
+  var problems = List<AirProblem>()
+  for device in devices {
+    if fault_of(device, rack, devices, gaps) is some(fault) {
+      problems.push(AirProblem { device, fault })
+    }
+  }
+
+  problems
+}

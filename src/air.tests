@@ -1,0 +1,35 @@
+import ./inventory { match_views }
+import ./panels { close_front }
+import ./sketches { sketch }
+
+// The fault of the device called x, in a rack with one slot.
+fn fault(front: Str, rear: Str) -> Fault? {
+  row = match_views(sketch("R 900mm / {front}", "R / {rear}"))
+  problems = find_air_problems(row.racks[0], row.devices_in(0), close_front(row, 0, 4))
+  problems.first_where(problem => problem.device.name == "x")?.fault
+}
+
+test "a device on the front rails is judged by its arrow, in either drawing" {
+  expect fault("x 500mm 9W ^", "x v") == none
+  expect fault("x 500mm 9W o", "") == none
+  expect fault("x 500mm 9W v", "") == :heats_cold_aisle
+  expect fault("x 500mm 9W", "x ^") == :heats_cold_aisle
+  expect fault("x 500mm 9W {each("<", ">")}", "") == :blows_sideways
+}
+
+test "hot air from the rear rails reaches the cold aisle unless the front is closed" {
+  expect fault("", "x 900mm 9W ^") == :heats_cold_aisle
+  expect fault("", "x 300mm 9W ^") == :heats_cold_aisle_through_gap
+  expect fault("## :", "x 300mm 9W ^") == :heats_cold_aisle_through_gap
+  expect fault("## :", ": x 300mm 9W ^") == :blows_forward
+  expect fault("a 100mm 0W", "x 300mm 9W ^") == :blows_forward
+}
+
+test "a short device on the rear rails draws whatever is in front of it" {
+  expect fault("", "x 900mm 9W v") == none
+  expect fault("", "x 300mm 9W v") == :draws_through_gap
+  expect fault("##", "x 300mm 9W v") == :draws_from_inside
+  expect fault("a 100mm 0W", "x 300mm 9W v") == :draws_from_inside
+  expect fault("a 500mm 9W ^ :", "x 300mm 9W v") == :draws_exhaust("a")
+  expect fault("a 500mm 9W ^ :", "x 300mm 9W v :") == :draws_through_gap
+}
