@@ -1,6 +1,7 @@
 // Everything that's found out about one row.
 import ./air { AirProblem, find_air_problems }
 import ./collisions { find_collisions }
+import ./disagreements { find_disagreements }
 import ./geometry { Area }
 import ./heat
 import ./inventory { Device, Rack, match_views }
@@ -11,6 +12,7 @@ pub data RackAudit {
   rack: Rack,
   devices: List<Device>,
   watts: Int,
+  disagreements: List<Text>,
   collisions: List<Text>,
   panels: List<Area>,
   air_problems: List<AirProblem>,
@@ -18,9 +20,11 @@ pub data RackAudit {
 
 pub data Audit { row: Text, watts: Int, racks: List<RackAudit> }
 
-pub fn Audit.needs_work(self) -> Bool {
-  @racks.any(it => it.collisions.size + it.panels.size + it.air_problems.size > 0)
+fn RackAudit.needs_work(self) -> Bool {
+  @disagreements.size + @collisions.size + @air_problems.size + @panels.size > 0
 }
+
+pub fn Audit.needs_work(self) -> Bool { @racks.any(rack => rack.needs_work()) }
 
 pub fn audit(views: Views, tallest_panel: Height) -> Audit {
   row = match_views(views)
@@ -28,10 +32,16 @@ pub fn audit(views: Views, tallest_panel: Height) -> Audit {
   var racks = List<RackAudit>()
   for index, rack in row.racks {
     devices = row.devices_in(index)
-    collisions = find_collisions(rack, devices)
     panels = close_front(row, index, tallest_panel)
-    air_problems = find_air_problems(rack, devices, gaps: panels)
-    racks.push(RackAudit { rack, devices, watts: watts[index], collisions, panels, air_problems })
+    racks.push(RackAudit {
+      rack,
+      devices,
+      watts: watts[index],
+      disagreements: find_disagreements(views, index, rack, devices),
+      collisions: find_collisions(rack, devices),
+      panels,
+      air_problems: find_air_problems(rack, devices, gaps: panels),
+    })
   }
 
   Audit { row: row.name, watts: watts.sum(), racks }

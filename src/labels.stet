@@ -59,7 +59,7 @@ fn read_fact(word: Str, side: Side, source: Source) -> Facts? {
   Facts { airflow: try airflow_of(word, side) }
 }
 
-pub fn differ<T: Equal>(first: T?, second: T?) -> Bool {
+fn differ<T: Equal>(first: T?, second: T?) -> Bool {
   first is some(a) and second is some(b) and a != b
 }
 

@@ -34,6 +34,7 @@ const tidy_report = """
   SUMMARY
 
   3 devices in 2 racks: 405 W, 1,382 BTU/h
+  Disagreements: 0
   Collisions: 0
   Devices that blow hot air into the cold aisle: 0
   Other airflow problems: 0
@@ -67,6 +68,15 @@ test "the summary adds up the rows, which may use the same names" with scenarios
 // Runs the tool on the tidy row, with one piece of its text replaced.
 fn run_changed(from: Str, to: Str) -> CommandResult {
   run_command("-", input: (front + rear).replace(from, to))
+}
+
+test "a device whose drawings disagree is reported, and still counted once" with scenarios {
+  with_tool(() => {
+    result = run_changed("web 400W", "web 450W")
+    expect result.exit_code == 1
+    expect result.stdout.contains("\nDisagreements between the drawings\n  A1 U1-2: web's power is")
+    expect result.stdout.contains("\n3 devices in 2 racks: 455 W, 1,553 BTU/h\nDisagreements: 1\n")
+  })
 }
 
 test "a collision is reported, and the exit code is 1" with scenarios {
@@ -110,6 +120,7 @@ test "blank panels are listed and added up by size" with scenarios {
       SUMMARY
 
       0 devices in 1 rack: 0 W, 0 BTU/h
+      Disagreements: 0
       Collisions: 0
       Devices that blow hot air into the cold aisle: 0
       Other airflow problems: 0

@@ -83,6 +83,7 @@ fn row_report(audit: Audit) -> Text {
   "ROW {audit.row}\n"
     + section("Inventory", inventory_lines(audit))
     + section("Heat", heat_lines(audit))
+    + section("Disagreements between the drawings", audit.racks.flat_map(it => it.disagreements))
     + section("Collisions", audit.racks.flat_map(it => it.collisions))
     + section("Airflow problems", air_lines(audit))
     + section("Blank panels to fit, as seen from the front", panel_lines(audit))
@@ -97,6 +98,7 @@ fn summary(audits: [Audit]) -> Text {
   panels = racks.flat_map(it => it.panels)
   "SUMMARY\n\n{devices} in {racks.size.with_noun("rack", "racks")}: "
     + "{watts.with_commas()} W, {heat.btu_per_hour(watts).with_commas()} BTU/h\n"
+    + "Disagreements: {racks.sum(it => it.disagreements.size)}\n"
     + "Collisions: {racks.sum(it => it.collisions.size)}\n"
     + "Devices that blow hot air into the cold aisle: {into_cold_aisle}\n"
     + "Other airflow problems: {faults.size - into_cold_aisle}\n"
