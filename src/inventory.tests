@@ -29,6 +29,8 @@ test "the more dangerous reading is kept, whichever drawing has it" {
   worst = "a R U1 front 800mm 500W rear to front"
   expect listed("R 900mm / a 700mm 500W ^", "R / a 800mm 400W ^") == worst
   expect listed("R 900mm / a 800mm 400W v", "R / a 700mm 500W v") == worst
+  expect listed("R 900mm / a 9mm 5W ^", "R / a <") == "a R U1 front 9mm 5W left to right"
+  expect listed("R 900mm / a 9mm 5W o", "R / a v") == "a R U1 front 9mm 5W front to rear"
   expect match_views(sketch("R 900mm / ", "R 800mm / ")).racks[0].depth == 800
   expect match_views(sketch("R 800mm / ", "R 900mm / ")).racks[0].depth == 800
 }

@@ -15,8 +15,8 @@ type Files = List<cli.FileOrDash> where it.size > 0
 
 // Reconciles front and rear drawings of rows of racks.
 data Options {
-  files: Files,               // files that have both drawings of each row, or - for standard input
-  tallest_panel: Height = 4,  // list no blank panel that's more than N slots high
+  files: Files,               // a file with one or more drawings, or - for standard input
+  tallest_panel: Height = 4,  // the height in slots of the tallest blank panel to list
 }
 
 Options is cli.Cli { files as "FILE" }

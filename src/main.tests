@@ -58,6 +58,17 @@ test "the drawings come from files in any order, or from standard input" with sc
   })
 }
 
+const example: [u8] = embed "../examples/row-a.txt"
+const example_report: [u8] = embed "../examples/row-a.report"
+
+test "the example with every kind of finding gives its saved report" with scenarios {
+  with_tool(() => {
+    scenarios.write_file("example", example)
+    expect run_command("example")
+      == CommandResult { exit_code: 1, stdout: example_report.utf8_lossy() }
+  })
+}
+
 test "the summary adds up the rows, which may use the same names" with scenarios {
   with_tool(() => {
     result = run_command("front rear -", input: (front + rear).replace("ROW A", "ROW B"))

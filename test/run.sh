@@ -1,0 +1,52 @@
+#!/bin/sh
+# Runs the built program, $PROGRAM, on a whole data hall, and with output that can't be written.
+set -eu
+
+# Draws 40 rows of 50 racks of 48 slots. In each rack the top 6 slots are open, and each other slot
+# has two half-width servers of 100 W that are seen from both sides.
+draw_hall() {
+  awk -v side="$1" 'BEGIN {
+    for (row = 1; row <= 40; row++) {
+      print "ROW", row, side
+      for (slot = 49; slot >= 1; slot--) {
+        line = slot == 49 ? "|" : slot " |"
+        for (n = 1; n <= 50; n++) {
+          rack = side == "FRONT" ? n : 51 - n
+          a = "a" rack "-" slot
+          b = "b" rack "-" slot
+          if (slot == 49) cell = "R" rack " 1000mm"
+          else if (slot > 42) cell = ""
+          else if (side == "FRONT") cell = a " 700mm 100W ^ : " b " 700mm 100W ^"
+          else cell = b " 100W v : " a " 100W v"
+          line = line " " cell " |"
+        }
+        print line
+      }
+    }
+  }'
+}
+
+draw_hall FRONT > front
+draw_hall REAR > rear
+cat > expected <<'END'
+168,000 devices in 2,000 racks: 16,800,000 W, 57,323,986 BTU/h
+Disagreements: 0
+Collisions: 0
+Devices that blow hot air into the cold aisle: 0
+Other airflow problems: 0
+Blank panels to fit: 4000
+  2000 x 4U, full width
+  2000 x 2U, full width
+END
+
+code=0
+"$PROGRAM" front - < rear > report || code=$?
+test "$code" = 1
+tail -n 8 report | diff expected -
+
+if [ -w /dev/full ]; then
+  code=0
+  "$PROGRAM" front rear > /dev/full 2> error || code=$?
+  test "$code" = 3
+  grep -q 'the report is incomplete' error
+fi
