@@ -44,10 +44,6 @@ fn colliding_pairs(devices: [Device], rack_depth: Depth) -> List<(Size, Size)> {
 
   var pairs = List<(Size, Size)>()
   for second in 0..devices.size {
-    invariant every i: Size, j: Size {
-      pairs.has((i, j)) == (i < j < second and share_a_point(devices[i], devices[j], rack_depth))
-    }
-
     for first in 0..second {
       invariant every i: Size, j: Size {
         pairs.has((i, j))

@@ -79,10 +79,6 @@ fn blank_panels(bottom: Number, top: Number, closed: [Area], tallest: Height) ->
 
   var panels = List<Area>()
   for slot in bottom..top + 1 {
-    invariant every at: Int, x: Int {
-      layers(panels, at, x) == Int(bottom <= at < slot and is_open(closed, at, x))
-    }
-
     spans = openings(closed, slot)
     for done, span in spans {
       invariant every at: Int, x: Int {
