@@ -7,6 +7,8 @@
   in the front.
 - Which rails hold a device? A drawing doesn't say, so a device in the front drawing is taken to be
   on the front rails, and any other on the rear rails.
+- Can a device have different names on its two sides? It's matched only by name, so it would count
+  as two. That shows as a collision only if it's more than half as deep as the rack.
 
 ## Rules that must always hold
 1. A device that I drew from both sides is counted once in the heat total, and no device is left out.
@@ -17,3 +19,21 @@
 5. I'm told of every machine that blows its hot air toward the cold aisle.
 6. The rear drawing is read as a mirror image: its racks, its shared slots and its arrows.
 7. A drawing that can't be understood is refused with its file and line, and never half reported.
+
+## Other rules
+- Where the drawings disagree, that's reported, and the checks use the deeper device, the shallower
+  rack, the higher power, the worse airflow and the front drawing's position.
+- From worst to best, airflow is rear to front, sideways, front to rear, and no fan.
+- A rear drawing whose racks aren't in reverse order is refused, and so is one with other slots.
+- A depth, a power or an arrow that's in neither drawing is refused, and never guessed.
+- Only the first mistake in the input is shown.
+- All of a device's power counts as heat.
+- Two depths that add up to exactly the rack's depth fit. No room is kept for cables.
+- A device that's deeper than its rack is listed with the collisions.
+- A device that's as deep as its rack, but is in only one drawing, is a disagreement.
+- A slot with only a short device on the rear rails is open at the front, and gets a panel. If that
+  device draws its air from there, the report says that it will need a duct.
+- A fan that doesn't draw straight from the cold aisle is an airflow problem.
+- Blank panels in a rear drawing close nothing in the front.
+- Openings are filled from the bottom, with panels of any whole height up to the limit.
+- The report's left and right are as seen from the front.
