@@ -107,6 +107,15 @@ fn Drawing.add_device(edit self, name: Str, facts: Facts, rack: Size, bay: Area,
   sighting.bays.push(bay)
 }
 
+// The name of the device that fills all of `span` on the line above, in one bay or in several.
+fn device_above(above: [Occupied], span: Span) -> Text? {
+  uppers = above.filter(it => it.span.left < span.right and span.left < it.span.right)
+  name = (try uppers.first()).name
+  is_one_device = uppers.all(it => unicode.name_key(it.name) == unicode.name_key(name))
+  filled = uppers.sum(it => min(it.span.right, span.right) - max(it.span.left, span.left))
+  if is_one_device and filled == span.right - span.left { name } else { none }
+}
+
 // Adds one slot of one rack, and returns the bays that hold devices.
 fn Drawing.add_cell(
   edit self,
@@ -133,11 +142,11 @@ fn Drawing.add_cell(
         occupied.push(Occupied { span, name })
       }
       :ditto(facts) => {
-        upper = above.first_where(it => it.span.left <= span.left and span.right <= it.span.right)
+        name = device_above(above, span)
           else fail cell.source.mistake("a ditto mark has to be right below one device")
 
-        @add_device(upper.name, facts, rack, bay, cell.source)
-        occupied.push(Occupied { span, name: upper.name })
+        @add_device(name, facts, rack, bay, cell.source)
+        occupied.push(Occupied { span, name })
       }
     }
   }

@@ -36,6 +36,12 @@ test "borders, comments and Windows line ends are skipped, and slots may count u
   expect read_one(text).places() == ["a R U1, U2"]
 }
 
+test "a ditto mark may be below several bays of one device" {
+  drawing = read_one("ROW A FRONT\n| R |\n2 | a : A : b : b |\n1 | \" : \" |")
+  expect drawing.sightings["a"].bays.last()?.describe() == "U1 (left 1/2)"
+  expect drawing.sightings["b"].bays.last()?.describe() == "U1 (right 1/2)"
+}
+
 test "a file may hold several drawings" {
   drawings = read_drawings("f", "ROW A FRONT\n{grid}ROW A REAR\n{grid}")
   expect drawings.map(drawing => (drawing.side, drawing.source.line)) == [(:front, 1), (:rear, 6)]
@@ -68,6 +74,8 @@ test slots_refusal {
   "1 | a | A |"                 => "f:3: A is also in rack R: give each device in a row its own name"
   "2 | a 1W | |\n1 | \" 2W | |" => "f:4: a is given two powers"
   "2 | a : b | |\n1 | \" | |"   => "f:4: a ditto mark has to be right below one device"
+  "2 | a : : a | |\n1 | \" | |" => "f:4: a ditto mark has to be right below one device"
+  "2 | a : ## | |\n1 | \" | |"  => "f:4: a ditto mark has to be right below one device"
   "2 | a | |\n1 | | \" |"       => "f:4: a ditto mark has to be right below one device"
   "1 | a\u{1b}[2J | |"          => "f:3: the line has a control character"
   "1 | {":".repeat(23)} | |"    => "accepted"
