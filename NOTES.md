@@ -26,7 +26,8 @@
 - From worst to best, airflow is rear to front, sideways, front to rear, and no fan.
 - A rear drawing whose racks aren't in reverse order is refused, and so is one with other slots.
 - A depth, a power or an arrow that's in neither drawing is refused, and never guessed.
-- Only the first mistake in the input is shown.
+- Only the first mistake in the input is shown. Mistakes in a row as a whole, such as a missing side,
+  a missing depth or a device that isn't a rectangle, are looked for once every line has been read.
 - All of a device's power counts as heat.
 - Two depths that add up to exactly the rack's depth fit. No room is kept for cables.
 - A device that's deeper than its rack is listed with the collisions.

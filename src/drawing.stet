@@ -32,7 +32,13 @@ pub data Drawing {
   sightings: Map<Text, Sighting> = Map(),  // by `unicode.name_key`
 }
 
-data Line { source: Source, text: Str }
+// `flaw` says why the line can't be read at all. That's only a failure once the line's turn comes,
+// so that an earlier mistake is shown first.
+data Line { source: Source, text: Text, flaw: Text? = none }
+
+fn Line.check(self) {
+  if @flaw is some(message) { fail @source.mistake(message) }
+}
 
 // A bay that holds a device, which a ditto mark on the next line may refer to.
 data Occupied { span: Span, name: Text }
@@ -46,6 +52,7 @@ fn is_heading(line: Line) -> Bool {
 }
 
 fn read_heading(line: Line) -> (Text, Side) {
+  line.check()
   words = unicode.words(line.text)
   if is_heading(line) and words.size >= 3 {
     side = Side.from_name(words[words.size - 1].lower_ascii())
@@ -67,6 +74,7 @@ fn split_cells(line: Line, side: Side) -> (Str, List<Str>) {
 }
 
 fn read_racks(line: Line, side: Side) -> List<DrawnRack> {
+  line.check()
   wrong = line.source.mistake("expected the racks' names, such as `| A1 1000mm | A2 800mm |`")
   (margin, cells) = split_cells(line, side)
   if not margin.is_empty() { fail wrong }
@@ -88,6 +96,7 @@ fn read_racks(line: Line, side: Side) -> List<DrawnRack> {
 }
 
 fn read_slot(line: Line) -> Number {
+  line.check()
   margin = unicode.trim(line.text.cut('|').0).lower_ascii()
   if margin.trim_prefix("u").parse_digits(10) is some(n) and Number.of(n) is some(slot) {
     return slot
@@ -119,33 +128,32 @@ fn device_above(above: [Occupied], span: Span) -> Text? {
 // Adds one slot of one rack, and returns the bays that hold devices.
 fn Drawing.add_cell(
   edit self,
-  cell: Line,
+  cell: Str,
+  source: Source,
   rack: Size,
   slot: Number,
   above: [Occupied],
 ) -> List<Occupied> {
-  texts = cell.text.split(':').list()
-  if texts.size > max_bays {
-    fail cell.source.mistake("a slot has at most {max_bays} bays")
-  }
+  texts = cell.split(':').list()
+  if texts.size > max_bays { fail source.mistake("a slot has at most {max_bays} bays") }
 
   var occupied = List<Occupied>()
   for index, text in texts {
     drawn = bay_span(index, texts.size)
     span = if @side is :rear { drawn.mirrored() } else { drawn }
     bay = Area { bottom: slot, top: slot, span }
-    match read_label(text, @side, cell.source) {
+    match read_label(text, @side, source) {
       :empty => @racks[rack].empty_bays.push(bay)
       :blank => @racks[rack].blanks.push(bay)
       :device(name, facts) => {
-        @add_device(name, facts, rack, bay, cell.source)
+        @add_device(name, facts, rack, bay, source)
         occupied.push(Occupied { span, name })
       }
       :ditto(facts) => {
         name = device_above(above, span)
-          else fail cell.source.mistake("a ditto mark has to be right below one device")
+          else fail source.mistake("a ditto mark has to be right below one device")
 
-        @add_device(name, facts, rack, bay, cell.source)
+        @add_device(name, facts, rack, bay, source)
         occupied.push(Occupied { span, name })
       }
     }
@@ -159,17 +167,20 @@ fn read_drawing(lines: [Line]) -> Drawing {
   source = lines[0].source
   (row, side) = read_heading(lines[0])
   if lines.size < 3 {
+    // With a flaw in it, one line may really be several.
+    for line in lines { line.check() }
     fail source.mistake("a drawing needs a line of racks and at least one slot")
   }
 
   racks = read_racks(lines[1], side)
 
   first = read_slot(lines[2])
-  step = if lines.size > 3 and read_slot(lines[3]) > first { 1 } else { -1 }
+  var step = -1
   var drawing = Drawing { row, side, source, racks, bottom: first, top: first }
   var above = List.filled(racks.size, List<Occupied>())
   for index, line in lines[2..] {
     slot = read_slot(line)
+    if index == 1 and slot > first { step = 1 }
     if slot != first + index * step {
       fail line.source.mistake("slot {slot} is out of order: draw each slot once, and skip none")
     }
@@ -184,27 +195,34 @@ fn read_drawing(lines: [Line]) -> Drawing {
     }
 
     for rack, text in cells {
-      above[rack] = drawing.add_cell(Line { source: line.source, text }, rack, slot, above[rack])
+      above[rack] = drawing.add_cell(text, line.source, rack, slot, above[rack])
     }
   }
 
   drawing
 }
 
+// Returns none for an empty line, a comment or a border.
+fn read_line(bytes: [u8], source: Source) -> Line? {
+  whole = bytes.utf8()
+    else return Line { source, text: bytes.utf8_lossy(), flaw: "the line isn't UTF-8" }
+
+  text = unicode.trim(whole.trim_prefix("\u{feff}"))
+  if text.is_empty() or text.starts_with("//") or is_border(text) { return none }
+
+  // Names are printed as they're written, so they mustn't be able to control a terminal.
+  if text.chars.any(c => c != '\t' and c.is_unsafe_to_print()) {
+    return Line { source, text, flaw: "the line has a control character" }
+  }
+
+  Line { source, text }
+}
+
 // Reads every drawing in a file. `file` is only used in messages.
 pub fn read_drawings(file: Str, contents: [u8]) -> List<Drawing> {
   var groups = List<List<Line>>()
   for index, bytes in contents.split('\n').list() {
-    source = Source { file, line: index + 1 }
-    whole = bytes.utf8() else fail source.mistake("the line isn't UTF-8")
-    line = Line { source, text: unicode.trim(whole.trim_prefix("\u{feff}")) }
-    if line.text.is_empty() or line.text.starts_with("//") or is_border(line.text) { continue }
-
-    // Names are printed as they're written, so they mustn't be able to control a terminal.
-    if line.text.chars.any(c => c != '\t' and c.is_unsafe_to_print()) {
-      fail source.mistake("the line has a control character")
-    }
-
+    line = read_line(bytes, Source { file, line: index + 1 }) else continue
     if groups.is_empty() or is_heading(line) { groups.push([]) }
     groups[groups.size - 1].push(line)
   }

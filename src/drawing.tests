@@ -1,3 +1,5 @@
+import ./source { Mistake }
+
 fn read_one(text: Str) -> Drawing { read_drawings("f", text)[0] }
 
 fn Drawing.places(self) -> List<Text> {
@@ -80,4 +82,13 @@ test slots_refusal {
   "1 | a\u{1b}[2J | |"          => "f:3: the line has a control character"
   "1 | {":".repeat(23)} | |"    => "accepted"
   "1 | {":".repeat(24)} | |"    => "f:3: a slot has at most 24 bays"
+}
+
+test "of two mistakes, the one on the earlier line is shown" {
+  later = each("x | | |", "1 | a\u{7} | |", "1 | | |\nROW B\u{7} FRONT")
+  expect slots_refusal("2 | a 0mm | |\n{later}") == "f:3: a depth can't be 0mm"
+  expect read_drawings("f", concat(["ROW A\n", [0xe9]])) fails Mistake {
+    source: Source { line: 1, .. },
+    ..,
+  }
 }
