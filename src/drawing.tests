@@ -1,3 +1,7 @@
+import random
+import ./geometry { full_width }
+import ./halls { Air, Content, Sheet, columns, random_plan }
+import ./labels { Airflow }
 import ./source { Mistake }
 
 fn read_one(text: Str) -> Drawing { read_drawings("f", text)[0] }
@@ -90,5 +94,45 @@ test "of two mistakes, the one on the earlier line is shown" {
   expect read_drawings("f", concat(["ROW A\n", [0xe9]])) fails Mistake {
     source: Source { line: 1, .. },
     ..,
+  }
+}
+
+// The bays of one rack that hold `content`, as seen from the front.
+fn areas_of(sheet: Sheet, rack: Int, content: Content) -> List<Area> {
+  column = full_width / columns
+  sheet.bays.filter(bay => bay.place.rack == rack and bay.content == content).map(bay => Area {
+    bottom: bay.place.bottom,
+    top: bay.place.top,
+    span: Span { left: bay.place.left * column, right: bay.place.right * column },
+  })
+}
+
+table airflow_for(air: Air) -> Airflow {
+  :backward  => :front_to_rear
+  :forward   => :rear_to_front
+  :rightward => :left_to_right
+  :leftward  => :right_to_left
+  :still     => :no_fan
+}
+
+test "from either aisle, every rack, bay and arrow is read as seen from the front" (seed: u64) {
+  var rng = random.new(seed)
+  plan = random_plan(edit rng, "A")
+  for sheet in [plan.front, plan.rear] {
+    drawing = read_one(sheet.lines.join("\n"))
+    expect (drawing.bottom, drawing.top, drawing.racks.size) == (plan.bottom, plan.top, plan.racks)
+    for index, rack in drawing.racks {
+      expect (rack.name, rack.depth) == ("R{index}", sheet.rack_depths[index])
+      expect rack.blanks == areas_of(sheet, index, :blank)
+      expect rack.empty_bays == areas_of(sheet, index, :open)
+    }
+
+    expect drawing.sightings.size == sheet.figures.size
+    for id, figures in sheet.figures {
+      seen = drawing.sightings["d{id}"]
+      expect seen.bays == areas_of(sheet, seen.rack, :device(id))
+      expect (seen.facts.depth, seen.facts.watts) == (figures.depth, figures.watts)
+      expect seen.facts.airflow == figures.air.map(air => airflow_for(air))
+    }
   }
 }

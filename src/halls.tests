@@ -1,0 +1,233 @@
+// Makes up rows of racks for tests, and draws them in all the ways that README.md allows. The two
+// drawings of a row may disagree, but can always be understood. Nothing here uses the program.
+import random { Rng }
+
+// A slot is divided into at most six columns, which are counted from the left of the front.
+pub const columns = 6
+
+pub type Air = backward | forward | rightward | leftward | still
+
+// What one drawing says about a device.
+pub data Figures { depth: Int? = none, watts: Int? = none, air: Air? = none }
+
+// A rectangle in one rack, which includes its top slot but not its right column.
+pub data Patch { rack: Int, bottom: Int, top: Int, left: Int, right: Int }
+
+pub data Cell { rack: Int, slot: Int, column: Int }
+
+pub fn Patch.cells(self) -> List<Cell> {
+  var cells = List<Cell>()
+  for slot in @bottom..=@top {
+    for column in @left..@right { cells.push(Cell { rack: @rack, slot, column }) }
+  }
+
+  cells
+}
+
+pub type Content = open | blank | device(Int)
+
+pub data Bay { place: Patch, content: Content }
+
+// One drawing. The device with the id 3 is called `d3` in the front, and `D3` in the rear.
+pub data Sheet {
+  is_front: Bool,
+  rack_depths: List<Int?> = [],
+  cells: Map<Cell, Content> = Map(),
+  figures: Map<Int, Figures> = Map(),  // for each device that shows
+  bays: List<Bay> = [],                // by line, then by rack, and then as they're written
+  lines: List<Text> = [],
+}
+
+pub fn Sheet.at(self, cell: Cell) -> Content { @cells.get(cell) else :open }
+
+// Its racks are called `R0`, `R1` and so on.
+pub data Plan { name: Text, racks: Int, bottom: Int, top: Int, front: Sheet, rear: Sheet }
+
+pub fn pick<T: Copy>(edit rng: Rng, choices: [T]) -> T { choices[rng.below(choices.size)] }
+
+fn random_patch(edit rng: Rng, plan: Plan) -> Patch {
+  bottom = rng.between(plan.bottom, plan.top)
+  top = min(bottom + pick(edit rng, [0, 0, 1, 2]), plan.top)
+  left = if rng.chance(0.5) { 0 } else { rng.below(columns) }
+  right = if rng.chance(0.5) { columns } else { rng.between(left + 1, columns) }
+  Patch { rack: rng.below(plan.racks), bottom, top, left, right }
+}
+
+fn Sheet.paint(edit self, patch: Patch, content: Content) {
+  for cell in patch.cells() { @cells[cell] = content }
+}
+
+// Whether the patch is clear of the devices whose ids start at `first_id`.
+fn Sheet.has_room(self, patch: Patch, first_id: Int) -> Bool {
+  not patch.cells().any(cell => @at(cell) is :device(id) and id >= first_id)
+}
+
+// A figure as two drawings give it: in one, in the other, or in both, where they may differ.
+fn two_readings<T: Copy>(edit rng: Rng, choices: [T]) -> (T?, T?) {
+  (value, other) = (pick(edit rng, choices), pick(edit rng, choices))
+  match rng.below(4) {
+    0 => (value, none)
+    1 => (none, value)
+    2 => (value, value)
+    else => (value, other)
+  }
+}
+
+// These often add up to a rack's depth exactly, or to a millimeter more.
+const device_depths = [100, 200, 400, 401, 600, 799, 800, 1000, 1001]
+
+fn Plan.give_figures(edit self, edit rng: Rng, id: Int) {
+  depth = two_readings(edit rng, device_depths)
+  watts = two_readings(edit rng, [0, 5, 40, 1200])
+  needs_arrow = (watts.0 else 0) + (watts.1 else 0) > 0 or rng.chance(0.5)
+  air: (Air?, Air?) = if needs_arrow { two_readings(edit rng, Air.all) } else { (none, none) }
+  in_front = @front.cells.values().has(:device(id))
+  in_rear = @rear.cells.values().has(:device(id))
+  if in_front and in_rear {
+    @front.figures[id] = Figures { depth: depth.0, watts: watts.0, air: air.0 }
+    @rear.figures[id] = Figures { depth: depth.1, watts: watts.1, air: air.1 }
+  } else if in_front or in_rear {
+    edit sheet = if in_front { @front } else { @rear }
+    sheet.figures[id] = Figures {
+      depth: depth.0 else depth.1,
+      watts: watts.0 else watts.1,
+      air: air.0 else air.1,
+    }
+  }
+}
+
+// The ids below this are for devices on the front rails, and the next few for the rear rails.
+const first_rear_id = 6
+
+fn Plan.furnish(edit self, edit rng: Rng) {
+  for _ in 0..rng.below(3) { @front.paint(random_patch(edit rng, self), :blank) }
+  for id in 0..rng.between(0, first_rear_id) {
+    patch = random_patch(edit rng, self)
+    if not @front.has_room(patch, 0) { continue }
+    @front.paint(patch, :device(id))
+    match rng.below(6) {
+      0 => {}
+      1 => @rear.paint(random_patch(edit rng, self), :device(id))
+      2 => @rear.paint(Patch { ..patch, top: patch.bottom }, :device(id))
+      else => @rear.paint(patch, :device(id))
+    }
+  }
+
+  for _ in 0..rng.below(2) { @rear.paint(random_patch(edit rng, self), :blank) }
+  for id in first_rear_id..first_rear_id + rng.below(5) {
+    patch = random_patch(edit rng, self)
+    if @rear.has_room(patch, first_rear_id) { @rear.paint(patch, :device(id)) }
+  }
+
+  for id in 0..first_rear_id + 4 { @give_figures(edit rng, id) }
+}
+
+// Divides one slot of one rack into equal bays, and lists them from the viewer's left.
+fn Sheet.divide(self, edit rng: Rng, rack: Int, slot: Int) -> List<Bay> {
+  contents = List.filled_by(columns, column => @at(Cell { rack, slot, column }))
+  widths = [1, 2, 3, 6].filter(n => contents.chunks(n).all(bay => bay.all(it => it == bay[0])))
+  width = if rng.chance(0.6) { widths[widths.size - 1] } else { pick(edit rng, widths) }
+  bays = List.filled_by(columns / width, n => Bay {
+    place: Patch { rack, bottom: slot, top: slot, left: n * width, right: (n + 1) * width },
+    content: contents[n * width],
+  })
+
+  if @is_front { bays } else { bays.reversed() }
+}
+
+table arrows(air: Air, is_front: Bool) -> [Str; 2] {
+  :backward  | true  => ["^", "↑"]
+  :backward  | false => ["v", "↓"]
+  :forward   | true  => ["v", "↓"]
+  :forward   | false => ["^", "↑"]
+  :rightward | true  => [">", "→"]
+  :rightward | false => ["<", "←"]
+  :leftward  | true  => ["<", "←"]
+  :leftward  | false => [">", "→"]
+  :still     | _     => ["o", "o"]
+}
+
+// What's written in each bay. `step` leads from a line's slot to the next line's.
+fn Sheet.labels(self, edit rng: Rng, step: Int) -> List<Text> {
+  var labels = List<Text>()
+  for bay in @bays {
+    above = Patch { ..bay.place, bottom: bay.place.bottom - step, top: bay.place.top - step }
+    goes_on = above.cells().all(cell => @at(cell) == bay.content)
+    labels.push(match bay.content {
+      :open => ""
+      :blank => "#".repeat(rng.between(1, 4))
+      :device(_) if goes_on and rng.chance(0.6) => `"`
+      :device(id) => if @is_front { "d{id}" } else { "D{id}" }
+    })
+  }
+
+  // Each figure goes in any one of its device's bays.
+  for id, figures in @figures {
+    var words = List<Text>()
+    if figures.depth is some(depth) { words.push("{depth}mm") }
+    if figures.watts is some(watts) { words.push("{watts}W") }
+    if figures.air is some(air) { words.push(pick(edit rng, arrows(air, @is_front))) }
+    rng.shuffle(edit words)
+    own = List.filled_by(@bays.size, at => at).filter(at => @bays[at].content == :device(id))
+    for word in words { labels[pick(edit rng, own)].add(" {word}") }
+  }
+
+  labels
+}
+
+// Joins one text for each rack, in the order in which the viewer sees them.
+fn Sheet.across(self, racks: [Text]) -> Text {
+  "| {(if @is_front { copy racks } else { racks.reversed() }).join(" | ")} |"
+}
+
+fn drawn(edit rng: Rng, plan: Plan, take blank_sheet: Sheet) -> Sheet {
+  var sheet = blank_sheet
+  (first, step) = if rng.chance(0.7) { (plan.top, -1) } else { (plan.bottom, 1) }
+  slots = List.filled_by(plan.top - plan.bottom + 1, n => first + n * step)
+  for slot in slots {
+    for rack in 0..plan.racks { sheet.bays.append(sheet.divide(edit rng, rack, slot)) }
+  }
+
+  heading = "ROW {plan.name} {if sheet.is_front { "FRONT" } else { "REAR" }}"
+  names = List.filled_by(plan.racks, rack => {
+    "R{rack} {sheet.rack_depths[rack].map(depth => "{depth}mm") else ""}"
+  })
+
+  sheet.lines = [heading, sheet.across(names)]
+  labels = sheet.labels(edit rng, step)
+  for slot in slots {
+    var cells = List.filled(plan.racks, List<Text>())
+    for at, bay in sheet.bays {
+      if bay.place.top == slot { cells[bay.place.rack].push(labels[at]) }
+    }
+
+    sheet.lines.push(
+      "{pick(edit rng, ["", "U"])}{slot} {sheet.across(cells.map(it => it.join(" : ")))}"
+    )
+  }
+
+  sheet
+}
+
+pub fn random_plan(edit rng: Rng, name: Str) -> Plan {
+  bottom = pick(edit rng, [1, 1, 0, 8])
+  var plan = Plan {
+    name,
+    racks: rng.between(1, 3),
+    bottom,
+    top: bottom + rng.below(5),
+    front: Sheet { is_front: true },
+    rear: Sheet { is_front: false },
+  }
+
+  for _ in 0..plan.racks {
+    (front, rear) = two_readings(edit rng, [600, 800, 1000])
+    plan.front.rack_depths.push(front)
+    plan.rear.rack_depths.push(rear)
+  }
+
+  plan.furnish(edit rng)
+  plan.front = drawn(edit rng, plan, plan.front)
+  plan.rear = drawn(edit rng, plan, plan.rear)
+  plan
+}
