@@ -5,7 +5,13 @@ import random { Rng }
 // A slot is divided into at most six columns, which are counted from the left of the front.
 pub const columns = 6
 
-pub type Air = backward | forward | rightward | leftward | still
+pub table Air | text: Str       | danger: Int {
+  backward    | "front to rear" | 1
+  forward     | "rear to front" | 3
+  rightward   | "left to right" | 2
+  leftward    | "right to left" | 2
+  still       | "no fan"        | 0
+}
 
 // What one drawing says about a device.
 pub data Figures { depth: Int? = none, watts: Int? = none, air: Air? = none }
@@ -230,4 +236,29 @@ pub fn random_plan(edit rng: Rng, name: Str) -> Plan {
   plan.front = drawn(edit rng, plan, plan.front)
   plan.rear = drawn(edit rng, plan, plan.rear)
   plan
+}
+
+// One or two rows, whose drawings are spread over one or two files in any order.
+pub data Hall {
+  plans: List<Plan>,        // in the order in which each is first drawn
+  files: List<List<Text>>,  // the lines of each
+}
+
+pub fn random_hall(edit rng: Rng) -> Hall {
+  plans = ["A", "Hall 2"].first_items(rng.between(1, 2)).map(name => random_plan(edit rng, name))
+  var sides = plans.flat_map(plan => [(plan, plan.front), (plan, plan.rear)])
+  rng.shuffle(edit sides)
+  second_file_at = rng.between(1, sides.size)
+  var hall = Hall { plans: [], files: [] }
+  for at, (plan, sheet) in sides {
+    if not hall.plans.any(it => it.name == plan.name) { hall.plans.push(plan) }
+    if at == 0 or at == second_file_at { hall.files.push([]) }
+    edit file = hall.files[hall.files.size - 1]
+    for line in sheet.lines {
+      if rng.chance(0.2) { file.push(pick(edit rng, ["", "// 1 | a |", "+---+"])) }
+      file.push(line)
+    }
+  }
+
+  hall
 }

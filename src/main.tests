@@ -1,5 +1,8 @@
 // These tests run the real main on a simulated machine.
+import random
 import server/scenarios { CommandResult, run_command }
+import ./halls { Hall, random_hall }
+import ./model { expected_report }
 
 const front = """
   ROW A FRONT
@@ -154,4 +157,51 @@ test "nothing is reported if any input can't be understood" with scenarios {
     expect run_command("front rear latin") == refused("latin:2: the line isn't UTF-8")
     expect run_command("").exit_code == 2
   })
+}
+
+// Runs the tool on files that are called f0, f1 and so on.
+fn run_on(files: [List<Text>], options: Str = "") -> CommandResult {
+  for at, lines in files { scenarios.write_file("f{at}", lines.join("\n")) }
+  run_command(options + List.filled_by(files.size, at => "f{at}").join(" "))
+}
+
+test "the whole report and the exit code are what a cell-by-cell model gives" (seed: u64)
+    with scenarios {
+  var rng = random.new(seed)
+  hall = random_hall(edit rng)
+  tallest = rng.between(1, 5)
+  expected = expected_report(hall.plans, tallest)
+  with_tool(() => {
+    result = run_on(hall.files, "--tallest-panel {tallest} ")
+    expect result.stdout.lines().map(line => line.words().list().join(" ")) == expected.lines
+    expect (result.exit_code, result.stderr) == (expected.exit_code, "")
+  })
+}
+
+test "the random halls have every kind of finding" {
+  var rng = random.new(1)
+  reports = List.filled_by(100, _ => expected_report(random_hall(edit rng).plans, 4).lines)
+  for words in [
+    "the rack's depth is",
+    "'s depth is",
+    "'s power is",
+    "'s airflow is",
+    "the front's place",
+    "the front's size",
+    "reach the rear",
+    "reach the front",
+    " need ",
+    " needs 1001 mm",
+    "draws from the hot aisle",
+    "into the cold aisle through",
+    "trapped",
+    "hot air behind",
+    "needs a duct",
+    "from inside the rack",
+    "at the sides",
+    "No devices",
+    "middle 1/3",
+  ] {
+    expect reports.any(lines => lines.any(line => line.contains(words)))
+  }
 }
