@@ -1,8 +1,9 @@
 // These tests run the real main on a simulated machine.
 import random
 import server/scenarios { CommandResult, run_command }
-import ./halls { Hall, random_hall }
+import ./halls { Hall, pick, random_hall }
 import ./model { expected_report }
+import ./slips { Place, bad_byte, is_drawn, is_slot_line, places_where, random_slip }
 
 const front = """
   ROW A FRONT
@@ -161,8 +162,15 @@ test "nothing is reported if any input can't be understood" with scenarios {
 
 // Runs the tool on files that are called f0, f1 and so on.
 fn run_on(files: [List<Text>], options: Str = "") -> CommandResult {
-  for at, lines in files { scenarios.write_file("f{at}", lines.join("\n")) }
+  for at, lines in files {
+    scenarios.write_file("f{at}", lines.join("\n").bytes.replace(bad_byte, [0xe9]))
+  }
+
   run_command(options + List.filled_by(files.size, at => "f{at}").join(" "))
+}
+
+fn unaligned(report: Str) -> List<Text> {
+  report.lines().map(line => line.words().list().join(" "))
 }
 
 test "the whole report and the exit code are what a cell-by-cell model gives" (seed: u64)
@@ -173,7 +181,7 @@ test "the whole report and the exit code are what a cell-by-cell model gives" (s
   expected = expected_report(hall.plans, tallest)
   with_tool(() => {
     result = run_on(hall.files, "--tallest-panel {tallest} ")
-    expect result.stdout.lines().map(line => line.words().list().join(" ")) == expected.lines
+    expect unaligned(result.stdout) == expected.lines
     expect (result.exit_code, result.stderr) == (expected.exit_code, "")
   })
 }
@@ -204,4 +212,142 @@ test "the random halls have every kind of finding" {
   ] {
     expect reports.any(lines => lines.any(line => line.contains(words)))
   }
+}
+
+fn expect_refused(hall: Hall, place: Place, message: Str) {
+  result = run_on(hall.files)
+  expect (result.exit_code, result.stdout, result.stderr.lines().size) == (2, "", 1)
+  expect result.stderr.starts_with("racks: {place.text()}: ") and result.stderr.contains(message)
+}
+
+test "a mistake in any line is refused with its file and line, ahead of any later one" (seed: u64)
+    with scenarios {
+  var rng = random.new(seed)
+  var hall = random_hall(edit rng)
+  places = rng.sample(places_where(hall, line => is_drawn(line)), 3)
+  with_tool(() => {
+    for place in places.sorted_by(it => (-it.file, -it.line)) {
+      slip = random_slip(edit rng, hall.files[place.file][place.line])
+      hall.files[place.file][place.line] = slip.line
+      expect_refused(hall, place, slip.message)
+    }
+  })
+}
+
+test "a slot that's drawn twice is refused at its second line" (seed: u64) with scenarios {
+  var rng = random.new(seed)
+  var hall = random_hall(edit rng)
+  place = pick(edit rng, places_where(hall, line => is_slot_line(line)))
+  edit lines = hall.files[place.file]
+  lines.insert(place.line, lines[place.line])
+  with_tool(() => expect_refused(hall, Place { ..place, line: place.line + 1 }, "is out of order"))
+}
+
+// Each has a row's lines with `/` between them, the index of the one that's refused, and the
+// reason.
+const bad_rows = [
+  ("ROW Z REAR/| R 9mm |/1 | |", 0, "row Z is only drawn from the rear"),
+  ("ROW Z REAR/| R |/1 | |/ROW z REAR/| R |/1 | |", 3, "the rear of row z is already drawn"),
+  ("ROW Z REAR/| R | S |/1 | | |/ROW Z FRONT/| R | S |/1 | | |", 0, "in reverse order"),
+  ("ROW Z FRONT/| R |/1 | |/ROW Z REAR/| R |/2 | |", 3, "the rear has slots 2 to 2"),
+  ("ROW Z REAR/| R |/1 | |/ROW Z FRONT/| R |/1 | |", 3, "the depth of rack R"),
+  ("ROW Z FRONT/| R 9mm |/1 | x 0W |/ROW Z REAR/| R |/1 | x |", 2, "the depth of x"),
+  ("ROW Z FRONT/| R 9mm |/1 | |/ROW Z REAR/| R |/1 | x 9mm |", 5, "the power of x"),
+  ("ROW Z REAR/| R 9mm |/1 | x 9mm |/ROW Z FRONT/| R |/1 | x 5W |", 5, "gives x an arrow"),
+  ("ROW Z FRONT/| R 9mm |/1 | x 9mm 0W : : x |/ROW Z REAR/| R |/1 | |", 2, "isn't one rectangle"),
+]
+
+test "a mistake in a row as a whole keeps the good rows before it from being reported" (seed: u64)
+    with scenarios {
+  var rng = random.new(seed)
+  var hall = random_hall(edit rng)
+  (text, line, message) = pick(edit rng, bad_rows)
+  file = hall.files.size - 1
+  place = Place { file, line: hall.files[file].size + line }
+  hall.files[file] += text.split('/').map(it => "{it}")
+  with_tool(() => expect_refused(hall, place, message))
+}
+
+// Expects a refusal that names a line of one of the hall's files.
+fn expect_some_refusal(hall: Hall, result: CommandResult) {
+  expect (result.exit_code, result.stdout, result.stderr.lines().size) == (2, "", 1)
+  lines = Hall {
+    ..hall,
+    files: hall.files.map(it => it.join("\n").split('\n').map(line => "{line}")),
+  }
+
+  expect places_where(lines, _ => true).any(it => result.stderr.starts_with("racks: {it.text()}: "))
+}
+
+test "a file that's cut short is refused, unless all that it lost is a whole row" (seed: u64)
+    with scenarios {
+  var rng = random.new(seed)
+  var hall = random_hall(edit rng)
+  file = rng.below(hall.files.size)
+  text = hall.files[file].join("\n")
+  kept = if rng.chance(0.5) {
+    "{text.first_bytes(rng.below(text.size))}"
+  } else {
+    hall.files[file].first_items(rng.below(hall.files[file].size)).join("\n")
+  }
+
+  lost = text[kept.size..]
+  whole_rows = hall.plans.filter(plan => {
+    not (lost.contains(plan.front.lines[0]) and lost.contains(plan.rear.lines[0]))
+  })
+
+  hall.files[file] = [kept]
+  with_tool(() => {
+    result = run_on(hall.files)
+    if result.exit_code == 2 {
+      expect_some_refusal(hall, result)
+    } else {
+      expect whole_rows.size < hall.plans.size
+      expect unaligned(result.stdout) == expected_report(whole_rows, 4).lines
+    }
+  })
+}
+
+const typos = [
+  "",
+  " ",
+  "|",
+  ":",
+  "\"",
+  "#",
+  "\n",
+  "\r",
+  "7",
+  "-",
+  "v",
+  "d1",
+  "ROW ",
+  "//",
+  "é",
+  bad_byte,
+]
+
+test "after any typing errors, there's a whole report or else a refusal with a place" (seed: u64)
+    with scenarios {
+  var rng = random.new(seed)
+  var hall = random_hall(edit rng)
+  for _ in 0..rng.between(1, 3) {
+    place = pick(edit rng, places_where(hall, line => is_drawn(line)))
+    edit line = hall.files[place.file][place.line]
+    before = line.first_bytes(rng.between(0, line.size))
+    after = line.last_bytes(max(line.size - before.size - rng.below(3), 0))
+    line = "{before}{pick(edit rng, typos)}{after}"
+  }
+
+  with_tool(() => {
+    result = run_on(hall.files)
+    if result.exit_code == 2 {
+      expect_some_refusal(hall, result)
+    } else {
+      expect result.exit_code is 0 | 1 and result.stderr == ""
+      expect result.stdout.contains("\nSUMMARY\n")
+        and result.stdout.contains("\nBlank panels to fit: ")
+      expect result.stdout.lines().count(line => line.starts_with("ROW ")) == hall.plans.size
+    }
+  })
 }
