@@ -77,12 +77,49 @@ pub fn Area.overlaps(self, other: Area) -> Bool { @overlap(other) is not none }
 
 pub fn Area.contains(self, other: Area) -> Bool { @overlap(other) == other }
 
-// The smallest area that contains both.
-pub fn Area.joined(self, other: Area) -> Area {
-  claim result.contains(self) and result.contains(other)
+// The rectangle that two areas make up, if they meet along a whole edge of both.
+pub fn Area.joined(self, other: Area) -> Area? {
+  claim if result is some(both) {
+    every slot: Int, x: Int { both.has(slot, x) == (@has(slot, x) or other.has(slot, x)) }
+  }
 
+  is_stacked = @span == other.span and (@top + 1 == other.bottom or other.top + 1 == @bottom)
+  is_beside = (@bottom, @top) == (other.bottom, other.top)
+    and (@span.right == other.span.left or other.span.right == @span.left)
+  if not (is_stacked or is_beside) { return none }
   span = Span { left: min(@span.left, other.span.left), right: max(@span.right, other.span.right) }
   Area { bottom: min(@bottom, other.bottom), top: max(@top, other.top), span }
+}
+
+pub spec fn covers(areas: [Area], slot: Int, x: Int) -> Bool {
+  any area in areas { area.has(slot, x) }
+}
+
+// The rectangle that the bays make up, if they do. They come a line at a time, each next to the
+// last, as they're read from a drawing.
+pub fn outline(bays: [Area]) -> Area? {
+  // It leaves out no bay, and takes in no gap between them.
+  claim if result is some(area) {
+    every slot: Int, x: Int { area.has(slot, x) == covers(bays, slot, x) }
+  }
+
+  var line = try bays.first()
+  var earlier_lines: Area? = none
+  for at in 1..bays.size {
+    invariant every slot: Int, x: Int {
+      covers(bays[..at], slot, x)
+        == (line.has(slot, x) or (earlier_lines is some(area) and area.has(slot, x)))
+    }
+
+    if bays[at].bottom == line.bottom {
+      line = try line.joined(bays[at])
+    } else {
+      earlier_lines = if earlier_lines is some(area) { try area.joined(line) } else { line }
+      line = bays[at]
+    }
+  }
+
+  if earlier_lines is some(area) { area.joined(line) } else { line }
 }
 
 pub fn Area.describe_slots(self) -> Text {

@@ -26,9 +26,28 @@ test "areas overlap only if they share more than an edge" {
   expect both?.describe() == "U2 (1/6 wide, 1/3 from the left)"
 }
 
-test "two areas are joined into the rectangle around them" {
+test "two areas are joined only if they make a rectangle" {
   low = Area { bottom: 1, top: 1, span: bay_span(0, 2) }
-  joined = low.joined(Area { bottom: 3, top: 4, span: bay_span(1, 2) })
-  expect joined.describe() == "U1-4"
+  joined = low.joined(Area { bottom: 2, top: 4, span: bay_span(0, 2) }) else panic("they do")
+  expect joined.describe() == "U1-4 (left 1/2)"
   expect joined.contains(low) and not low.contains(joined)
+  expect low.joined(Area { bottom: 1, top: 1, span: bay_span(1, 2) })?.describe() == "U1"
+  expect low.joined(Area { bottom: 3, top: 4, span: bay_span(1, 2) }) is none
+}
+
+test "of all the shapes in three slots of three bays, just the rectangles have an outline" {
+  (is_downward, is_from_behind) = (each(false, true), each(false, true))
+  for shape in 1..512 {
+    var bays = List<Area>()
+    for n in 0..9 {
+      slot = if is_downward { 2 - n / 3 } else { n / 3 }
+      span = bay_span(if is_from_behind { 2 - n % 3 } else { n % 3 }, 3)
+      if ((shape >> n) & 1) == 1 { bays.push(Area { bottom: slot, top: slot, span }) }
+    }
+
+    (slots, lefts) = (bays.map(bay => bay.top).sorted(), bays.map(bay => bay.span.left).sorted())
+    height = slots[bays.size - 1] - slots[0] + 1
+    width = (lefts[bays.size - 1] - lefts[0]) / (full_width / 3) + 1
+    expect (outline(bays) is not none) == (bays.size == width * height)
+  }
 }

@@ -1,7 +1,7 @@
 // Matches the two views of a row into one inventory. Where they disagree, it keeps the reading that
 // hides no danger: the deeper device, the shallower rack, the higher power and the worse airflow.
 import ./drawing { Sighting }
-import ./geometry { Area, Number, Side }
+import ./geometry { Area, Number, Side, outline }
 import ./labels { Airflow, Depth }
 import ./views { Views }
 
@@ -26,19 +26,6 @@ pub data Rack { name: Text, depth: Depth, front_blanks: List<Area> }
 
 pub data Row { name: Text, bottom: Number, top: Number, racks: List<Rack>, devices: List<Device> }
 
-// Nothing can hide a device from the side that it's mounted on, so there it has to be a rectangle.
-fn outline(seen: Sighting) -> Area {
-  var area = seen.bays[0]
-  for bay in seen.bays { area = area.joined(bay) }
-  if seen.bays.sum(bay => bay.width()) != area.width() * area.height() {
-    fail seen.source.mistake(
-      "{seen.name} isn't one rectangle: give each device in a row its own name"
-    )
-  }
-
-  area
-}
-
 fn larger(first: Number?, second: Number?) -> Number? {
   if first is some(a) and second is some(b) { max(a, b) } else { first else second }
 }
@@ -56,7 +43,12 @@ fn worse(first: Airflow?, second: Airflow?) -> Airflow? {
 
 // `near` is the device as seen from its rails, and `far` as seen from the other side.
 fn merge(key: Str, rails: Side, near: Sighting, far: Sighting?) -> Device {
-  area = outline(near)
+  // Nothing can hide a device from the side that it's mounted on, so there it has to be a
+  // rectangle.
+  area = outline(near.bays) else fail near.source.mistake(
+    "{near.name} isn't one rectangle: give each device in a row its own name"
+  )
+
   depth = larger(near.facts.depth, far?.facts.depth)
     else fail near.source.mistake("neither drawing gives the depth of {near.name}, such as 750mm")
 
