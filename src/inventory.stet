@@ -1,6 +1,7 @@
 // Matches the two views of a row into one inventory. Where they disagree, it keeps the reading that
 // hides no danger: the deeper device, the shallower rack, the higher power and the worse airflow.
 import ./drawing { Sighting }
+import ./drawn
 import ./geometry { Area, Number, Side, outline }
 import ./labels { Airflow, Depth }
 import ./views { Views }
@@ -41,8 +42,14 @@ fn worse(first: Airflow?, second: Airflow?) -> Airflow? {
   if first is some(a) and second is some(b) and risk(b) > risk(a) { b } else { first else second }
 }
 
-// `near` is the device as seen from its rails, and `far` as seen from the other side.
-fn merge(key: Str, rails: Side, near: Sighting, far: Sighting?) -> Device {
+// `near` is the device as seen from its rails.
+fn merge(views: Views, key: Text, rails: Side, near: Sighting) -> Device {
+  proved require (rails is :front) == drawn.is_in_front(views, key)
+  proved require drawn.placing(views, key) == near
+  claim if succeeds { result.key == key and is_as_drawn(result, views) }
+
+  far = if rails is :front { views.rear.sightings.get(key) } else { none }
+
   // Nothing can hide a device from the side that it's mounted on, so there it has to be a
   // rectangle.
   area = outline(near.bays) else fail near.source.mistake(
@@ -74,37 +81,48 @@ fn merge(key: Str, rails: Side, near: Sighting, far: Sighting?) -> Device {
   }
 }
 
-spec fn drawn_watts(drawn: Map<Text, Sighting>, key: Text) -> Int {
-  drawn.get(key)?.facts.watts else 0
+// Whether all that the inventory says of a device is what the drawings say.
+pub spec fn is_as_drawn(device: Device, views: Views) -> Bool {
+  key = device.key
+  drawn.is_called(views, key, device.name)
+    and drawn.is_in_rack(views, key, device.rack)
+    and (device.rails is :front) == drawn.is_in_front(views, key)
+    and device.is_seen_twice == (drawn.is_in_front(views, key) and drawn.is_in_rear(views, key))
+    and device.depth == drawn.depth(views, key)
+    and device.watts == drawn.watts(views, key)
+    and is_airflow_as_drawn(device, views)
+    and every slot: Int, x: Int { device.area.has(slot, x) == drawn.is_at(views, key, slot, x) }
 }
 
-spec fn is_drawn_reversed(drawn: Map<Text, Sighting>, key: Text) -> Bool {
-  drawn.get(key)?.facts.airflow is some(:rear_to_front)
+// No arrow is made up, and a dangerous one is never overruled by the other drawing.
+spec fn is_airflow_as_drawn(device: Device, views: Views) -> Bool {
+  key = device.key
+  is_sideways =
+    drawn.has_arrow(views, key, :left_to_right) or drawn.has_arrow(views, key, :right_to_left)
+  if drawn.has_arrow(views, key, :rear_to_front) {
+    device.airflow is :rear_to_front
+  } else if is_sideways {
+    device.airflow is :left_to_right | :right_to_left
+      and drawn.has_arrow(views, key, device.airflow)
+  } else if drawn.has_arrow(views, key, :front_to_rear) {
+    device.airflow is :front_to_rear
+  } else {
+    device.airflow is :no_fan
+  }
 }
 
-fn match_devices(front: Map<Text, Sighting>, rear: Map<Text, Sighting>) -> List<Device> {
-  // A name that's in either drawing, or in both, is exactly one device, and there are no others.
-  claim if succeeds {
-    every key: Text {
-      result.count(device => device.key == key) == Int(front.has(key) or rear.has(key))
-    }
+// A name that's in either drawing, or in both, is exactly one device, and there are no others.
+spec fn are_the_drawn_devices(devices: [Device], views: Views) -> Bool {
+  (every device in devices { is_as_drawn(device, views) }) and every key: Text {
+    devices.count(device => device.key == key) == Int(drawn.is_drawn(views, key))
   }
+}
 
-  // Its power is the higher of its two figures, and never their sum.
-  claim if succeeds {
-    every device in result {
-      device.watts == max(drawn_watts(front, device.key), drawn_watts(rear, device.key))
-    }
-  }
+fn match_devices(views: Views) -> List<Device> {
+  claim if succeeds { are_the_drawn_devices(result, views) }
 
-  // One drawing's arrow toward the cold aisle is never overruled by the other's.
-  claim if succeeds {
-    every device in result {
-      (device.airflow is :rear_to_front)
-        == (is_drawn_reversed(front, device.key) or is_drawn_reversed(rear, device.key))
-    }
-  }
-
+  front = views.front.sightings
+  rear = views.rear.sightings
   var devices = List<Device>()
   for key, seen in front {
     invariant every any_key: Text {
@@ -112,7 +130,7 @@ fn match_devices(front: Map<Text, Sighting>, rear: Map<Text, Sighting>) -> List<
         == Int(front.has(any_key) and not _rest.has(any_key))
     }
 
-    devices.push(merge(key, :front, seen, rear.get(key)))
+    devices.push(merge(views, key, :front, seen))
   }
 
   for key, seen in rear {
@@ -121,13 +139,22 @@ fn match_devices(front: Map<Text, Sighting>, rear: Map<Text, Sighting>) -> List<
         == Int(front.has(any_key) or (rear.has(any_key) and not _rest.has(any_key)))
     }
 
-    if not front.has(key) { devices.push(merge(key, :rear, seen, none)) }
+    if not front.has(key) { devices.push(merge(views, key, :rear, seen)) }
   }
 
   devices
 }
 
+pub spec fn is_rack_as_drawn(rack: Rack, views: Views, index: Int) -> Bool {
+  views.front.racks.get(index) is some(seen)
+    and rack.name == seen.name
+    and rack.front_blanks == seen.blanks
+    and rack.depth == drawn.rack_depth(views, index)
+}
+
 fn match_rack(views: Views, index: Size) -> Rack {
+  claim if succeeds { is_rack_as_drawn(result, views, index) }
+
   front = views.front.racks[index]
   rear = views.rear.racks[index]
   depth = front.depth
@@ -139,14 +166,23 @@ fn match_rack(views: Views, index: Size) -> Rack {
   Rack { name: front.name, depth: min(depth, rear.depth else depth), front_blanks: front.blanks }
 }
 
+pub spec fn is_inventory_of(row: Row, views: Views) -> Bool {
+  (row.name, row.bottom, row.top) == (views.front.row, views.front.bottom, views.front.top)
+    and row.racks.size == views.front.racks.size
+    and (every index, rack in row.racks { is_rack_as_drawn(rack, views, index) })
+    and are_the_drawn_devices(row.devices, views)
+}
+
 pub fn match_views(views: Views) -> Row {
+  claim if succeeds { is_inventory_of(result, views) }
+
   front = views.front
   Row {
     name: front.row,
     bottom: front.bottom,
     top: front.top,
     racks: List.filled_by(front.racks.size, index => match_rack(views, index)),
-    devices: match_devices(front.sightings, views.rear.sightings),
+    devices: match_devices(views),
   }
 }
 

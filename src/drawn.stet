@@ -1,0 +1,64 @@
+// What a row's two drawings say, in the terms that claims use. None of this is ever built. It's
+// kept apart from the inventory, so that the claims are about what was drawn, and not about what
+// the program made of it. A device goes by its key, and a rack by its index.
+import ./drawing { Drawing, Sighting }
+import ./geometry { covers }
+import ./labels { Airflow }
+import ./views { Views }
+
+pub spec fn is_in_front(views: Views, key: Text) -> Bool { views.front.sightings.has(key) }
+
+pub spec fn is_in_rear(views: Views, key: Text) -> Bool { views.rear.sightings.has(key) }
+
+pub spec fn is_drawn(views: Views, key: Text) -> Bool {
+  is_in_front(views, key) or is_in_rear(views, key)
+}
+
+// A device is where the front drawing has it, or else where the rear drawing does.
+pub spec fn placing(views: Views, key: Text) -> Sighting? {
+  views.front.sightings.get(key) else views.rear.sightings.get(key)
+}
+
+pub spec fn is_called(views: Views, key: Text, name: Text) -> Bool {
+  placing(views, key) is some(seen) and seen.name == name
+}
+
+pub spec fn is_in_rack(views: Views, key: Text, rack: Int) -> Bool {
+  placing(views, key) is some(seen) and seen.rack == rack
+}
+
+pub spec fn is_at(views: Views, key: Text, slot: Int, x: Int) -> Bool {
+  placing(views, key) is some(seen) and covers(seen.bays, slot, x)
+}
+
+// The greater of a device's two depths.
+pub spec fn depth(views: Views, key: Text) -> Int {
+  max(
+    views.front.sightings.get(key)?.facts.depth else 0,
+    views.rear.sightings.get(key)?.facts.depth else 0,
+  )
+}
+
+// The higher of a device's two powers, and never their sum.
+pub spec fn watts(views: Views, key: Text) -> Int {
+  max(
+    views.front.sightings.get(key)?.facts.watts else 0,
+    views.rear.sightings.get(key)?.facts.watts else 0,
+  )
+}
+
+// Whether either drawing gives a device this airflow.
+pub spec fn has_arrow(views: Views, key: Text, airflow: Airflow) -> Bool {
+  views.front.sightings.get(key)?.facts.airflow == airflow
+    or views.rear.sightings.get(key)?.facts.airflow == airflow
+}
+
+spec fn depth_in(drawing: Drawing, rack: Int) -> Int? {
+  Int(try (try drawing.racks.get(rack)).depth)
+}
+
+// The lesser of a rack's two depths.
+pub spec fn rack_depth(views: Views, rack: Int) -> Int {
+  (front, rear) = (depth_in(views.front, rack), depth_in(views.rear, rack))
+  if front is some(a) and rear is some(b) { min(a, b) } else { front else rear else 0 }
+}
