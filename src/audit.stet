@@ -1,6 +1,6 @@
 // Everything that's found out about one row.
 import ./air { AirProblem, find_air_problems }
-import ./collisions { find_collisions }
+import ./collisions { Collision, find_collisions }
 import ./disagreements { find_disagreements }
 import ./geometry { Area }
 import ./heat
@@ -13,7 +13,7 @@ pub data RackAudit {
   devices: List<Device>,
   watts: Int,
   disagreements: List<Text>,
-  collisions: List<Text>,
+  collisions: List<Collision>,
   panels: List<Area>,
   air_problems: List<AirProblem>,
 }

@@ -116,11 +116,12 @@ fn check(units: [Unit], tallest: Slot) {
 
   for i, unit in units {
     rack = found.racks[unit.rack]
+    collisions = rack.collisions.map(it => it.describe(rack.rack, rack.devices))
     for j in 0..i {
       collides = cells.any(
         cell => [0, 1, 2, 3].any(step => unit.fills(cell, step) and units[j].fills(cell, step))
       )
-      expect rack.collisions.count(line => line.contains(" d{i} ") and line.contains(" d{j} "))
+      expect collisions.count(line => line.contains(" d{i} ") and line.contains(" d{j} "))
         == Int(collides)
     }
 

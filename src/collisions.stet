@@ -2,6 +2,9 @@
 import ./inventory { Device, Rack }
 import ./labels { Depth }
 
+// Each number is an index into the rack's devices.
+pub type Collision = between(Size, Size) | too_deep(Size)
+
 // How far behind the front rails a device begins, in millimeters.
 spec fn front_edge(device: Device, rack_depth: Int) -> Int {
   if device.rails is :front { 0 } else { rack_depth - device.depth }
@@ -34,49 +37,53 @@ fn collide(a: Device, b: Device, rack_depth: Depth) -> Bool {
   is_too_deep
 }
 
-// The indexes of the devices in one rack that collide.
-fn colliding_pairs(devices: [Device], rack_depth: Depth) -> List<(Size, Size)> {
-  // A pair is listed if and only if the two would have to be in the same place.
+pub fn find_collisions(rack: Rack, devices: [Device]) -> List<Collision> {
+  // A pair is listed once if the two would have to be in the same place, and otherwise not at all.
   claim every i: Size, j: Size {
-    result.has((i, j))
-      == (i < j < devices.size and share_a_point(devices[i], devices[j], rack_depth))
+    result.count_of(:between(i, j))
+      == Int(i < j < devices.size and share_a_point(devices[i], devices[j], rack.depth))
   }
 
-  var pairs = List<(Size, Size)>()
+  // So is a device that's deeper than the rack.
+  claim every i: Size {
+    result.count_of(:too_deep(i)) == Int(i < devices.size and devices[i].depth > rack.depth)
+  }
+
+  var found = List<Collision>()
   for second in 0..devices.size {
     for first in 0..second {
       invariant every i: Size, j: Size {
-        pairs.has((i, j))
-          == ((i < j < second or (j == second and i < first))
-            and share_a_point(devices[i], devices[j], rack_depth))
+        found.count_of(:between(i, j)) == Int(
+          (i < j < second or (j == second and i < first))
+            and share_a_point(devices[i], devices[j], rack.depth)
+        )
       }
 
-      if collide(devices[first], devices[second], rack_depth) { pairs.push((first, second)) }
+      if collide(devices[first], devices[second], rack.depth) {
+        found.push(:between(first, second))
+      }
     }
   }
 
-  pairs
-}
-
-pub fn find_collisions(rack: Rack, devices: [Device]) -> List<Text> {
-  var found = List<Text>()
-  for (first, second) in colliding_pairs(devices, rack.depth) {
-    (a, b) = (devices[first], devices[second])
-    area = a.area.overlap(b.area) else panic("devices that collide overlap")
-    found.push(
-      "{rack.name} {area.describe()}: {a.name} ({a.depth} mm) and {b.name} ({b.depth} mm) "
-        + "need {a.depth + b.depth} mm, but the rack has {rack.depth} mm"
-    )
-  }
-
-  for device in devices {
-    if device.depth > rack.depth {
-      found.push(
-        "{rack.name} {device.area.describe()}: {device.name} needs {device.depth} mm, "
-          + "but the rack has {rack.depth} mm"
-      )
-    }
+  for index, device in devices {
+    if device.depth > rack.depth { found.push(:too_deep(index)) }
   }
 
   found
+}
+
+pub fn Collision.describe(self, rack: Rack, devices: [Device]) -> Text {
+  match self {
+    :between(first, second) => {
+      (a, b) = (devices[first], devices[second])
+      area = a.area.overlap(b.area) else panic("devices that collide overlap")
+      "{rack.name} {area.describe()}: {a.name} ({a.depth} mm) and {b.name} ({b.depth} mm) "
+        + "need {a.depth + b.depth} mm, but the rack has {rack.depth} mm"
+    }
+    :too_deep(index) => {
+      device = devices[index]
+      "{rack.name} {device.area.describe()}: {device.name} needs {device.depth} mm, "
+        + "but the rack has {rack.depth} mm"
+    }
+  }
 }

@@ -3,7 +3,8 @@ import ./sketches { sketch }
 
 fn collisions(front: Str, rear: Str) -> List<Text> {
   row = match_views(sketch("R 1000mm / {front}", "R / {rear}"))
-  find_collisions(row.racks[0], row.devices_in(0))
+  (rack, devices) = (row.racks[0], row.devices_in(0))
+  find_collisions(rack, devices).map(collision => collision.describe(rack, devices))
 }
 
 test "two devices share a slot if their depths allow it, to the millimeter" {

@@ -45,6 +45,10 @@ fn heat_lines(audit: Audit) -> List<Text> {
   columns(racks + [heat_cells("Total", audit.watts)], [:left, :right, :right])
 }
 
+fn collision_lines(audit: Audit) -> List<Text> {
+  audit.racks.flat_map(it => it.collisions.map(found => found.describe(it.rack, it.devices)))
+}
+
 fn air_lines(audit: Audit) -> List<Text> {
   audit.racks.flat_map(it => it.air_problems.map(problem => problem.describe(it.rack)))
 }
@@ -84,7 +88,7 @@ fn row_report(audit: Audit) -> Text {
     + section("Inventory", inventory_lines(audit))
     + section("Heat", heat_lines(audit))
     + section("Disagreements between the drawings", audit.racks.flat_map(it => it.disagreements))
-    + section("Collisions", audit.racks.flat_map(it => it.collisions))
+    + section("Collisions", collision_lines(audit))
     + section("Airflow problems", air_lines(audit))
     + section("Blank panels to fit, as seen from the front", panel_lines(audit))
 }
