@@ -47,6 +47,13 @@ pub spec fn watts(views: Views, key: Text) -> Int {
   )
 }
 
+// The heat of a row has every name in the front drawing, and the rear's other names.
+pub spec fn total_watts(views: Views) -> Int {
+  views.front.sightings.keys().sum(key => watts(views, key))
+    + views.rear.sightings.keys()
+      .sum(key => if is_in_front(views, key) { 0 } else { watts(views, key) })
+}
+
 // Whether either drawing gives a device this airflow.
 pub spec fn has_arrow(views: Views, key: Text, airflow: Airflow) -> Bool {
   views.front.sightings.get(key)?.facts.airflow == airflow

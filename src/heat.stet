@@ -7,6 +7,8 @@ pub fn watts_by_rack(row: Row) -> List<Int> {
     watts == row.devices.sum(device => if device.rack == rack { Int(device.watts) } else { 0 })
   }
 
+  claim every device in row.devices { device.rack < row.racks.size }
+
   // Between them, the racks have every device's heat once.
   claim result.sum() == row.devices.sum(device => Int(device.watts))
 

@@ -120,6 +120,9 @@ spec fn are_the_drawn_devices(devices: [Device], views: Views) -> Bool {
 
 fn match_devices(views: Views) -> List<Device> {
   claim if succeeds { are_the_drawn_devices(result, views) }
+  claim if succeeds {
+    result.sum(device => Int(device.watts)) == drawn.total_watts(views)
+  }
 
   front = views.front.sightings
   rear = views.rear.sightings
@@ -175,6 +178,9 @@ pub spec fn is_inventory_of(row: Row, views: Views) -> Bool {
 
 pub fn match_views(views: Views) -> Row {
   claim if succeeds { is_inventory_of(result, views) }
+  claim if succeeds {
+    result.devices.sum(device => Int(device.watts)) == drawn.total_watts(views)
+  }
 
   front = views.front
   Row {
@@ -188,6 +194,12 @@ pub fn match_views(views: Views) -> Row {
 
 // A rack's devices from the top down, and then from left to right.
 pub fn Row.devices_in(self, rack: Size) -> List<Device> {
+  claim is_permutation(result, @devices.filter(device => device.rack == rack))
+
+  // So they have the heat of those devices.
+  claim result.sum(device => Int(device.watts))
+    == @devices.sum(device => if device.rack == rack { Int(device.watts) } else { 0 })
+
   @devices
     .filter(device => device.rack == rack)
     .sorted_by(device => (-device.area.top, device.area.span.left))
