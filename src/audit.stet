@@ -3,12 +3,12 @@ import ./air { AirProblem, find_air_problems }
 import ./collisions { Collision, find_collisions }
 import ./disagreements { find_disagreements }
 import ./drawn
-import ./geometry { Area }
+import ./geometry { Area, covers }
 import ./heat
 import ./inventory {
   Device, Rack, Row, is_as_drawn, is_inventory_of, is_rack_as_drawn, match_views,
 }
-import ./panels { Height, close_front }
+import ./panels { Height, close_front, equipment_is_as_drawn }
 import ./views { Views }
 
 pub data RackAudit {
@@ -42,8 +42,47 @@ spec fn has_its_heat(found: RackAudit, views: Views) -> Bool {
   found.watts == found.devices.sum(device => drawn.watts(views, device.key))
 }
 
+// Every pair that doesn't fit is listed once, and no pair that does. So is a device that's too
+// deep.
+spec fn has_its_collisions(found: RackAudit, views: Views, rack: Int) -> Bool {
+  devices = found.devices
+  pairs = every i: Size, j: Size {
+    found.collisions.count_of(:between(i, j)) == Int(
+      i < j < devices.size and drawn.share_a_point(views, devices[i].key, devices[j].key, rack)
+    )
+  }
+
+  pairs and every i: Size {
+    found.collisions.count_of(:too_deep(i)) == Int(
+      i < devices.size and drawn.depth(views, devices[i].key) > drawn.rack_depth(views, rack)
+    )
+  }
+}
+
+// Each open point of the front is behind exactly one panel, and no other point is behind any.
+spec fn has_its_panels(found: RackAudit, views: Views, rack: Int) -> Bool {
+  every slot: Int, x: Int {
+    found.panels.count(panel => panel.has(slot, x)) == Int(drawn.is_open(views, rack, slot, x))
+  }
+}
+
+// Whatever its depth, no device that the front drawing shows is behind a panel.
+spec fn hides_no_device(found: RackAudit, views: Views, rack: Int) -> Bool {
+  every key: Text, slot: Int, x: Int {
+    if views.front.sightings.get(key) is some(seen)
+        and seen.rack == rack
+        and covers(seen.bays, slot, x) {
+      found.panels.count(panel => panel.has(slot, x)) == 0
+    }
+  }
+}
+
 spec fn is_right(found: RackAudit, views: Views, rack: Int) -> Bool {
-  has_its_devices(found, views, rack) and has_its_heat(found, views)
+  has_its_devices(found, views, rack)
+    and has_its_heat(found, views)
+    and has_its_collisions(found, views, rack)
+    and has_its_panels(found, views, rack)
+    and hides_no_device(found, views, rack)
 }
 
 fn audit_rack(views: Views, row: Row, index: Size, watts: Int, tallest_panel: Height) -> RackAudit {
@@ -52,11 +91,16 @@ fn audit_rack(views: Views, row: Row, index: Size, watts: Int, tallest_panel: He
     == row.devices.sum(device => if device.rack == index { Int(device.watts) } else { 0 })
   claim has_its_devices(result, views, index)
   claim has_its_heat(result, views)
+  claim has_its_collisions(result, views, index)
+  claim has_its_panels(result, views, index)
+  claim hides_no_device(result, views, index)
+  claim result.panels.all(panel => panel.height() <= tallest_panel)
   claim result.watts == watts
 
   rack = row.racks[index]
   devices = row.devices_in(index)
   proof sum_same(devices, it => Int(it.watts), it => drawn.watts(views, it.key))
+  proof equipment_is_as_drawn(row, views, index)
   panels = close_front(row, index, tallest_panel)
   RackAudit {
     rack,
@@ -84,6 +128,10 @@ pub fn audit(views: Views, tallest_panel: Height) -> Audit {
 
   claim if succeeds { result.watts == drawn.total_watts(views) }
   claim if succeeds { result.watts == result.racks.sum(found => found.watts) }
+
+  claim if succeeds {
+    every found in result.racks { found.panels.all(panel => panel.height() <= tallest_panel) }
+  }
 
   row = match_views(views)
   watts = heat.watts_by_rack(row)

@@ -2,7 +2,7 @@
 // kept apart from the inventory, so that the claims are about what was drawn, and not about what
 // the program made of it. A device goes by its key, and a rack by its index.
 import ./drawing { Drawing, Sighting }
-import ./geometry { covers }
+import ./geometry { covers, full_width }
 import ./labels { Airflow }
 import ./views { Views }
 
@@ -68,4 +68,30 @@ spec fn depth_in(drawing: Drawing, rack: Int) -> Int? {
 pub spec fn rack_depth(views: Views, rack: Int) -> Int {
   (front, rear) = (depth_in(views.front, rack), depth_in(views.rear, rack))
   if front is some(a) and rear is some(b) { min(a, b) } else { front else rear else 0 }
+}
+
+// Whether a device fills a point that's `z` millimeters behind the front rails of a rack.
+pub spec fn fills(views: Views, key: Text, rack: Int, slot: Int, x: Int, z: Int) -> Bool {
+  start = if is_in_front(views, key) { 0 } else { rack_depth(views, rack) - depth(views, key) }
+  is_in_rack(views, key, rack) and is_at(views, key, slot, x) and 0 <= z - start < depth(views, key)
+}
+
+pub spec fn share_a_point(views: Views, a: Text, b: Text, rack: Int) -> Bool {
+  any slot: Int, x: Int, z: Int {
+    fills(views, a, rack, slot, x, z) and fills(views, b, rack, slot, x, z)
+  }
+}
+
+// Whether equipment comes as far as this point of a rack's front, from either rails.
+pub spec fn has_equipment(views: Views, rack: Int, slot: Int, x: Int) -> Bool {
+  any key: Text { fills(views, key, rack, slot, x, 0) }
+}
+
+// Whether a point of a rack's front has neither equipment nor a fitted blank.
+pub spec fn is_open(views: Views, rack: Int, slot: Int, x: Int) -> Bool {
+  views.front.bottom <= slot <= views.front.top
+    and 0 <= x < full_width
+    and views.front.racks.get(rack) is some(seen)
+    and not covers(seen.blanks, slot, x)
+    and not has_equipment(views, rack, slot, x)
 }

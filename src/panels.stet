@@ -1,6 +1,8 @@
 // Chooses the blank panels that close the front of a rack.
+import ./drawn
 import ./geometry { Area, Number, Span, full_width, whole_span }
-import ./inventory { Device, Row }
+import ./inventory { Device, Row, is_inventory_of }
+import ./views { Views }
 
 // A panel's height in slots.
 pub type Height = Int where it >= 1
@@ -107,6 +109,37 @@ spec fn has_equipment(row: Row, rack: Size, slot: Int, x: Int) -> Bool {
   }
 }
 
+pub proof fn equipment_is_as_drawn(row: Row, views: Views, rack: Size) {
+  require is_inventory_of(row, views), rack < row.racks.size
+  claim every slot: Int, x: Int {
+    has_equipment(row, rack, slot, x) == drawn.has_equipment(views, rack, slot, x)
+  }
+
+  // Whatever its depth, a device in the front drawing is in the way.
+  claim every key: Text, slot: Int, x: Int {
+    if drawn.is_in_front(views, key)
+        and drawn.is_in_rack(views, key, rack)
+        and drawn.is_at(views, key, slot, x) {
+      has_equipment(row, rack, slot, x)
+    }
+  }
+
+  prove every key: Text {
+    if drawn.is_drawn(views, key) {
+      any device in row.devices { device.key == key }
+    }
+  }
+
+  prove every device in row.devices {
+    every slot: Int, x: Int {
+      drawn.fills(views, device.key, rack, slot, x, 0)
+        == (device.rack == rack
+          and device.area.has(slot, x)
+          and (device.rails is :front or device.depth >= row.racks[rack].depth))
+    }
+  }
+}
+
 // The panels that one rack still needs.
 pub fn close_front(row: Row, rack: Size, tallest: Height) -> List<Area> {
   require rack < row.racks.size
@@ -124,6 +157,8 @@ pub fn close_front(row: Row, rack: Size, tallest: Height) -> List<Area> {
         and not has_equipment(row, rack, slot, x)
     )
   }
+
+  claim result.all(panel => panel.height() <= tallest)
 
   equipment = row.devices
     .filter(device => device.rack == rack and device.reaches(:front, row.racks[rack]))
