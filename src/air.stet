@@ -63,6 +63,14 @@ fn warms_air_behind(device: Device) -> Bool {
   device.rails is :front and device.watts > 0 and device.airflow is :front_to_rear | :no_fan
 }
 
+spec fn has_wrong_fan(device: Device, rack: Rack) -> Bool {
+  match device.airflow {
+    :no_fan => false
+    :front_to_rear => device.rails is :rear and device.depth < rack.depth
+    :rear_to_front | :left_to_right | :right_to_left => true
+  }
+}
+
 spec fn is_exposed(device: Device, rack: Rack, gaps: [Area]) -> Bool {
   device.rails is :front
     or device.depth >= rack.depth
@@ -74,6 +82,10 @@ pub fn find_air_problems(rack: Rack, devices: [Device], gaps: [Area]) -> List<Ai
   claim every device in devices {
     if device.airflow is :rear_to_front { result.any(problem => problem.device == device) }
   }
+
+  // So is any other fan that doesn't draw straight from there, each once, and nothing else.
+  claim result.map(problem => problem.device)
+    == devices.filter(device => has_wrong_fan(device, rack))
 
   // A device is said to heat the cold aisle just when it blows forward with nothing in the way.
   claim every problem in result {

@@ -77,12 +77,43 @@ spec fn hides_no_device(found: RackAudit, views: Views, rack: Int) -> Bool {
   }
 }
 
+// Each device with a wrong fan is listed once, and no other is.
+spec fn has_its_air_problems(found: RackAudit, views: Views, rack: Int) -> Bool {
+  found.air_problems.map(problem => problem.device)
+    == found.devices.filter(device => drawn.has_wrong_fan(views, device.key, rack))
+}
+
+spec fn has_its_hot_air(found: RackAudit, views: Views, rack: Int) -> Bool {
+  every problem in found.air_problems {
+    problem.fault.reaches_cold_aisle() == drawn.heats_cold_aisle(views, problem.device.key, rack)
+  }
+}
+
 spec fn is_right(found: RackAudit, views: Views, rack: Int) -> Bool {
   has_its_devices(found, views, rack)
     and has_its_heat(found, views)
     and has_its_collisions(found, views, rack)
     and has_its_panels(found, views, rack)
     and hides_no_device(found, views, rack)
+    and has_its_air_problems(found, views, rack)
+    and has_its_hot_air(found, views, rack)
+}
+
+// The panels that are still to be fitted stand for the openings.
+proof fn panels_are_openings(panels: [Area], device: Device, views: Views, rack: Int) {
+  require is_as_drawn(device, views)
+  require every slot: Int, x: Int {
+    panels.count(panel => panel.has(slot, x)) == Int(drawn.is_open(views, rack, slot, x))
+  }
+
+  claim (any panel in panels { panel.overlaps(device.area) })
+    == drawn.is_behind_opening(views, device.key, rack)
+
+  if panels.first_where(panel => panel.overlaps(device.area)) is some(panel) {
+    (slot, x) = (max(panel.bottom, device.area.bottom), max(panel.span.left, device.area.span.left))
+    prove panel.has(slot, x) and device.area.has(slot, x)
+    prove drawn.is_at(views, device.key, slot, x) and drawn.is_open(views, rack, slot, x)
+  }
 }
 
 fn audit_rack(views: Views, row: Row, index: Size, watts: Int, tallest_panel: Height) -> RackAudit {
@@ -94,6 +125,8 @@ fn audit_rack(views: Views, row: Row, index: Size, watts: Int, tallest_panel: He
   claim has_its_collisions(result, views, index)
   claim has_its_panels(result, views, index)
   claim hides_no_device(result, views, index)
+  claim has_its_air_problems(result, views, index)
+  claim has_its_hot_air(result, views, index)
   claim result.panels.all(panel => panel.height() <= tallest_panel)
   claim result.watts == watts
 
@@ -102,6 +135,13 @@ fn audit_rack(views: Views, row: Row, index: Size, watts: Int, tallest_panel: He
   proof sum_same(devices, it => Int(it.watts), it => drawn.watts(views, it.key))
   proof equipment_is_as_drawn(row, views, index)
   panels = close_front(row, index, tallest_panel)
+  prove every device in devices {
+    (any panel in panels { panel.overlaps(device.area) })
+      == drawn.is_behind_opening(views, device.key, index)
+  } by {
+    panels_are_openings(panels, device, views, index)
+  }
+
   RackAudit {
     rack,
     devices,

@@ -95,3 +95,25 @@ pub spec fn is_open(views: Views, rack: Int, slot: Int, x: Int) -> Bool {
     and not covers(seen.blanks, slot, x)
     and not has_equipment(views, rack, slot, x)
 }
+
+spec fn reaches_front(views: Views, key: Text, rack: Int) -> Bool {
+  is_in_front(views, key) or depth(views, key) >= rack_depth(views, rack)
+}
+
+// Whether either drawing gives a device a fan that doesn't draw straight from the cold aisle.
+pub spec fn has_wrong_fan(views: Views, key: Text, rack: Int) -> Bool {
+  has_arrow(views, key, :rear_to_front)
+    or has_arrow(views, key, :left_to_right)
+    or has_arrow(views, key, :right_to_left)
+    or (has_arrow(views, key, :front_to_rear) and not reaches_front(views, key, rack))
+}
+
+pub spec fn is_behind_opening(views: Views, key: Text, rack: Int) -> Bool {
+  any slot: Int, x: Int { is_at(views, key, slot, x) and is_open(views, rack, slot, x) }
+}
+
+// Whether a device blows toward the cold aisle, with nothing in the way of at least some of it.
+pub spec fn heats_cold_aisle(views: Views, key: Text, rack: Int) -> Bool {
+  has_arrow(views, key, :rear_to_front)
+    and (reaches_front(views, key, rack) or is_behind_opening(views, key, rack))
+}
