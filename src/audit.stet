@@ -27,7 +27,16 @@ fn RackAudit.needs_work(self) -> Bool {
   @disagreements.size + @collisions.size + @air_problems.size + @panels.size > 0
 }
 
-pub fn Audit.needs_work(self) -> Bool { @racks.any(rack => rack.needs_work()) }
+pub fn Audit.needs_work(self) -> Bool {
+  claim result == not every it in @racks {
+    it.disagreements.is_empty()
+      and it.collisions.is_empty()
+      and it.air_problems.is_empty()
+      and it.panels.is_empty()
+  }
+
+  @racks.any(rack => rack.needs_work())
+}
 
 // The rack has each device that's drawn in it exactly once, just as it's drawn, and no others.
 spec fn has_its_devices(found: RackAudit, views: Views, rack: Int) -> Bool {

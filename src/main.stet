@@ -22,6 +22,31 @@ data Options {
 Options is cli.Cli { files as "FILE" }
 
 fn audit_files(options: Options) -> List<Audit> {
+  // No mistake is passed over, and no file is skipped.
+  claim if succeeds {
+    read_drawings never failed and audit never failed and io.Reader.read_all never failed
+  }
+
+  claim if succeeds { read_drawings.calls.size == options.files.size }
+
+  // Every drawing that was read is passed on.
+  claim before pair_up(all) {
+    every read_drawings(_, _) returned in_file {
+      every drawing in in_file {
+        any it in all { identical(it, drawing) }
+      }
+    }
+  }
+
+  // Each row is audited once.
+  claim if succeeds {
+    any pair_up(_) returned rows {
+      result.size == rows.size and every at, views in rows {
+        audit(views, options.tallest_panel) returns found and found == result[at]
+      }
+    }
+  }
+
   var drawings = List<Drawing>()
   for file in options.files {
     contents = io.reader_or_stdin(file.path()).read_all()
@@ -35,8 +60,17 @@ fn complain(exit_code: u8, message: Str) -> u8 {
   io.report(exit_code, "racks: {system.unquoted_line(message)}")
 }
 
-fn main() -> u8 {
-  options = cli.read<Options>("racks") catch e { return cli.report(e) }
+fn run(options: Options) -> u8 {
+  // Nothing is reported until all of the input has been understood.
+  claim before io.with_stdout(_) { audit_files returned _ }
+  claim never uses Stdout except [io.with_stdout]
+  claim if audit_files failed _ { result == 2 }
+  claim every audit_files(_) returned audits {
+    result == 3
+      or (result == Int(audits.any(row => row.needs_work()))
+        and io.printed() == report(audits).bytes)
+  }
+
   audits = audit_files(options) catch e {
     return match e {
       Mistake(mistake) => complain(2, mistake.describe())
@@ -49,4 +83,9 @@ fn main() -> u8 {
   }
 
   if audits.any(row => row.needs_work()) { 1 } else { 0 }
+}
+
+fn main() -> u8 {
+  options = cli.read<Options>("racks") catch e { return cli.report(e) }
+  run(options)
 }

@@ -4,12 +4,24 @@ import ./drawing { Drawing }
 
 // Two drawings of the same racks and slots. An index means the same rack in both.
 pub type Views { pub readonly front: Drawing, pub readonly rear: Drawing }
+  claim @front.side is :front and @rear.side is :rear
+  claim unicode.name_key(@front.row) == unicode.name_key(@rear.row)
+  claim @front.bottom == @rear.bottom and @front.top == @rear.top
+  claim @front.racks.map(rack => unicode.name_key(rack.name))
+    == @rear.racks.map(rack => unicode.name_key(rack.name))
+
+spec fn Views.has(self, drawing: Drawing) -> Bool {
+  identical(@front, drawing) or identical(@rear, drawing)
+}
 
 fn rack_keys(drawing: Drawing) -> List<Text> {
   drawing.racks.map(rack => unicode.name_key(rack.name))
 }
 
 pub fn Views.new(take front: Drawing, take rear: Drawing) -> Views {
+  proved require front.side is :front and rear.side is :rear
+  proved require unicode.name_key(front.row) == unicode.name_key(rear.row)
+
   // Racks could be matched by name in any order. But if the order is wrong, there's no telling
   // whether the bays and arrows were mirrored.
   if rack_keys(front) != rack_keys(rear) {
@@ -26,10 +38,47 @@ pub fn Views.new(take front: Drawing, take rear: Drawing) -> Views {
   Views { front, rear }
 }
 
+// The drawings of the row that has this key, with at most one from each side.
+spec fn is_one_row(row: [Drawing], key: Text) -> Bool {
+  1 <= row.size <= 2
+    and (row.size == 1 or row[0].side != row[1].side)
+    and every drawing in row { unicode.name_key(drawing.row) == key }
+}
+
+fn pair(row: [Drawing]) -> Views {
+  proved require row.size > 0 and is_one_row(row, unicode.name_key(row[0].row))
+  claim if succeeds {
+    row.size == 2 and every drawing in row { result.has(drawing) }
+  }
+
+  first = row[0]
+  second = row.get(1)
+    else fail first.source.mistake("row {first.row} is only drawn from the {first.side.name}")
+
+  if first.side is :front { Views(first, second) } else { Views(second, first) }
+}
+
 // Returns the rows in the order in which each was first drawn.
 pub fn pair_up(take drawings: List<Drawing>) -> List<Views> {
+  // No drawing is dropped.
+  claim if succeeds {
+    every drawing in old drawings {
+      any row in result { row.has(drawing) }
+    }
+  }
+
+  // And none is used twice.
+  claim if succeeds { 2 * result.size == (old drawings).size }
+
   var rows = Map<Text, List<Drawing>>()
-  for drawing in take drawings {
+  for at, drawing in take drawings {
+    invariant every key, row in rows { is_one_row(row, key) }
+    invariant rows.values().sum(row => row.size) == at
+    invariant every earlier in (old drawings)[..at] {
+      rows.get(unicode.name_key(earlier.row)) is some(row)
+        and any it in row { identical(it, earlier) }
+    }
+
     edit row = rows.get_or_insert(unicode.name_key(drawing.row), [])
     if row.first_where(earlier => earlier.side == drawing.side) is some(earlier) {
       fail drawing.source.mistake(
@@ -40,11 +89,19 @@ pub fn pair_up(take drawings: List<Drawing>) -> List<Views> {
     row.push(drawing)
   }
 
-  rows.map((_, row) => {
-    first = row[0]
-    second = row.get(1)
-      else fail first.source.mistake("row {first.row} is only drawn from the {first.side.name}")
+  var pairs = List<Views>()
+  for _, row in rows {
+    invariant pairs.size + _rest.size() == rows.size
+    invariant every key, done in rows {
+      _rest.has(key)
+        or (done.size == 2 and every it in done {
+          any views in pairs { views.has(it) }
+        })
+    }
 
-    if first.side is :front { Views(first, second) } else { Views(second, first) }
-  })
+    pairs.push(pair(row))
+  }
+
+  prove every row in rows.values() { row.size == 2 }
+  pairs
 }
