@@ -136,7 +136,7 @@ fn audit_rack(views: Views, row: Row, index: Size, watts: Int, tallest_panel: He
   claim hides_no_device(result, views, index)
   claim has_its_air_problems(result, views, index)
   claim has_its_hot_air(result, views, index)
-  claim result.panels.all(panel => panel.height() <= tallest_panel)
+  claim result.panels.all(panel => panel.top - panel.bottom < tallest_panel)
   claim result.watts == watts
 
   rack = row.racks[index]
@@ -179,7 +179,9 @@ pub fn audit(views: Views, tallest_panel: Height) -> Audit {
   claim if succeeds { result.watts == result.racks.sum(found => found.watts) }
 
   claim if succeeds {
-    every found in result.racks { found.panels.all(panel => panel.height() <= tallest_panel) }
+    every found in result.racks {
+      found.panels.all(panel => panel.top - panel.bottom < tallest_panel)
+    }
   }
 
   row = match_views(views)

@@ -134,6 +134,8 @@ fn Drawing.add_cell(
   slot: Number,
   above: [Occupied],
 ) -> List<Occupied> {
+  claim if fails mistake { mistake.source == source }
+
   texts = cell.split(':').list()
   if texts.size > max_bays { fail source.mistake("a slot has at most {max_bays} bays") }
 
@@ -164,6 +166,10 @@ fn Drawing.add_cell(
 
 // `lines` has the heading, the racks' names and then a line for each slot.
 fn read_drawing(lines: [Line]) -> Drawing {
+  claim if fails mistake {
+    any line in lines { line.source == mistake.source }
+  }
+
   source = lines[0].source
   (row, side) = read_heading(lines[0])
   if lines.size < 3 {
@@ -204,6 +210,8 @@ fn read_drawing(lines: [Line]) -> Drawing {
 
 // Returns none for an empty line, a comment or a border.
 fn read_line(bytes: [u8], source: Source) -> Line? {
+  claim if result is some(line) { line.source == source }
+
   whole = bytes.utf8()
     else return Line { source, text: bytes.utf8_lossy(), flaw: "the line isn't UTF-8" }
 
@@ -218,10 +226,21 @@ fn read_line(bytes: [u8], source: Source) -> Line? {
   Line { source, text }
 }
 
+spec fn is_line_of(source: Source, file: Str, contents: [u8]) -> Bool {
+  source.file == file and 1 <= source.line <= contents.parts('\n').size
+}
+
 // Reads every drawing in a file. `file` is only used in messages.
 pub fn read_drawings(file: Str, contents: [u8]) -> List<Drawing> {
+  // A refusal names this file, and one of its lines.
+  claim if fails mistake { is_line_of(mistake.source, file, contents) }
+
   var groups = List<List<Line>>()
   for index, bytes in contents.split('\n').list() {
+    invariant every lines in groups {
+      every line in lines { is_line_of(line.source, file, contents) }
+    }
+
     line = read_line(bytes, Source { file, line: index + 1 }) else continue
     if groups.is_empty() or is_heading(line) { groups.push([]) }
     groups[groups.size - 1].push(line)
