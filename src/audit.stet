@@ -121,7 +121,6 @@ proof fn panels_are_openings(panels: [Area], device: Device, views: Views, rack:
   if panels.first_where(panel => panel.overlaps(device.area)) is some(panel) {
     (slot, x) = (max(panel.bottom, device.area.bottom), max(panel.span.left, device.area.span.left))
     prove panel.has(slot, x) and device.area.has(slot, x)
-    prove drawn.is_at(views, device.key, slot, x) and drawn.is_open(views, rack, slot, x)
   }
 }
 

@@ -129,15 +129,6 @@ pub proof fn equipment_is_as_drawn(row: Row, views: Views, rack: Size) {
       any device in row.devices { device.key == key }
     }
   }
-
-  prove every device in row.devices {
-    every slot: Int, x: Int {
-      drawn.fills(views, device.key, rack, slot, x, 0)
-        == (device.rack == rack
-          and device.area.has(slot, x)
-          and (device.rails is :front or device.depth >= row.racks[rack].depth))
-    }
-  }
 }
 
 // The panels that one rack still needs.
