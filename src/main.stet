@@ -65,10 +65,14 @@ fn run(options: Options) -> u8 {
   claim before io.with_stdout(_) { audit_files returned _ }
   claim never uses Stdout except [io.with_stdout]
   claim if audit_files failed _ { result == 2 }
+
+  // Then it prints that report and nothing else, or says that it couldn't.
   claim every audit_files(_) returned audits {
-    result == 3
-      or (result == Int(audits.any(row => row.needs_work()))
-        and io.printed() == report(audits).bytes)
+    if io.with_stdout failed _ {
+      result == 3
+    } else {
+      result == Int(audits.any(row => row.needs_work())) and io.printed() == report(audits).bytes
+    }
   }
 
   audits = audit_files(options) catch e {
