@@ -61,18 +61,41 @@ Here `db` is counted once, it collides with `pdu`, and two panels are needed.
 
 ## What's proved, and what's tested
 
-Proved, for whatever was read from the drawings:
-- If the drawings are accepted, each name in either or both is exactly one device, with the higher
-  of its two powers. The racks' heat totals count each device once.
-- Among a rack's devices, a pair is found to collide if and only if both would fill the same point.
-- The panels cover each open point of a rack's front exactly once. None covers a fitted blank, or
-  equipment that reaches the front where the inventory has it.
-- If either drawing has a device blowing toward the front, so does the inventory. Every such device
-  in a rack is an airflow problem, and it counts as heating the cold aisle just when it reaches the
-  front or is behind an opening.
+The proofs begin with the drawings as they were read, which means the bays and figures of each name,
+and each rack's depth and blanks. They end with the findings that the report is written from.
+src/drawn.stet says what the drawings mean, and the claims on `audit` compare the findings with that.
 
-Only tested: reading and mirroring the drawings, which drawings are refused, where the inventory
-puts a device and how deep it is, passing each rack's devices and openings to the checks above,
-disagreements, a device that's deeper than its rack, the kinds of other airflow problems, and the
-report's wording and summary. One test draws random rows of boxes from both aisles, and compares the
-findings with a cell-by-cell model. Another runs the built program on 2,000 racks.
+Proved, if the drawings are accepted:
+- Each name in either drawing is exactly one device. It's in the rack and fills just the bays that
+  the front drawing gives it, or else the rear drawing, and it's on that side's rails. It has the
+  greater of its two depths, the higher power and the worse airflow. A rack has its lesser depth.
+- The heat of each rack and of each row counts each device once.
+- A pair is listed as a collision, once, if and only if both would fill the same point. A device is
+  listed as too deep if and only if it's deeper than its rack.
+- The panels cover each open point of a rack's front exactly once, and none is taller than the limit.
+  None covers a fitted blank, a device in the front drawing, or one that comes through from the rear.
+- A device is an airflow problem, once, if and only if either drawing gives it a fan that doesn't
+  draw straight from the cold aisle. It counts as heating that aisle just when it blows forward, and
+  reaches the front or is behind an opening.
+- Every drawing that was read is audited with one from the other side, which has the same row, racks
+  and slots. What's printed is the report of those audits. Once it's written, the exit code is 0
+  just when they found nothing.
+
+Proved, if they aren't:
+- Nothing goes to standard output, and the exit code is 2.
+- A mistake that's found while a file's lines are read names that file and one of its lines. That
+  it's the right line is only tested, and so is the place of a mistake in a row as a whole.
+
+Only tested:
+- Reading and mirroring the drawings, and which drawings are accepted or refused.
+- The disagreements, and the kinds of other airflow problems.
+- Turning the findings into the report's text, with its BTU figures and its summary.
+
+Indexes and arithmetic that aren't proved safe are checked at run time, so it's only tested that no
+input crashes the program. One such check is that each device's rack is in its row.
+
+The main tests draw random halls (src/halls.tests), with fitted blanks, ditto marks, every arrow,
+racks of different depths and drawings that disagree. They check that both sides are read back as
+drawn, and compare the whole printed report, apart from its spacing, with a cell-by-cell model
+(src/model.tests). Then they add mistakes (src/slips.tests), cut files short and make typing errors,
+and check each refusal's file and line. A script runs the built program on 2,000 racks.
