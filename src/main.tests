@@ -94,6 +94,14 @@ test "a device whose drawings disagree is reported, and still counted once" with
   })
 }
 
+test "a device is counted once, though a zero-width space is in one of its labels" with scenarios {
+  with_tool(() => {
+    in_front = "ROW A FRONT\n| R 900mm |\n1 | web 400mm 100W o |\n"
+    in_rear = "ROW A REAR\n| R |\n1 | web\u{200b} 400mm 100W o |\n"
+    expect run_command("-", input: in_front + in_rear).stdout.contains("1 device in 1 rack: 100 W")
+  })
+}
+
 test "a collision is reported, and the exit code is 1" with scenarios {
   with_tool(() => {
     result = run_changed("pdu 80mm", "pdu 711mm")
