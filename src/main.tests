@@ -1,5 +1,6 @@
 // These tests run the real main on a simulated machine.
 import random
+import unicode
 import server/scenarios { CommandResult, run_command }
 import ./halls { Hall, pick, random_hall }
 import ./model { expected_report }
@@ -192,6 +193,34 @@ test "the whole report and the exit code are what a cell-by-cell model gives" (s
     expect unaligned(result.stdout) == expected.lines
     expect (result.exit_code, result.stderr) == (expected.exit_code, "")
   })
+}
+
+fn expect_model_report(hall: Hall) {
+  (result, expected) = (run_on(hall.files), expected_report(hall.plans, 4))
+  expect (result.exit_code, result.stderr) == (expected.exit_code, "")
+  expect unaligned(result.stdout) == expected.lines
+}
+
+// Any character with this Unicode property. Each of its ranges is as likely as the others.
+fn random_char(edit rng: random.Rng, property: Str) -> Char {
+  ranges = unicode.property_ranges(property) else panic("Unicode has this property")
+  at = 2 * rng.below(ranges.size / 2)
+  Char.of(u32(rng.between(ranges[at], ranges[at + 1]))) else panic("it isn't a surrogate")
+}
+
+test "an invisible character changes nothing, wherever it is" (seed: u64) with scenarios {
+  var rng = random.new(seed)
+  var hall = random_hall(edit rng)
+  for place in places_where(hall, _ => true) {
+    invisible = random_char(edit rng, "Default_Ignorable_Code_Point")
+
+    // A mark of text direction can be seen, since it reorders the line, and it's refused.
+    if invisible.is_unsafe_to_print() { continue }
+    edit line = hall.files[place.file][place.line]
+    line.insert(line.first_bytes(rng.between(0, line.size)).size, "{invisible}")
+  }
+
+  with_tool(() => expect_model_report(hall))
 }
 
 test "the random halls have every kind of finding" {

@@ -76,6 +76,7 @@ pub fn random_slip(edit rng: Rng, line: Str) -> Slip {
     return pick(edit rng, [
       slip(line + bad_byte, "the line isn't UTF-8"),
       slip(line + "\u{1b}[2J", "the line has a control character"),
+      slip(line + "\u{202e}", "the line has a control character"),
     ])
   }
 
