@@ -208,6 +208,15 @@ fn read_drawing(lines: [Line]) -> Drawing {
   drawing
 }
 
+// Leaves out what can't be seen, such as a byte-order mark or a zero-width space. A mark of text
+// direction stays, to be refused, since it can make the bays appear in another order.
+fn visible(text: Str) -> Text {
+  if text.is_ascii() { return text }
+  unicode
+    .split_where(text, c => unicode.is_default_ignorable(c) and not c.is_unsafe_to_print())
+    .join("")
+}
+
 // Returns none for an empty line, a comment or a border.
 fn read_line(bytes: [u8], source: Source) -> Line? {
   claim if result is some(line) { line.source == source }
@@ -215,7 +224,8 @@ fn read_line(bytes: [u8], source: Source) -> Line? {
   whole = bytes.utf8()
     else return Line { source, text: bytes.utf8_lossy(), flaw: "the line isn't UTF-8" }
 
-  text = unicode.trim(whole.trim_prefix("\u{feff}"))
+  seen = visible(whole)
+  text = unicode.trim(seen)
   if text.is_empty() or text.starts_with("//") or is_border(text) { return none }
 
   // Names are printed as they're written, so they mustn't be able to control a terminal.
