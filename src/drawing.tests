@@ -88,6 +88,11 @@ test slots_refusal {
   "1 | {":".repeat(24)} | |"    => "f:3: a slot has at most 24 bays"
 }
 
+test "a row with CR line ends isn't taken for part of the comment above it" {
+  row = "// Row B\rROW B FRONT\r| R 900mm |\r1 | a 500mm 900W v |"
+  expect slots_refusal("1 | | |\n{row}") == "f:4: the line has a control character"
+}
+
 test "of two mistakes, the one on the earlier line is shown" {
   later = each("x | | |", "1 | a\u{7} | |", "1 | | |\nROW B\u{7} FRONT")
   expect slots_refusal("2 | a 0mm | |\n{later}") == "f:3: a depth can't be 0mm"
