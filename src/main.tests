@@ -271,6 +271,20 @@ test "a mistake in any line is refused with its file and line, ahead of any late
   })
 }
 
+// All that Unicode counts as the end of a line, apart from LF and CR LF.
+const other_line_ends = ["\r", "\u{b}", "\u{c}", "\u{85}", "\u{2028}", "\u{2029}"]
+
+test "a line after another kind of line end is refused, and never skipped" (seed: u64)
+    with scenarios {
+  var rng = random.new(seed)
+  var hall = random_hall(edit rng)
+  place = pick(edit rng, places_where(hall, line => not line.is_empty()))
+  edit lines = hall.files[place.file]
+  next = pick(edit rng, lines.filter(line => is_drawn(line)))
+  lines[place.line].add("{pick(edit rng, other_line_ends)}{next}")
+  with_tool(() => expect_refused(hall, place, "the line has a control character"))
+}
+
 test "a slot that's drawn twice is refused at its second line" (seed: u64) with scenarios {
   var rng = random.new(seed)
   var hall = random_hall(edit rng)
