@@ -29,6 +29,7 @@
 - A ditto mark's whole bay has to be below one device, which may be drawn there in several bays.
 - Invisible characters, such as a zero-width space, are left out. A control character or a mark of
   text direction in a drawing is refused.
+- Lines end with LF or CR LF. Any other line end between two lines is refused, even after a comment.
 - Only the first mistake in the input is shown. Mistakes in a row as a whole, such as a missing side,
   a missing depth or a device that isn't a rectangle, are looked for once every line has been read.
 - All of a device's power counts as heat.

@@ -43,6 +43,12 @@ fn Line.check(self) {
 // A bay that holds a device, which a ditto mark on the next line may refer to.
 data Occupied { span: Span, name: Text }
 
+// An editor may show a new line after any of these characters, so what follows mustn't be skipped.
+fn is_comment(text: Str) -> Bool {
+  text.starts_with("//")
+    and not text.chars.any(c => c is '\r' | '\u{b}' | '\u{c}' | '\u{85}' | '\u{2028}' | '\u{2029}')
+}
+
 fn is_border(text: Str) -> Bool {
   text.chars.all(c => c is '+' | '-' | '=' | '|' | ' ') and (text.has('-') or text.has('='))
 }
@@ -226,7 +232,7 @@ fn read_line(bytes: [u8], source: Source) -> Line? {
 
   seen = visible(whole)
   text = unicode.trim(seen)
-  if text.is_empty() or text.starts_with("//") or is_border(text) { return none }
+  if text.is_empty() or is_comment(text) or is_border(text) { return none }
 
   // Names are printed as they're written, so they mustn't be able to control a terminal.
   if text.chars.any(c => c != '\t' and c.is_unsafe_to_print()) {
