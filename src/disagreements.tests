@@ -37,6 +37,12 @@ test "part of a device may be hidden from the rear, but not missing" {
     == ["R U1-2: the rear drawing leaves U1 empty behind a; using the front's size"]
 }
 
+test "a rear blank can't hide part of a device that reaches the rear" {
+  expect found("R 900mm / a 900mm 0W / a", "R / a / ##") == [
+    "R U1-2: a is deep enough to reach the rear, but that drawing has a blank at U1; using the front's size",
+  ]
+}
+
 test "a device that fills the rack's depth has to be in both drawings" {
   expect found("R 900mm / a 899mm 0W /", "R / / b 899mm 0W").is_empty()
   expect found("R 900mm / a 900mm 0W /", "R / / b 900mm 0W") == [
