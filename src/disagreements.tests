@@ -1,5 +1,9 @@
+import random
+import ./drawing { read_drawings }
+import ./halls { Cell, Plan, random_plan }
 import ./inventory { match_views }
 import ./sketches { sketch }
+import ./views { pair_up }
 
 // The disagreements about the first rack.
 fn found(front: Str, rear: Str) -> List<Text> {
@@ -49,4 +53,30 @@ test "a device that fills the rack's depth has to be in both drawings" {
     "R U2: a is deep enough to reach the rear, but isn't in that drawing",
     "R U1: b is deep enough to reach the front, but isn't in that drawing",
   ]
+}
+
+// Whether the rear drawing could be right about a cell, if the device `id` is where the front
+// drawing has it. Another device in its way is a matter for the collisions.
+fn could_be_seen(plan: Plan, cell: Cell, id: Int, reaches_rear: Bool) -> Bool {
+  is_here = plan.front.at(cell) == :device(id)
+  match plan.rear.at(cell) {
+    :open => not is_here
+    :blank => not (is_here and reaches_rear)
+    :device(seen) => seen != id or is_here
+  }
+}
+
+test "a device's places disagree just when some cell can't be as both sides draw it" (seed: u64) {
+  var rng = random.new(seed)
+  plan = random_plan(edit rng, "A")
+  views = pair_up(read_drawings("f", (plan.front.lines + plan.rear.lines).join("\n")))[0]
+  row = match_views(views)
+  cells = plan.front.cells.keys() + plan.rear.cells.keys()
+  for id in plan.front.figures.keys().filter(it => plan.rear.figures.has(it)) {
+    device = row.devices.first_where(it => it.name == "d{id}") else panic("it's in the inventory")
+    rack = row.racks[device.rack]
+    lines = find_disagreements(views, device.rack, rack, [device])
+    expect lines.any(line => line.contains("; using the front's "))
+      == cells.any(cell => not could_be_seen(plan, cell, id, device.depth >= rack.depth))
+  }
 }
