@@ -35,7 +35,8 @@
 - All of a device's power counts as heat.
 - Two depths that add up to exactly the rack's depth fit. No room is kept for cables.
 - A device that's deeper than its rack is listed with the collisions.
-- A device that's as deep as its rack, but is in only one drawing, is a disagreement.
+- A device that's as deep as its rack, but is in only one drawing, is a disagreement. So is one
+  that the rear drawing partly covers with a blank.
 - A slot with only a short device on the rear rails is open at the front, and gets a panel. If that
   device draws its air from there, the report says that it will need a duct.
 - A fan that doesn't draw straight from the cold aisle is an airflow problem.

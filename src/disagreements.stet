@@ -22,16 +22,23 @@ fn compare_facts(device: Device, front: Facts, rear: Facts) -> List<Text?> {
 }
 
 // Other equipment may hide any part of a device from the rear. But what does show has to be inside
-// its outline, and none of its outline can be drawn as empty.
-fn compare_places(views: Views, device: Device, rear: Sighting) -> Text? {
+// its outline, and none of its outline can be drawn as empty. A blank can only hide a device that
+// stops short of the rear.
+fn compare_places(views: Views, rack: Rack, device: Device, rear: Sighting) -> Text? {
   rear_rack = views.rear.racks[rear.rack]
   stray = rear.bays.first_where(bay => rear.rack != device.rack or not device.area.contains(bay))
   if stray is some(bay) {
     return "the rear drawing has {device.name} at {rear_rack.name} {bay.describe()}; using the front's place"
   }
 
-  hole = try rear_rack.empty_bays.first_where(bay => bay.overlaps(device.area))
-  "the rear drawing leaves {hole.describe()} empty behind {device.name}; using the front's size"
+  if rear_rack.empty_bays.first_where(bay => bay.overlaps(device.area)) is some(hole) {
+    return "the rear drawing leaves {hole.describe()} empty behind {device.name}; using the front's size"
+  }
+
+  if not device.reaches(:rear, rack) { return none }
+  blank = try rear_rack.blanks.first_where(bay => bay.overlaps(device.area))
+  "{device.name} is deep enough to reach the rear, "
+    + "but that drawing has a blank at {blank.describe()}; using the front's size"
 }
 
 // A short device needn't be drawn from the far side, but one that fills the rack's depth must be.
@@ -45,7 +52,7 @@ fn about_device(views: Views, rack: Rack, device: Device) -> List<Text?> {
   if not device.is_seen_twice { return [check_unseen(device, rack)] }
   front = views.front.sightings[device.key]
   rear = views.rear.sightings[device.key]
-  compare_facts(device, front.facts, rear.facts) + [compare_places(views, device, rear)]
+  compare_facts(device, front.facts, rear.facts) + [compare_places(views, rack, device, rear)]
 }
 
 // `index` is the rack's position in the row, and `devices` are those in it.

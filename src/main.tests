@@ -232,8 +232,9 @@ test "the random halls have every kind of finding" {
     "'s power is",
     "'s airflow is",
     "the front's place",
-    "the front's size",
-    "reach the rear",
+    "empty behind",
+    "has a blank at",
+    "reach the rear, but isn't",
     "reach the front",
     " need ",
     " needs 1001 mm",

@@ -111,12 +111,21 @@ fn Unit.disagreements(self, plan: Plan, rack: ModelRack) -> List<Text> {
     bay => bay.content is :open and shared_part(bay.place, @place) is not none
   )
 
+  blank = plan.rear.bays.first_where(
+    bay => bay.content is :blank and shared_part(bay.place, @place) is not none
+  )
+
   if stray is some(bay) {
     place = "R{bay.place.rack} {place_text(bay.place)}"
     found.push("the rear drawing has {@name} at {place}; using the front's place")
   } else if hole is some(bay) {
     place = place_text(bay.place)
     found.push("the rear drawing leaves {place} empty behind {@name}; using the front's size")
+  } else if blank is some(bay) and rack.extent(self).1 >= rack.depth {
+    found.push(
+      "{@name} is deep enough to reach the rear, but that drawing has a blank at "
+        + "{place_text(bay.place)}; using the front's size"
+    )
   }
 
   found
