@@ -41,6 +41,11 @@ test "two devices can't have one name" {
   expect listed("R 900mm / /", "R / a 9mm 0W : / a") == "f:7: {message}"
 }
 
+test "a curly ditto mark doesn't become a second device" {
+  expect listed("R 900mm / a 400mm 100W ^ / ” 400mm 100W ^", "R / a / ”")
+    == "f:4: `”` isn't a name: write a ditto mark as one straight `\"`"
+}
+
 test "a missing fact is never guessed" {
   expect listed("R 900mm / a 5W ^", "R / a")
     == "f:3: neither drawing gives the depth of a, such as 750mm"
