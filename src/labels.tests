@@ -1,3 +1,4 @@
+import unicode
 import ./source { Mistake }
 
 fn label(text: Str, side: Side = :front) -> Label {
@@ -25,6 +26,31 @@ test "one airflow is drawn with opposite arrows on the two sides" {
   (front, rear) = each(("^", "v"), ("v", "^"), ("<", ">"), (">", "<"), ("↓", "↑"), ("←", "→"))
   expect label("a {front}", :front) == label("a {rear}", :rear)
   expect label("a {front}", :front) != label("a {front}", :rear)
+}
+
+fn quotation_marks() -> List<Char> {
+  ranges = unicode.property_ranges("Quotation_Mark") else panic("Unicode has this property")
+  var marks = List<Char>()
+  for range in ranges.chunks(2) {
+    for code in range[0]..=range[1] {
+      marks.push(Char.of(u32(code)) else panic("it isn't a surrogate"))
+    }
+  }
+
+  marks
+}
+
+test "nothing that could be meant as a ditto mark is a device's name" {
+  // Unicode doesn't count the primes, or its own ditto mark, as quotation marks.
+  mark = each(quotation_marks() + "\u{2032}\u{2033}\u{3003}".char_list())
+  word = "{mark}".repeat(each(1, 2))
+  if word == `"` {
+    expect label("{word} 9mm") == :ditto(Facts { depth: 9 })
+  } else {
+    expect refusal("{word} 9mm").contains("write a ditto mark as")
+  }
+
+  expect label("19{word}") == :device("19{word}", Facts {})
 }
 
 test refusal {
