@@ -27,6 +27,7 @@
 - A rear drawing whose racks aren't in reverse order is refused, and so is one with other slots.
 - A depth, a power or an arrow that's in neither drawing is refused, and never guessed.
 - A ditto mark's whole bay has to be below one device, which may be drawn there in several bays.
+- Any other quotation mark in place of a name, such as `”` or `''`, is refused.
 - Invisible characters, such as a zero-width space, are left out. A control character or a mark of
   text direction in a drawing is refused.
 - Lines end with LF or CR LF. Any other line end between two lines is refused, even after a comment.

@@ -73,6 +73,17 @@ pub fn Facts.add(edit self, more: Facts, name: Str, source: Source) {
   @airflow = @airflow else more.airflow
 }
 
+// Every quotation mark, the two primes and Unicode's own ditto mark.
+fn looks_like_ditto(c: Char) -> Bool {
+  match c {
+    '"' | '\'' | '«' | '»' | '\u{2018}'..='\u{201f}' | '\u{2039}' | '\u{203a}' | '\u{2e42}' => true
+    '\u{300c}'..='\u{300f}' | '\u{301d}'..='\u{301f}' | '\u{fe41}'..='\u{fe44}' => true
+    '\u{ff02}' | '\u{ff07}' | '\u{ff62}' | '\u{ff63}' => true
+    '\u{2032}' | '\u{2033}' | '\u{3003}' => true
+    else => false
+  }
+}
+
 pub fn read_label(text: Str, side: Side, source: Source) -> Label {
   words = unicode.words(text)
   if words.is_empty() { return :empty }
@@ -81,6 +92,10 @@ pub fn read_label(text: Str, side: Side, source: Source) -> Label {
   name = words[0]
   if read_fact(name, side, source) is not none {
     fail source.mistake("a device's name has to come before `{name}`")
+  }
+
+  if name != `"` and name.chars.all(c => looks_like_ditto(c)) {
+    fail source.mistake("`{name}` isn't a name: write a ditto mark as one straight `\"`")
   }
 
   var facts = Facts {}
