@@ -42,6 +42,10 @@ test "borders, comments and Windows line ends are skipped, and slots may count u
   expect read_one(text).places() == ["a R U1, U2"]
 }
 
+test "a border that's lined up with tabs is skipped" {
+  expect refusal("ROW A FRONT\n|\tR\t|\n|\t---\t|\n1 |\ta\t|") == "accepted"
+}
+
 test "a ditto mark may be below several bays of one device" {
   drawing = read_one("ROW A FRONT\n| R |\n2 | a : A : b : b |\n1 | \" : \" |")
   expect drawing.sightings["a"].bays.last()?.describe() == "U1 (left 1/2)"
