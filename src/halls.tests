@@ -255,7 +255,10 @@ pub fn random_hall(edit rng: Rng) -> Hall {
     if at == 0 or at == second_file_at { hall.files.push([]) }
     edit file = hall.files[hall.files.size - 1]
     for line in sheet.lines {
-      if rng.chance(0.2) { file.push(pick(edit rng, ["", "// 1 | a |", "+---+"])) }
+      if rng.chance(0.2) {
+        file.push(pick(edit rng, ["", "// 1 | a |", "+---+", "| --- | === |"]))
+      }
+
       file.push(line)
     }
   }

@@ -223,6 +223,18 @@ test "an invisible character changes nothing, wherever it is" (seed: u64) with s
   with_tool(() => expect_model_report(hall))
 }
 
+test "a tab or any other space does as well as a plain one" (seed: u64) with scenarios {
+  var rng = random.new(seed)
+  var hall = random_hall(edit rng)
+  for place in places_where(hall, _ => true) {
+    space: Char = if rng.chance(0.3) { '\t' } else { random_char(edit rng, "Space_Separator") }
+    edit line = hall.files[place.file][place.line]
+    line = line.replace(" ", "{space}")
+  }
+
+  with_tool(() => expect_model_report(hall))
+}
+
 test "the random halls have every kind of finding" {
   var rng = random.new(1)
   reports = List.filled_by(100, _ => expected_report(random_hall(edit rng).plans, 4).lines)

@@ -21,7 +21,7 @@ pub fn places_where(hall: Hall, is_wanted: fn(Str) -> Bool) -> List<Place> {
 pub fn is_slot_line(line: Str) -> Bool { line.get(0) is some('U' | '0'..='9') }
 
 pub fn is_drawn(line: Str) -> Bool {
-  line.starts_with("ROW") or line.starts_with("|") or is_slot_line(line)
+  line.starts_with("ROW") or line.starts_with("| R") or is_slot_line(line)
 }
 
 // Stands for a byte that isn't UTF-8, which a Text can't hold.
