@@ -50,7 +50,8 @@ fn is_comment(text: Str) -> Bool {
 }
 
 fn is_border(text: Str) -> Bool {
-  text.chars.all(c => c is '+' | '-' | '=' | '|' | ' ') and (text.has('-') or text.has('='))
+  text.chars.all(c => c is '+' | '-' | '=' | '|' or c.is_space())
+    and (text.has('-') or text.has('='))
 }
 
 fn is_heading(line: Line) -> Bool {
