@@ -29,6 +29,11 @@ fn audit_files(options: Options) -> List<Audit> {
 
   claim if succeeds { read_drawings.calls.size == options.files.size }
 
+  // The drawings are read from all of a file's bytes.
+  claim before read_drawings(_, contents) {
+    last io.Reader.read_all returned bytes and bytes == contents
+  }
+
   // Every drawing that was read is passed on.
   claim before pair_up(all) {
     every read_drawings(_, _) returned in_file {
@@ -61,6 +66,9 @@ fn complain(exit_code: u8, message: Str) -> u8 {
 }
 
 fn run(options: Options) -> u8 {
+  // The files are always audited, with the options that were given.
+  claim audit_files(options) called
+
   // Nothing is reported until all of the input has been understood.
   claim before io.with_stdout(_) { audit_files returned _ }
   claim never uses Stdout except [io.with_stdout]
@@ -90,6 +98,10 @@ fn run(options: Options) -> u8 {
 }
 
 fn main() -> u8 {
+  // What's claimed of `run` holds for the command, once its options are understood.
+  claim after cli.read<Options> returned options { run(options) returned (result) }
+  claim never uses Stdout except [run, cli.read, cli.report]
+
   options = cli.read<Options>("racks") catch e { return cli.report(e) }
   run(options)
 }
