@@ -12,7 +12,8 @@ Give it any number of files, or `-` for standard input. A row's two drawings may
 in two. Panels are at most 4U tall, unless `--tallest-panel` says otherwise.
 
 It exits with 0 if there's nothing to mend, 1 if there's a problem or a panel to fit, 2 if the input
-can't be read or understood, and 3 if the report couldn't be written.
+can't be read or understood, and 3 if the report couldn't be written. If the report's reader stops
+early, as `| head` does, it ends quietly with 141, as other commands do.
 
 ## The drawings
 

@@ -44,6 +44,11 @@ code=0
 test "$code" = 1
 tail -n 8 report | diff expected -
 
+# The report is far larger than a pipe holds, so its reader is gone before it's all written.
+{ "$PROGRAM" front rear 2> error || echo $? > code; } | head -n 1 > /dev/null
+test "$(cat code)" = 141
+test ! -s error
+
 if [ -w /dev/full ]; then
   code=0
   "$PROGRAM" front rear > /dev/full 2> error || code=$?
