@@ -8,7 +8,17 @@
 - Which rails hold a device? A drawing doesn't say, so a device in the front drawing is taken to be
   on the front rails, and any other on the rear rails.
 - Can a device have different names on its two sides? It's matched only by name, so it would count
-  as two. That shows as a collision only if it's more than half as deep as the rack.
+  as two. That shows as a collision only if it's more than half as deep as the rack. Otherwise
+  its heat is doubled, with no warning if it has no fan. Matching by place would instead merge two
+  real devices that are back to back.
+- Can two devices that touch have the same name? `srv 400mm 100W ^` on two neighboring lines is one
+  2U device of 100 W, with no warning. The alternative is to refuse a power that one drawing repeats.
+- Can a technician draw a rear device that shows through an open front slot? README.md says not to.
+  If it's drawn, it's taken to be on the front rails, and the slot gets no panel. The alternative is
+  a mark for the rails.
+- Should hot air be followed inside a rack? A rear device that blows forward at a closed part of the
+  front is listed as trapped, under the summary's other airflow problems, even if the next slot is
+  open or the device ahead of it blows forward too. It could count as heating the cold aisle instead.
 
 ## Rules that must always hold
 1. A device that I drew from both sides is counted once in the heat total, and no device is left out.

@@ -88,7 +88,9 @@ Proved, if they aren't:
   it's the right line is only tested, and so is the place of a mistake in a row as a whole.
 
 Only tested:
-- Reading and mirroring the drawings, and which drawings are accepted or refused.
+- Reading and mirroring the drawings, which lines are skipped, and which drawings are refused.
+- Which spellings are the same name, on which counting a device once depends.
+- That the files that are opened are the ones that were named, and that a refusal is printed.
 - The disagreements, and the kinds of other airflow problems.
 - Turning the findings into the report's text, with its BTU figures and its summary.
 
@@ -98,5 +100,6 @@ input crashes the program. One such check is that each device's rack is in its r
 The main tests draw random halls (src/halls.tests), with fitted blanks, ditto marks, every arrow,
 racks of different depths and drawings that disagree. They check that both sides are read back as
 drawn, and compare the whole printed report, apart from its spacing, with a cell-by-cell model
-(src/model.tests). Then they add mistakes (src/slips.tests), cut files short and make typing errors,
-and check each refusal's file and line. A script runs the built program on 2,000 racks.
+(src/model.tests), also with invisible characters and every kind of space. Then they add mistakes
+(src/slips.tests), cut files short and make typing errors, and check each refusal's file and line.
+A script runs the built program on 2,000 racks.
