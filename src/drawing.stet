@@ -132,6 +132,27 @@ fn device_above(above: [Occupied], span: Span) -> Text? {
   if is_one_device and filled == span.right - span.left { name } else { none }
 }
 
+// Whether a bay writes out the name that has this key, and a power.
+spec fn names_with_power(bay: Str, side: Side, source: Source, key: Text) -> Bool {
+  read_label(bay, side, source) returns :device(name, facts)
+    and unicode.name_key(name) == key
+    and facts.watts is not none
+}
+
+spec fn powers_in_cell(cell: Str, side: Side, source: Source, key: Text) -> Int {
+  cell.split(':').remaining().count(bay => names_with_power(bay, side, source, key))
+}
+
+spec fn powers_in_line(line: Line, side: Side, key: Text) -> Int {
+  if split_cells(line, side) returns (_, cells) {
+    cells.sum(cell => powers_in_cell(cell, side, line.source, key))
+  } else {
+    0
+  }
+}
+
+spec fn Drawing.has_power(self, key: Text) -> Bool { @sightings.get(key)?.facts.watts is not none }
+
 // Adds one slot of one rack, and returns the bays that hold devices.
 fn Drawing.add_cell(
   edit self,
@@ -142,12 +163,27 @@ fn Drawing.add_cell(
   above: [Occupied],
 ) -> List<Occupied> {
   claim if fails mistake { mistake.source == source }
+  claim @side == old @side
+
+  // Only a name that had no power can be written out with one, and then it has one for good.
+  claim if succeeds {
+    every key: Text {
+      Int((old self).has_power(key)) + powers_in_cell(cell, @side, source, key)
+        <= Int(@has_power(key))
+    }
+  }
 
   texts = cell.split(':').list()
   if texts.size > max_bays { fail source.mistake("a slot has at most {max_bays} bays") }
 
   var occupied = List<Occupied>()
   for index, text in texts {
+    invariant every key: Text {
+      Int((old self).has_power(key))
+          + texts[..index].count(it => names_with_power(it, @side, source, key))
+        <= Int(@has_power(key))
+    }
+
     drawn = bay_span(index, texts.size)
     span = if @side is :rear { drawn.mirrored() } else { drawn }
     bay = Area { bottom: slot, top: slot, span }
@@ -177,6 +213,13 @@ fn read_drawing(lines: [Line]) -> Drawing {
     any line in lines { line.source == mistake.source }
   }
 
+  // A name is one device, so no two bays that each have a name and a power are taken for one.
+  claim if succeeds {
+    every key: Text {
+      lines[2..].sum(line => powers_in_line(line, result.side, key)) <= 1
+    }
+  }
+
   source = lines[0].source
   (row, side) = read_heading(lines[0])
   if lines.size < 3 {
@@ -192,6 +235,10 @@ fn read_drawing(lines: [Line]) -> Drawing {
   var drawing = Drawing { row, side, source, racks, bottom: first, top: first }
   var above = List.filled(racks.size, List<Occupied>())
   for index, line in lines[2..] {
+    invariant every key: Text {
+      lines[2..][..index].sum(it => powers_in_line(it, side, key)) <= Int(drawing.has_power(key))
+    }
+
     slot = read_slot(line)
     if index == 1 and slot > first { step = 1 }
     if slot != first + index * step {
@@ -208,6 +255,12 @@ fn read_drawing(lines: [Line]) -> Drawing {
     }
 
     for rack, text in cells {
+      invariant every key: Text {
+        lines[2..][..index].sum(it => powers_in_line(it, side, key))
+            + cells[..rack].sum(it => powers_in_cell(it, side, line.source, key))
+          <= Int(drawing.has_power(key))
+      }
+
       above[rack] = drawing.add_cell(text, line.source, rack, slot, above[rack])
     }
   }

@@ -41,6 +41,7 @@ pub data Sheet {
   cells: Map<Cell, Content> = Map(),
   figures: Map<Int, Figures> = Map(),  // for each device that shows
   bays: List<Bay> = [],                // by line, then by rack, and then as they're written
+  labels: List<Text> = [],             // what's written in each of those bays
   lines: List<Text> = [],
 }
 
@@ -154,7 +155,7 @@ table arrows(air: Air, is_front: Bool) -> [Str; 2] {
 }
 
 // What's written in each bay. `step` leads from a line's slot to the next line's.
-fn Sheet.labels(self, edit rng: Rng, step: Int) -> List<Text> {
+fn Sheet.random_labels(self, edit rng: Rng, step: Int) -> List<Text> {
   var labels = List<Text>()
   for bay in @bays {
     above = Patch { ..bay.place, bottom: bay.place.bottom - step, top: bay.place.top - step }
@@ -186,6 +187,23 @@ fn Sheet.across(self, racks: [Text]) -> Text {
   "| {(if @is_front { copy racks } else { racks.reversed() }).join(" | ")} |"
 }
 
+// Writes the sheet's lines from its bays and their labels.
+pub fn Sheet.write(edit self, edit rng: Rng, row: Str) {
+  names = List.filled_by(@rack_depths.size, rack => {
+    "R{rack} {@rack_depths[rack].map(depth => "{depth}mm") else ""}"
+  })
+
+  @lines = ["ROW {row} {if @is_front { "FRONT" } else { "REAR" }}", @across(names)]
+  for slot in Set.of(@bays.map(bay => bay.place.top)) {
+    var cells = List.filled(names.size, List<Text>())
+    for at, bay in @bays {
+      if bay.place.top == slot { cells[bay.place.rack].push(@labels[at]) }
+    }
+
+    @lines.push("{pick(edit rng, ["", "U"])}{slot} {@across(cells.map(it => it.join(" : ")))}")
+  }
+}
+
 fn drawn(edit rng: Rng, plan: Plan, take blank_sheet: Sheet) -> Sheet {
   var sheet = blank_sheet
   (first, step) = if rng.chance(0.7) { (plan.top, -1) } else { (plan.bottom, 1) }
@@ -194,24 +212,8 @@ fn drawn(edit rng: Rng, plan: Plan, take blank_sheet: Sheet) -> Sheet {
     for rack in 0..plan.racks { sheet.bays.append(sheet.divide(edit rng, rack, slot)) }
   }
 
-  heading = "ROW {plan.name} {if sheet.is_front { "FRONT" } else { "REAR" }}"
-  names = List.filled_by(plan.racks, rack => {
-    "R{rack} {sheet.rack_depths[rack].map(depth => "{depth}mm") else ""}"
-  })
-
-  sheet.lines = [heading, sheet.across(names)]
-  labels = sheet.labels(edit rng, step)
-  for slot in slots {
-    var cells = List.filled(plan.racks, List<Text>())
-    for at, bay in sheet.bays {
-      if bay.place.top == slot { cells[bay.place.rack].push(labels[at]) }
-    }
-
-    sheet.lines.push(
-      "{pick(edit rng, ["", "U"])}{slot} {sheet.across(cells.map(it => it.join(" : ")))}"
-    )
-  }
-
+  sheet.labels = sheet.random_labels(edit rng, step)
+  sheet.write(edit rng, plan.name)
   sheet
 }
 

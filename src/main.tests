@@ -2,7 +2,7 @@
 import random
 import unicode
 import server/scenarios { CommandResult, run_command }
-import ./halls { Hall, pick, random_hall }
+import ./halls { Content, Hall, Sheet, pick, random_hall, random_plan }
 import ./model { expected_report }
 import ./slips { Place, bad_byte, is_drawn, is_slot_line, places_where, random_slip }
 
@@ -343,6 +343,52 @@ test "a mistake in any line is refused with its file and line, ahead of any late
       hall.files[place.file][place.line] = slip.line
       expect_refused(hall, place, slip.message)
     }
+  })
+}
+
+// Writes each device's figures again in some of its bays, beside its name or after a ditto mark.
+fn Sheet.repeat_figures(edit self, edit rng: random.Rng) {
+  for at, bay in @bays {
+    :device(id) = bay.content else continue
+    figures = @figures[id]
+    if figures.depth is some(depth) and rng.chance(0.3) { @labels[at].add(" {depth}mm") }
+    if figures.watts is some(watts) and rng.chance(0.15) { @labels[at].add(" {watts}W") }
+  }
+}
+
+// The first bay that writes out a name and a power, after an earlier one gave that name a power.
+fn Sheet.second_power(self) -> Int? {
+  var powered = List<Content>()
+  for at, label in @labels {
+    if not label.has('W') { continue }
+    if not label.starts_with(`"`) and powered.has(@bays[at].content) { return at }
+    powered.push(@bays[at].content)
+  }
+
+  none
+}
+
+test "repeated figures change nothing, but a second power beside a name is refused" (seed: u64)
+    with scenarios {
+  var rng = random.new(seed)
+  plan = random_plan(edit rng, "A")
+  var sheets = [plan.front, plan.rear]
+  rng.shuffle(edit sheets)
+  for edit sheet in sheets {
+    sheet.repeat_figures(edit rng)
+    sheet.write(edit rng, plan.name)
+  }
+
+  hall = Hall { plans: [plan], files: sheets.map(sheet => sheet.lines) }
+  with_tool(() => {
+    for file, sheet in sheets {
+      at = sheet.second_power() else continue
+      line = 2 + (sheet.bays[at].place.top - sheet.bays[0].place.top).abs()
+      name = sheet.labels[at].cut(' ').0
+      return expect_refused(hall, Place { file, line }, ": {name} is given a power twice: ")
+    }
+
+    expect_model_report(hall)
   })
 }
 

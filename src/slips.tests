@@ -56,6 +56,8 @@ const bad_cells = [
   ("x 1000000000W", "is too large"),
   ("x 1mm : x 2mm", "x is given two depths"),
   ("x 1W 2W", "x is given two powers"),
+  ("x 1W : x 2W", "x is given two powers"),
+  ("x 0W : : X 0W", "X is given a power twice"),
   ("x ^ : : x <", "x is given two arrows"),
   ("::::::::::::::::::::::::", "at most 24 bays"),
 ]
