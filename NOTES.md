@@ -11,8 +11,6 @@
   as two. That shows as a collision only if it's more than half as deep as the rack. Otherwise
   its heat is doubled, with no warning if it has no fan. Matching by place would instead merge two
   real devices that are back to back.
-- Can two devices that touch have the same name? `srv 400mm 100W ^` on two neighboring lines is one
-  2U device of 100 W, with no warning. The alternative is to refuse a power that one drawing repeats.
 - Can a technician draw a rear device that shows through an open front slot? README.md says not to.
   If it's drawn, it's taken to be on the front rails, and the slot gets no panel. The alternative is
   a mark for the rails.
@@ -29,6 +27,7 @@
 5. I'm told of every machine that blows its hot air toward the cold aisle.
 6. The rear drawing is read as a mirror image: its racks, its shared slots and its arrows.
 7. A drawing that can't be understood is refused with its file and line, and never half reported.
+8. Two bays that each write out a name and a power in one drawing are never counted as one device.
 
 ## Other rules
 - Where the drawings disagree, that's reported, and the checks use the deeper device, the shallower
@@ -36,6 +35,8 @@
 - From worst to best, airflow is rear to front, sideways, front to rear, and no fan.
 - A rear drawing whose racks aren't in reverse order is refused, and so is one with other slots.
 - A depth, a power or an arrow that's in neither drawing is refused, and never guessed.
+- A second power beside a name is refused at the later bay, under the name as it's spelled there. If
+  that bay has another mistake, such as a different power or another rack, that's shown instead.
 - A ditto mark's whole bay has to be below one device, which may be drawn there in several bays.
 - Any other quotation mark in place of a name, such as `”` or `''`, is refused.
 - Invisible characters, such as a zero-width space, are left out. A control character or a mark of

@@ -55,6 +55,10 @@ Here `db` is counted once, it collides with `pdu`, and two panels are needed.
 - **A name is one device.** Use the same name in both drawings, and no name for two devices
   in one row of racks. Case doesn't matter. Each depth, power and arrow only has to be in one of the
   two drawings.
+- **Write a power beside a name only once in each drawing.** A bay with a name and a power, even
+  `0W`, is refused if an earlier bay of that drawing gave the name a power, since it could be a
+  second device. A ditto mark may repeat the power, and so may the other drawing. The name again
+  with no power goes on with the same device, with or without its depth and arrow.
 - **The front drawing has only what's on the front rails.** The rear drawing has what's on the rear
   rails, and whatever you can see of the rest.
 - Numbers are whole, with at most nine digits. The bars needn't line up. Empty lines, border lines
@@ -62,11 +66,13 @@ Here `db` is counted once, it collides with `pdu`, and two panels are needed.
 
 ## What's proved, and what's tested
 
-The proofs begin with the drawings as they were read, which means the bays and figures of each name,
+Most proofs begin with the drawings as they were read, which means the bays and figures of each name,
 and each rack's depth and blanks. They end with the findings that the report is written from.
 src/drawn.stet says what the drawings mean, and the claims on `audit` compare the findings with that.
 
 Proved, if the drawings are accepted:
+- No two bays of one drawing each write out the same name and a power. Finding a drawing's bays, and
+  reading the words in each, is only tested.
 - Each name in either drawing is exactly one device. It's in the rack and fills just the bays that
   the front drawing gives it, or else the rear drawing, and it's on that side's rails. It has the
   greater of its two depths, the higher power and the worse airflow. A rack has its lesser depth.
@@ -100,6 +106,6 @@ input crashes the program. One such check is that each device's rack is in its r
 The main tests draw random halls (src/halls.tests), with fitted blanks, ditto marks, every arrow,
 racks of different depths and drawings that disagree. They check that both sides are read back as
 drawn, and compare the whole printed report, apart from its spacing, with a cell-by-cell model
-(src/model.tests), also with invisible characters and every kind of space. Then they add mistakes
-(src/slips.tests), cut files short and make typing errors, and check each refusal's file and line.
-A script runs the built program on 2,000 racks.
+(src/model.tests), also with repeated figures, invisible characters and every kind of space. Then
+they add mistakes (src/slips.tests), cut files short and make typing errors, and check each
+refusal's file and line. A script runs the built program on 2,000 racks.

@@ -68,14 +68,20 @@ fn label_at(units: [Unit], cell: Cell, from_front: Bool) -> Text {
     "v"
   }
 
-  "d{index} {unit.steps * 250}mm {unit.watts}W {arrow}"
+  "d{index} {unit.steps * 250}mm {arrow} {unit.watts}W"
 }
 
 // Divides the slot into as few bays as it can, so that a device's lines are divided differently.
-fn slot_text(labels: [Text]) -> Text {
+// `written` has the labels that this drawing has used, whose powers can't be written again.
+fn slot_text(labels: [Text], edit written: Set<Text>) -> Text {
   width =
     [6, 3, 2].first_where(n => labels.chunks(n).all(bay => bay.all(it => it == bay[0]))) else 1
-  labels.chunks(width).map(bay => bay[0]).join(" : ")
+  var bays = List<Str>()
+  for bay in labels.chunks(width) {
+    bays.push(if written.add(bay[0]) { bay[0] } else { bay[0].cut_last(' ').0 })
+  }
+
+  bays.join(" : ")
 }
 
 fn draw(units: [Unit], from_front: Bool) -> Text {
@@ -85,11 +91,14 @@ fn draw(units: [Unit], from_front: Bool) -> Text {
     "ROW A REAR\n| R1 1000mm | R0 |\n"
   }
 
+  var written = Set<Text>()
   for slot in reverse 1..5 {
     var labels =
       all_cells().filter(cell => cell.slot == slot).map(cell => label_at(units, cell, from_front))
     if not from_front { labels.reverse() }
-    text.add("{slot} | {slot_text(labels[..6])} | {slot_text(labels[6..])} |\n")
+    left = slot_text(labels[..6], edit written)
+    right = slot_text(labels[6..], edit written)
+    text.add("{slot} | {left} | {right} |\n")
   }
 
   text

@@ -191,7 +191,17 @@ fn Drawing.add_cell(
       :empty => @racks[rack].empty_bays.push(bay)
       :blank => @racks[rack].blanks.push(bay)
       :device(name, facts) => {
+        had_power = @sightings.get(unicode.name_key(name))?.facts.watts is not none
         @add_device(name, facts, rack, bay, source)
+
+        // This could be another device with the same name, whose heat would be lost. It's checked
+        // last, so that a bay with a plainer mistake, such as a different power, is told of that.
+        if had_power and facts.watts is not none {
+          fail source.mistake(
+            "{name} is given a power twice: give each device its own name, or write the power once"
+          )
+        }
+
         occupied.push(Occupied { span, name })
       }
       :ditto(facts) => {

@@ -92,6 +92,18 @@ test slots_refusal {
   "1 | {":".repeat(24)} | |"    => "f:3: a slot has at most 24 bays"
 }
 
+test "a bay with a second power and another mistake is refused for the other" {
+  expect slots_refusal("2 | a 1W | |\n1 | a 2W | |") == "f:4: a is given two powers"
+  expect slots_refusal("2 | a 1W 1mm | |\n1 | a 1W 2mm | |") == "f:4: a is given two depths"
+  expect slots_refusal("2 | a 1W ^ | |\n1 | a 1W v | |") == "f:4: a is given two arrows"
+  expect slots_refusal("1 | a 1W | a 1W |").starts_with("f:3: a is also in rack R")
+}
+
+test "a second power is refused at its own bay, though the two bays don't touch" {
+  expect slots_refusal("3 | a 1W | |\n2 | | |\n1 | a 1W | |")
+    .starts_with("f:5: a is given a power twice")
+}
+
 test "a row with CR line ends isn't taken for part of the comment above it" {
   row = "// Row B\rROW B FRONT\r| R 900mm |\r1 | a 500mm 900W v |"
   expect slots_refusal("1 | | |\n{row}") == "f:4: the line has a control character"
