@@ -191,6 +191,74 @@ test "hot air in the cold aisle is counted apart from other airflow problems" wi
   })
 }
 
+test "hot air behind a blank isn't called trapped, since the next slot may be open" with scenarios {
+  with_tool(() => {
+    result = run_rack("2 |  |\n1 | ### |", "2 |  |\n1 | sw 400mm 200W ^ |")
+    expect (result.exit_code, result.stderr) == (1, "")
+    expect result.stdout == """
+      ROW A
+
+      Inventory
+        Rack  Slots  Device  Rails  Seen   Depth   Heat  Airflow
+        A1    U1     sw      rear   rear  400 mm  200 W  rear to front
+
+      Heat
+        A1     200 W  682 BTU/h
+        Total  200 W  682 BTU/h
+
+      Airflow problems
+        A1 U1: sw blows hot air toward the cold aisle, from behind a closed part of the front
+
+      Blank panels to fit, as seen from the front
+        A1  U2  1U  full width
+
+      SUMMARY
+
+      1 device in 1 rack: 200 W, 682 BTU/h
+      Disagreements: 0
+      Collisions: 0
+      Devices that blow hot air into the cold aisle: 0
+      Other airflow problems: 1
+      Blank panels to fit: 1
+        1 x 1U, full width
+
+      """
+  })
+}
+
+test "nor is hot air behind a device, which may blow it on into the cold aisle" with scenarios {
+  with_tool(() => {
+    result = run_rack("1 | web 500mm 300W v |", "1 | sw 400mm 200W ^ |")
+    expect (result.exit_code, result.stderr) == (1, "")
+    expect result.stdout == """
+      ROW A
+
+      Inventory
+        Rack  Slots  Device  Rails  Seen    Depth   Heat  Airflow
+        A1    U1     web     front  front  500 mm  300 W  rear to front
+        A1    U1     sw      rear   rear   400 mm  200 W  rear to front
+
+      Heat
+        A1     500 W  1,706 BTU/h
+        Total  500 W  1,706 BTU/h
+
+      Airflow problems
+        A1 U1: web draws from the hot aisle and blows hot air into the cold aisle
+        A1 U1: sw blows hot air toward the cold aisle, from behind a closed part of the front
+
+      SUMMARY
+
+      2 devices in 1 rack: 500 W, 1,706 BTU/h
+      Disagreements: 0
+      Collisions: 0
+      Devices that blow hot air into the cold aisle: 1
+      Other airflow problems: 1
+      Blank panels to fit: 0
+
+      """
+  })
+}
+
 test "blank panels are listed and added up by size" with scenarios {
   with_tool(() => {
     empty = "| R 900mm |\n4 | |\n3 | |\n2 | |\n1 | : ## : |\n"
