@@ -382,7 +382,7 @@ test "the random halls have every kind of finding" {
     " needs 1001 mm",
     "draws from the hot aisle",
     "into the cold aisle through",
-    "trapped",
+    "behind a closed part",
     "hot air behind",
     "needs a duct",
     "from inside the rack",

@@ -199,7 +199,7 @@ fn ModelRack.air_problem(self, plan: Plan, unit: Unit) -> Text? {
     :leftward | :rightward => "draws and expels air at the sides of the rack, and not in the aisles"
     :forward if is_at_front => "draws from the hot aisle and blows hot air into the cold aisle"
     :forward if is_behind_gap => "blows hot air into the cold aisle through an open slot"
-    :forward => "blows hot air toward the cold aisle, and it's trapped inside the rack"
+    :forward => "blows hot air toward the cold aisle, from behind a closed part of the front"
     :backward if is_at_front => return none
     :backward if heater is some(it) => "draws in the hot air behind {it.name}"
     :backward if is_behind_gap =>
