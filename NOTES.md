@@ -14,9 +14,6 @@
 - Can a technician draw a rear device that shows through an open front slot? README.md says not to.
   If it's drawn, it's taken to be on the front rails, and the slot gets no panel. The alternative is
   a mark for the rails.
-- Should hot air be followed inside a rack? A rear device that blows forward at a closed part of the
-  front is listed as trapped, under the summary's other airflow problems, even if the next slot is
-  open or the device ahead of it blows forward too. It could count as heating the cold aisle instead.
 
 ## Rules that must always hold
 1. A device that I drew from both sides is counted once in the heat total, and no device is left out.

@@ -15,6 +15,10 @@ It exits with 0 if there's nothing to mend, 1 if there's a problem or a panel to
 can't be read or understood, and 3 if the report couldn't be written. If the report's reader stops
 early, as `| head` does, it ends quietly with 141, as other commands do.
 
+Air isn't followed around a rack. A device that blows hot air toward the cold aisle from behind a
+closed part of the front counts under the summary's other airflow problems. **That air may still
+reach the cold aisle by another way,** such as an open slot nearby.
+
 ## The drawings
 
 Draw each side as you see it from its aisle. The front faces the cold aisle.

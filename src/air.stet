@@ -5,7 +5,7 @@ import ./inventory { Device, Rack }
 pub type Fault =
   | heats_cold_aisle
   | heats_cold_aisle_through_gap
-  | blows_forward  // but the front is closed there
+  | blows_forward  // at a closed part of the front, though the air may get out another way
   | draws_exhaust(from: Text)
   | draws_through_gap
   | draws_from_inside
@@ -21,7 +21,7 @@ fn Fault.describe(self) -> Text {
   match self {
     :heats_cold_aisle => "draws from the hot aisle and blows hot air into the cold aisle"
     :heats_cold_aisle_through_gap => "blows hot air into the cold aisle through an open slot"
-    :blows_forward => "blows hot air toward the cold aisle, and it's trapped inside the rack"
+    :blows_forward => "blows hot air toward the cold aisle, from behind a closed part of the front"
     :draws_exhaust(from) => "draws in the hot air behind {from}"
     :draws_through_gap => "draws cold air through an open slot, and needs a duct once that's closed"
     :draws_from_inside => "draws air from inside the rack, since the front is closed"
