@@ -1,19 +1,7 @@
 # Notes
 
 ## Open questions
-- SPEC.md gives no format for the drawings, so README.md defines one. Drawings that technicians
-  already keep may have to be converted to it.
-- Does every row face the cold aisle? The program assumes so, since SPEC.md puts the blank panels
-  in the front.
-- Which rails hold a device? A drawing doesn't say, so a device in the front drawing is taken to be
-  on the front rails, and any other on the rear rails.
-- Can a device have different names on its two sides? It's matched only by name, so it would count
-  as two. That shows as a collision only if it's more than half as deep as the rack. Otherwise
-  its heat is doubled, with no warning if it has no fan. Matching by place would instead merge two
-  real devices that are back to back.
-- Can a technician draw a rear device that shows through an open front slot? README.md says not to.
-  If it's drawn, it's taken to be on the front rails, and the slot gets no panel. The alternative is
-  a mark for the rails.
+None.
 
 ## Rules that must always hold
 1. A device that I drew from both sides is counted once in the heat total, and no device is left out.

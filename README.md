@@ -21,7 +21,7 @@ reach the cold aisle by another way,** such as an open slot nearby.
 
 ## The drawings
 
-Draw each side as you see it from its aisle. The front faces the cold aisle.
+Draw each side as you see it from its aisle. Every row's front faces the cold aisle.
 
 ```
 ROW A FRONT
@@ -58,13 +58,15 @@ Here `db` is counted once, it collides with `pdu`, and two panels are needed.
 
 - **A name is one device.** Use the same name in both drawings, and no name for two devices
   in one row of racks. Case doesn't matter. Each depth, power and arrow only has to be in one of the
-  two drawings.
+  two drawings. Devices are matched by name alone, so **a device with two names counts twice,** and
+  so does its heat.
 - **Write a power beside a name only once in each drawing.** A bay with a name and a power, even
   `0W`, is refused if an earlier bay of that drawing gave the name a power, since it could be a
   second device. A ditto mark may repeat the power, and so may the other drawing. The name again
   with no power goes on with the same device, with or without its depth and arrow.
 - **The front drawing has only what's on the front rails.** The rear drawing has what's on the rear
-  rails, and whatever you can see of the rest.
+  rails, and whatever you can see of the rest. Don't draw a rear device that shows through an open
+  front slot: it would be taken to be on the front rails, and **that slot would get no panel.**
 - Numbers are whole, with at most nine digits. The bars needn't line up. Empty lines, border lines
   and lines that begin with `//` are skipped.
 
