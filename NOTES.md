@@ -1,18 +1,27 @@
 # Notes
 
 ## Open questions
-None.
+- **Some ducted panels can't be drawn.** A slot has at most 24 bays. With fifths in the front and an
+  intake in sevenths behind, the listed panels are right, but drawing them would take 35. The ticket
+  doesn't raise that limit, so it stays. Should it go up?
+- **One telescoping duct may reach two intakes of different depths,** and then both pass, as the
+  ticket has it. A real duct is set to one length. Should that be a problem?
 
 ## Rules that must always hold
 1. A device that I drew from both sides is counted once in the heat total, and no device is left out.
 2. Two devices share a slot only if their widths or depths allow it. I'm told of every pair that
    doesn't fit, and of no pair that does.
-3. The listed blank panels cover every open front slot exactly: no gap is left, and no two overlap.
-4. No listed blank panel covers any equipment.
+3. The listed panels, plain and ducted, cover every open front slot exactly: no gap is left, and no
+   two overlap.
+4. No listed panel covers any equipment or fitted duct.
 5. I'm told of every machine that blows its hot air toward the cold aisle.
 6. The rear drawing is read as a mirror image: its racks, its shared slots and its arrows.
 7. A drawing that can't be understood is refused with its file and line, and never half reported.
 8. Two bays that each write out a name and a power in one drawing are never counted as one device.
+9. A device passes as ducted only if ducts reach its whole intake.
+10. No listed plain panel closes any part of an intake.
+11. If I fit the listed panels and draw them, the next report has no panel and no new collision, and
+    every intake that was wholly open passes.
 
 ## Other rules
 - Where the drawings disagree, that's reported, and the checks use the deeper device, the shallower
@@ -35,8 +44,15 @@ None.
 - A device that's as deep as its rack, but is in only one drawing, is a disagreement. So is one
   that the rear drawing partly covers with a blank.
 - A slot with only a short device on the rear rails is open at the front, and gets a panel. If that
-  device draws its air from there, the report says that it will need a duct.
-- A fan that doesn't draw straight from the cold aisle is an airflow problem.
+  device draws its air from there, the panel is ducted, and the report says that it will need a duct.
+- A fan that doesn't draw from the cold aisle, straight or through ducts, is an airflow problem.
+- A bay is a duct if its first word is all tildes, so no device has such a name. Its length is one
+  more word. A range's ends may be equal, and neither may be 0.
+- A duct that collides with a device still reaches it.
+- An intake that's partly ducted and partly closed isn't given a panel for the closed part.
+- A rack's lines about ducts are in the order of the places that they name. Where two begin at the
+  same point, a duct's collision with a device comes before the line about its own length. A line
+  that begins with a device's name stays with the other devices, even if it mentions a duct.
 - Blank panels in a rear drawing close nothing in the front.
 - Openings are filled from the bottom, with panels of any whole height up to the limit.
 - The report's left and right are as seen from the front.
