@@ -2,13 +2,17 @@
 // module, from the order of the racks to the arrows, is as seen from the front.
 import unicode
 import ./geometry { Area, Number, Side, Span, bay_span, max_bays }
-import ./labels { Depth, Facts, read_depth, read_label }
+import ./labels { Depth, Facts, Lengths, read_depth, read_label }
 import ./source { Source }
+
+// One bay of fitted duct, which runs back from the front rails.
+pub data Duct { area: Area, lengths: Lengths }
 
 pub data DrawnRack {
   name: Text,
   depth: Depth?,
   blanks: List<Area> = [],
+  ducts: List<Duct> = [],
   empty_bays: List<Area> = [],
 }
 
@@ -190,6 +194,7 @@ fn Drawing.add_cell(
     match read_label(text, @side, source) {
       :empty => @racks[rack].empty_bays.push(bay)
       :blank => @racks[rack].blanks.push(bay)
+      :duct(lengths) => @racks[rack].ducts.push(Duct { area: bay, lengths })
       :device(name, facts) => {
         had_power = @sightings.get(unicode.name_key(name))?.facts.watts is not none
         @add_device(name, facts, rack, bay, source)

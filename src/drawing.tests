@@ -52,6 +52,14 @@ test "a ditto mark may be below several bays of one device" {
   expect drawing.sightings["b"].bays.last()?.describe() == "U1 (right 1/2)"
 }
 
+test "each bay of duct stands alone, and isn't a device" {
+  drawing = read_one("ROW A FRONT\n| R |\n2 | ~ 9mm : ~ 9mm |\n1 | ~~~ 5-7mm |")
+  expect drawing.sightings.is_empty()
+  expect drawing.racks[0].ducts.map(
+    it => (it.area.describe(), it.lengths.least, it.lengths.greatest)
+  ) == [("U2 (left 1/2)", 9, 9), ("U2 (right 1/2)", 9, 9), ("U1", 5, 7)]
+}
+
 test "a file may hold several drawings" {
   drawings = read_drawings("f", "ROW A FRONT\n{grid}ROW A REAR\n{grid}")
   expect drawings.map(drawing => (drawing.side, drawing.source.line)) == [(:front, 1), (:rear, 6)]
@@ -87,6 +95,7 @@ test slots_refusal {
   "2 | a : : a | |\n1 | \" | |" => "f:4: a ditto mark has to be right below one device"
   "2 | a : ## | |\n1 | \" | |"  => "f:4: a ditto mark has to be right below one device"
   "2 | a | |\n1 | | \" |"       => "f:4: a ditto mark has to be right below one device"
+  "2 | ~ 9mm | |\n1 | \" | |"   => "f:4: a ditto mark has to be right below one device"
   "1 | a\u{1b}[2J | |"          => "f:3: the line has a control character"
   "1 | {":".repeat(23)} | |"    => "accepted"
   "1 | {":".repeat(24)} | |"    => "f:3: a slot has at most 24 bays"

@@ -1,7 +1,7 @@
 // What a row's two drawings say, in the terms that claims use. None of this is ever built. It's
 // kept apart from the inventory, so that the claims are about what was drawn, and not about what
 // the program made of it. A device goes by its key, and a rack by its index.
-import ./drawing { Drawing, Sighting }
+import ./drawing { Drawing, Duct, Sighting }
 import ./geometry { covers, full_width }
 import ./labels { Airflow }
 import ./views { Views }
@@ -87,12 +87,21 @@ pub spec fn has_equipment(views: Views, rack: Int, slot: Int, x: Int) -> Bool {
   any key: Text { fills(views, key, rack, slot, x, 0) }
 }
 
-// Whether a point of a rack's front has neither equipment nor a fitted blank.
+pub spec fn ducts(views: Views, rack: Int) -> [Duct] {
+  if views.front.racks.get(rack) is some(seen) { seen.ducts } else { [] }
+}
+
+spec fn has_duct(views: Views, rack: Int, slot: Int, x: Int) -> Bool {
+  any duct in ducts(views, rack) { duct.area.has(slot, x) }
+}
+
+// Whether a point of a rack's front has no equipment, fitted blank or fitted duct.
 pub spec fn is_open(views: Views, rack: Int, slot: Int, x: Int) -> Bool {
   views.front.bottom <= slot <= views.front.top
     and 0 <= x < full_width
     and views.front.racks.get(rack) is some(seen)
     and not covers(seen.blanks, slot, x)
+    and not has_duct(views, rack, slot, x)
     and not has_equipment(views, rack, slot, x)
 }
 

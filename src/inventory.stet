@@ -1,6 +1,6 @@
 // Matches the two views of a row into one inventory. Where they disagree, it keeps the reading that
 // hides no danger: the deeper device, the shallower rack, the higher power and the worse airflow.
-import ./drawing { Sighting }
+import ./drawing { Duct, Sighting }
 import ./drawn
 import ./geometry { Area, Number, Side, outline }
 import ./labels { Airflow, Depth }
@@ -23,7 +23,7 @@ pub fn Device.reaches(self, side: Side, rack: Rack) -> Bool {
   @rails == side or @depth >= rack.depth
 }
 
-pub data Rack { name: Text, depth: Depth, front_blanks: List<Area> }
+pub data Rack { name: Text, depth: Depth, front_blanks: List<Area>, ducts: List<Duct> }
 
 pub data Row { name: Text, bottom: Number, top: Number, racks: List<Rack>, devices: List<Device> }
 
@@ -152,6 +152,7 @@ pub spec fn is_rack_as_drawn(rack: Rack, views: Views, index: Int) -> Bool {
   views.front.racks.get(index) is some(seen)
     and rack.name == seen.name
     and rack.front_blanks == seen.blanks
+    and rack.ducts == seen.ducts
     and rack.depth == drawn.rack_depth(views, index)
 }
 
@@ -166,7 +167,12 @@ fn match_rack(views: Views, index: Size) -> Rack {
       "neither drawing gives the depth of rack {front.name}, such as `{front.name} 1000mm`"
     )
 
-  Rack { name: front.name, depth: min(depth, rear.depth else depth), front_blanks: front.blanks }
+  Rack {
+    name: front.name,
+    depth: min(depth, rear.depth else depth),
+    front_blanks: front.blanks,
+    ducts: front.ducts,
+  }
 }
 
 pub spec fn is_inventory_of(row: Row, views: Views) -> Bool {

@@ -17,9 +17,13 @@ pub table Airflow | text: Str {
 // Any of these may be left to another bay of the same device, or to the other drawing.
 pub data Facts { depth: Depth? = none, watts: Number? = none, airflow: Airflow? = none }
 
+// The lengths that a duct telescopes between. They're equal if it's rigid.
+pub data Lengths { least: Depth, greatest: Depth } where least <= greatest
+
 pub type Label =
   | empty
   | blank  // a blank panel that's already fitted
+  | duct(Lengths)
   | device(name: Text, Facts)
   | ditto(Facts)  // the device on the line above
 
@@ -84,10 +88,36 @@ fn looks_like_ditto(c: Char) -> Bool {
   }
 }
 
+// Reads a word such as `620mm` or `500-700mm`. Returns none if it's neither.
+fn read_lengths(word: Str, source: Source) -> Lengths? {
+  (start, end) = word.cut('-')
+  greatest = try measurement(end else word, "mm", source)
+  least = if end is none { greatest } else { try measurement(start, "", source) }
+  if least == 0 or greatest == 0 { fail source.mistake("a duct's length can't be 0mm") }
+  if least > greatest {
+    fail source.mistake("`{word}` is backward: a duct's least length is first")
+  }
+
+  Lengths { least, greatest }
+}
+
+// `words` are those after the tildes.
+fn read_duct(words: [Str], side: Side, source: Source) -> Lengths {
+  if side is :rear {
+    fail source.mistake("a duct can only be in the front drawing")
+  }
+
+  if words is [word] and read_lengths(word, source) is some(lengths) { return lengths }
+  fail source.mistake(
+    "a duct needs a length and nothing else, as in `~~~ 620mm` or `~~~ 500-700mm`"
+  )
+}
+
 pub fn read_label(text: Str, side: Side, source: Source) -> Label {
   words = unicode.words(text)
   if words.is_empty() { return :empty }
   if words.all(word => word.bytes.all(byte => byte == '#')) { return :blank }
+  if words[0].bytes.all(byte => byte == '~') { return :duct(read_duct(words[1..], side, source)) }
 
   name = words[0]
   if read_fact(name, side, source) is not none {

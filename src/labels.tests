@@ -28,6 +28,25 @@ test "one airflow is drawn with opposite arrows on the two sides" {
   expect label("a {front}", :front) != label("a {front}", :rear)
 }
 
+test "a duct has any number of tildes, and a length or a range" {
+  tildes = each("~", "~~~~~~~~")
+  expect label("{tildes} 620mm") == :duct(Lengths { least: 620, greatest: 620 })
+  expect label("{tildes} 500-700MM") == :duct(Lengths { least: 500, greatest: 700 })
+  expect label("{tildes} 1-1mm") == :duct(Lengths { least: 1, greatest: 1 })
+  expect label("{tildes}a 620mm") == :device("{tildes}a", Facts { depth: 620 })
+}
+
+test "a duct with anything but one length is refused" {
+  rest = each("", "620", "9W", "-9mm", "9-mm", "1mm-9mm", "1-5-9mm", "~ 9mm", "9mm ^", "9mm 9mm")
+  expect refusal("~~~ {rest}").starts_with("a duct needs a length and nothing else")
+}
+
+test "a duct can't have no length, or a backward range" {
+  expect refusal("~ {each("0mm", "0-9mm", "9-0mm")}") == "a duct's length can't be 0mm"
+  expect refusal("~ 501-500mm") == "`501-500mm` is backward: a duct's least length is first"
+  expect refusal("~ {each("1-1000000000mm", "1000000000-1mm")}").contains("is too large")
+}
+
 fn quotation_marks() -> List<Char> {
   ranges = unicode.property_ranges("Quotation_Mark") else panic("Unicode has this property")
   var marks = List<Char>()

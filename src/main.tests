@@ -132,6 +132,15 @@ test "neighbors that each have one name and a power are refused" with scenarios 
   })
 }
 
+test "a duct with a backward range, or in a rear drawing, is refused" with scenarios {
+  with_tool(() => {
+    expect run_rack("2 | ~~~ 550mm |\n1 | ~~~ 700-500mm |", "2 | sw 450mm 250W v |\n1 | \" |")
+      == refused("row.txt:4: `700-500mm` is backward: a duct's least length is first")
+    expect run_rack("1 | web 500mm 300W ^ |", "1 | ~~~ 500mm |")
+      == refused("row.txt:6: a duct can only be in the front drawing")
+  })
+}
+
 test "a ditto mark or the other drawing may repeat a power, which counts once" with scenarios {
   with_tool(() => {
     result = run_rack(
@@ -555,6 +564,7 @@ const typos = [
   ":",
   "\"",
   "#",
+  "~",
   "\n",
   "\r",
   "7",

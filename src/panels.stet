@@ -140,11 +140,12 @@ pub fn close_front(row: Row, rack: Size, tallest: Height) -> List<Area> {
     not has_equipment(row, rack, slot, x) or layers(result, slot, x) == 0
   }
 
-  // Each point of the front that has neither equipment nor a fitted blank gets exactly one panel.
+  // Each point of the front that has no equipment, fitted blank or duct gets exactly one panel.
   claim every slot: Int, x: Int {
     layers(result, slot, x) == Int(
       row.bottom <= slot <= row.top
         and is_open(row.racks[rack].front_blanks, slot, x)
+        and (every duct in row.racks[rack].ducts { not duct.area.has(slot, x) })
         and not has_equipment(row, rack, slot, x)
     )
   }
@@ -154,5 +155,6 @@ pub fn close_front(row: Row, rack: Size, tallest: Height) -> List<Area> {
   equipment = row.devices
     .filter(device => device.rack == rack and device.reaches(:front, row.racks[rack]))
     .map(device => device.area)
-  blank_panels(row.bottom, row.top, row.racks[rack].front_blanks + equipment, tallest)
+  fitted = row.racks[rack].front_blanks + row.racks[rack].ducts.map(duct => duct.area)
+  blank_panels(row.bottom, row.top, fitted + equipment, tallest)
 }

@@ -41,6 +41,10 @@ test "a fitted blank closes the front only if it's in the front" {
   expect needed("", "##") == ["U1"]
 }
 
+test "a fitted duct gets no panel, whatever is behind it" {
+  expect needed("~ 1mm / : ~ 5-9mm", "/") == ["U1 (left 1/2)"]
+}
+
 test "a device on the rear rails closes the front only if it comes through" {
   expect needed("", "a 899mm 0W :") == ["U1"]
   expect needed("", "a 900mm 0W :") == ["U1 (left 1/2)"]

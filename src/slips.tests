@@ -59,6 +59,10 @@ const bad_cells = [
   ("x 1W : x 2W", "x is given two powers"),
   ("x 0W : : X 0W", "X is given a power twice"),
   ("x ^ : : x <", "x is given two arrows"),
+  ("~~~", "a duct"),
+  (": ~ 0mm", "a duct"),
+  ("~ 9-8mm :", "a duct"),
+  ("~ 9mm 0W", "a duct"),
   ("::::::::::::::::::::::::", "at most 24 bays"),
 ]
 
