@@ -68,6 +68,21 @@ spec fn has_its_collisions(found: RackAudit, views: Views, rack: Int) -> Bool {
   }
 }
 
+// So is every duct that has no room in front of a device, or in the rack.
+spec fn has_its_duct_collisions(found: RackAudit, views: Views, rack: Int) -> Bool {
+  (ducts, devices) = (drawn.ducts(views, rack), found.devices)
+  pairs = every i: Size, j: Size {
+    found.collisions.count_of(:with_duct(i, j)) == Int(
+      i < ducts.size and j < devices.size and drawn.runs_into(views, ducts[i], devices[j].key, rack)
+    )
+  }
+
+  pairs and every i: Size {
+    found.collisions.count_of(:too_long(i))
+      == Int(i < ducts.size and ducts[i].lengths.least > drawn.rack_depth(views, rack))
+  }
+}
+
 // Each open point of the front is behind exactly one panel, and no other point is behind any.
 spec fn has_its_panels(found: RackAudit, views: Views, rack: Int) -> Bool {
   every slot: Int, x: Int {
@@ -102,6 +117,7 @@ spec fn is_right(found: RackAudit, views: Views, rack: Int) -> Bool {
   has_its_devices(found, views, rack)
     and has_its_heat(found, views)
     and has_its_collisions(found, views, rack)
+    and has_its_duct_collisions(found, views, rack)
     and has_its_panels(found, views, rack)
     and hides_no_device(found, views, rack)
     and has_its_air_problems(found, views, rack)
@@ -131,6 +147,7 @@ fn audit_rack(views: Views, row: Row, index: Size, watts: Int, tallest_panel: He
   claim has_its_devices(result, views, index)
   claim has_its_heat(result, views)
   claim has_its_collisions(result, views, index)
+  claim has_its_duct_collisions(result, views, index)
   claim has_its_panels(result, views, index)
   claim hides_no_device(result, views, index)
   claim has_its_air_problems(result, views, index)

@@ -1,9 +1,15 @@
 // Finds equipment that doesn't fit in its rack.
+import ./drawing { Duct }
+import ./geometry { Area }
 import ./inventory { Device, Rack }
 import ./labels { Depth }
 
-// Each number is an index into the rack's devices.
-pub type Collision = between(Size, Size) | too_deep(Size)
+// Each number is an index into the rack's devices, or into its ducts.
+pub type Collision =
+  | between(Size, Size)
+  | too_deep(Size)
+  | with_duct(duct: Size, device: Size)
+  | too_long(duct: Size)
 
 // How far behind the front rails a device begins, in millimeters.
 spec fn front_edge(device: Device, rack_depth: Int) -> Int {
@@ -37,7 +43,7 @@ fn collide(a: Device, b: Device, rack_depth: Depth) -> Bool {
   is_too_deep
 }
 
-pub fn find_collisions(rack: Rack, devices: [Device]) -> List<Collision> {
+fn device_collisions(rack: Rack, devices: [Device]) -> List<Collision> {
   // A pair is listed once if the two would have to be in the same place, and otherwise not at all.
   claim every i: Size, j: Size {
     result.count_of(:between(i, j))
@@ -48,6 +54,8 @@ pub fn find_collisions(rack: Rack, devices: [Device]) -> List<Collision> {
   claim every i: Size {
     result.count_of(:too_deep(i)) == Int(i < devices.size and devices[i].depth > rack.depth)
   }
+
+  claim every it in result { it is :between(_, _) | :too_deep(_) }
 
   var found = List<Collision>()
   for second in 0..devices.size {
@@ -72,18 +80,78 @@ pub fn find_collisions(rack: Rack, devices: [Device]) -> List<Collision> {
   found
 }
 
-pub fn Collision.describe(self, rack: Rack, devices: [Device]) -> Text {
-  match self {
-    :between(first, second) => {
-      (a, b) = (devices[first], devices[second])
-      area = a.area.overlap(b.area) else panic("devices that collide overlap")
-      "{rack.name} {area.describe()}: {a.name} ({a.depth} mm) and {b.name} ({b.depth} mm) "
-        + "need {a.depth + b.depth} mm, but the rack has {rack.depth} mm"
-    }
-    :too_deep(index) => {
-      device = devices[index]
-      "{rack.name} {device.area.describe()}: {device.name} needs {device.depth} mm, "
-        + "but the rack has {rack.depth} mm"
-    }
+// Whether a duct and a device overlap, and need more than the rack's depth between them.
+pub spec fn runs_into(duct: Duct, device: Device, rack_depth: Int) -> Bool {
+  duct.area.overlaps(device.area) and duct.lengths.least + device.depth > rack_depth
+}
+
+// From the top down, and then from left to right.
+fn duct_collisions(rack: Rack, devices: [Device]) -> List<Collision> {
+  claim every i: Size, j: Size {
+    result.count_of(:with_duct(i, j)) == Int(
+      i < rack.ducts.size and j < devices.size and runs_into(rack.ducts[i], devices[j], rack.depth)
+    )
   }
+
+  claim every i: Size {
+    result.count_of(:too_long(i))
+      == Int(i < rack.ducts.size and rack.ducts[i].lengths.least > rack.depth)
+  }
+
+  claim every it in result { it is :with_duct(_, _) | :too_long(_) }
+
+  var found = List<Collision>()
+  for at, duct in rack.ducts {
+    for index, device in devices {
+      if duct.area.overlaps(device.area) and duct.lengths.least + device.depth > rack.depth {
+        found.push(:with_duct(at, index))
+      }
+    }
+
+    if duct.lengths.least > rack.depth { found.push(:too_long(at)) }
+  }
+
+  found.sorted_by(it => it.area(rack, devices).reading_order())
+}
+
+pub fn find_collisions(rack: Rack, devices: [Device]) -> List<Collision> {
+  device_collisions(rack, devices) + duct_collisions(rack, devices)
+}
+
+// A device or a duct, as a collision's line describes it.
+data Part { name: Str, area: Area, depth: Depth }
+
+fn device_part(device: Device) -> Part {
+  Part { name: device.name, area: device.area, depth: device.depth }
+}
+
+fn duct_part(duct: Duct) -> Part {
+  Part { name: "duct", area: duct.area, depth: duct.lengths.least }
+}
+
+// What doesn't fit, and what it runs into, if anything.
+fn Collision.parts(self, rack: Rack, devices: [Device]) -> (Part, Part?) {
+  match self {
+    :between(first, second) => (device_part(devices[first]), device_part(devices[second]))
+    :too_deep(device) => (device_part(devices[device]), none)
+    :with_duct(duct, device) => (duct_part(rack.ducts[duct]), device_part(devices[device]))
+    :too_long(duct) => (duct_part(rack.ducts[duct]), none)
+  }
+}
+
+fn Collision.area(self, rack: Rack, devices: [Device]) -> Area {
+  (a, other) = @parts(rack, devices)
+  b = other else return a.area
+  a.area.overlap(b.area) else panic("things that collide overlap")
+}
+
+pub fn Collision.describe(self, rack: Rack, devices: [Device]) -> Text {
+  (a, other) = @parts(rack, devices)
+  need = if other is some(b) {
+    "{a.name} ({a.depth} mm) and {b.name} ({b.depth} mm) need {a.depth + b.depth} mm"
+  } else {
+    "{a.name} needs {a.depth} mm"
+  }
+
+  "{rack.name} {@area(rack, devices).describe()}: {need}, but the rack has {rack.depth} mm"
 }

@@ -34,3 +34,25 @@ test "a tall device collides only where the other is" {
 test "a device may be too deep by itself" {
   expect collisions("a 1001mm 0W", "a") == ["R U1: a needs 1001 mm, but the rack has 1000 mm"]
 }
+
+test "a duct collides by its least length, to the millimeter" {
+  expect collisions("~ 550-2000mm", "b 450mm 0W").is_empty()
+  expect collisions("~ 1000mm :", "b 450mm 0W :").is_empty()
+  expect collisions("~ 551-700mm", "b 450mm 0W :")
+    == ["R U1 (right 1/2): duct (551 mm) and b (450 mm) need 1001 mm, but the rack has 1000 mm"]
+}
+
+test "a duct that's too long for the rack also collides with what's behind it" {
+  expect collisions("~ 1001mm", "b 1mm 0W") == [
+    "R U1: duct (1001 mm) and b (1 mm) need 1002 mm, but the rack has 1000 mm",
+    "R U1: duct needs 1001 mm, but the rack has 1000 mm",
+  ]
+}
+
+test "ducts come last, from the top down and then from left to right" {
+  lines =
+    collisions("~ 1001mm : / ~ 900mm / a 1001mm 0W", "tall 200mm 0W : / tall : low 200mm 0W / a")
+
+  expect lines.map(line => line.cut(':').0)
+    == ["R U1", "R U3 (left 1/2)", "R U2 (left 1/2)", "R U2 (right 1/2)"]
+}

@@ -62,6 +62,7 @@ fn could_be_seen(plan: Plan, cell: Cell, id: Int, reaches_rear: Bool) -> Bool {
   match plan.rear.at(cell) {
     :open => not is_here
     :blank => not (is_here and reaches_rear)
+    :duct(_, _) => panic("no rear drawing has a duct")
     :device(seen) => seen != id or is_here
   }
 }

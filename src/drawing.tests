@@ -155,6 +155,13 @@ test "from either aisle, every rack, bay and arrow is read as seen from the fron
       expect (rack.name, rack.depth) == ("R{index}", sheet.rack_depths[index])
       expect rack.blanks == areas_of(sheet, index, :blank)
       expect rack.empty_bays == areas_of(sheet, index, :open)
+      expect rack.ducts.size
+        == sheet.bays.count(it => it.place.rack == index and it.content is :duct(_, _))
+      for duct in rack.ducts {
+        content = Content.duct(duct.lengths.least, duct.lengths.greatest)
+        expect rack.ducts.filter(it => it.lengths == duct.lengths).map(it => it.area)
+          == areas_of(sheet, index, content)
+      }
     }
 
     expect drawing.sightings.size == sheet.figures.size

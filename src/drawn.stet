@@ -95,6 +95,15 @@ spec fn has_duct(views: Views, rack: Int, slot: Int, x: Int) -> Bool {
   any duct in ducts(views, rack) { duct.area.has(slot, x) }
 }
 
+pub spec fn is_behind(views: Views, key: Text, duct: Duct) -> Bool {
+  any slot: Int, x: Int { duct.area.has(slot, x) and is_at(views, key, slot, x) }
+}
+
+// Whether a duct has no room in front of a device, even at its least length.
+pub spec fn runs_into(views: Views, duct: Duct, key: Text, rack: Int) -> Bool {
+  is_behind(views, key, duct) and duct.lengths.least + depth(views, key) > rack_depth(views, rack)
+}
+
 // Whether a point of a rack's front has no equipment, fitted blank or fitted duct.
 pub spec fn is_open(views: Views, rack: Int, slot: Int, x: Int) -> Bool {
   views.front.bottom <= slot <= views.front.top

@@ -59,6 +59,9 @@ pub fn Area.height(self) -> Int { @top - @bottom + 1 }
 
 pub fn Area.width(self) -> Int { @span.right - @span.left }
 
+// A key that sorts areas from the top down, and then from left to right.
+pub fn Area.reading_order(self) -> (Int, Int) { (-@top, @span.left) }
+
 // The part that both areas cover. Areas that only touch have none.
 pub fn Area.overlap(self, other: Area) -> Area? {
   claim every slot: Int, x: Int {

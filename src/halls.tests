@@ -30,7 +30,7 @@ pub fn Patch.cells(self) -> List<Cell> {
   cells
 }
 
-pub type Content = open | blank | device(Int)
+pub type Content = open | blank | duct(least: Int, greatest: Int) | device(Int)
 
 pub data Bay { place: Patch, content: Content }
 
@@ -49,6 +49,10 @@ pub fn Sheet.at(self, cell: Cell) -> Content { @cells.get(cell) else :open }
 
 // Its racks are called `R0`, `R1` and so on.
 pub data Plan { name: Text, racks: Int, bottom: Int, top: Int, front: Sheet, rear: Sheet }
+
+pub fn Plan.rack_depth(self, rack: Int) -> Int {
+  [@front, @rear].filter_map(it => it.rack_depths[rack]).min() else panic("every rack has a depth")
+}
 
 pub fn pick<T: Copy>(edit rng: Rng, choices: [T]) -> T { choices[rng.below(choices.size)] }
 
@@ -129,6 +133,39 @@ fn Plan.furnish(edit self, edit rng: Rng) {
   for id in 0..first_rear_id + 4 { @give_figures(edit rng, id) }
 }
 
+// A duct that's often just long enough for this gap, or out by a millimeter.
+fn random_duct(edit rng: Rng, gap: Int) -> Content {
+  ends = List.filled_by(2, _ => max(gap + pick(edit rng, [0, 0, 0, 0, -1, 1, -150, 450]), 1))
+  :duct(min(ends[0], ends[1]), max(ends[0], ends[1]))
+}
+
+// Turns some devices on the rear rails to draw from the front, and fits ducts in front of all or
+// part of some, and elsewhere.
+fn Plan.fit_ducts(edit self, edit rng: Rng) {
+  for id in first_rear_id..first_rear_id + 4 {
+    edit figures = @rear.figures.get(id) else continue
+    if rng.chance(0.6) { figures.air = :backward }
+    if rng.chance(0.3) { continue }
+    depth = figures.depth else panic("its only drawing gives its depth")
+    face = @rear.cells.keys().filter(cell => @rear.at(cell) == :device(id))
+    gap = @rack_depth(face[0].rack) - depth
+    var duct = random_duct(edit rng, gap)
+    for cell in face {
+      if rng.chance(0.1) {
+        duct = if rng.chance(0.3) { :open } else { random_duct(edit rng, gap) }
+      }
+
+      if @front.at(cell) is not :device(_) { @front.cells[cell] = duct }
+    }
+  }
+
+  for _ in 0..rng.below(3) {
+    patch = random_patch(edit rng, self)
+    duct = random_duct(edit rng, pick(edit rng, device_depths))
+    if @front.has_room(patch, 0) { @front.paint(patch, duct) }
+  }
+}
+
 // Divides one slot of one rack into equal bays, and lists them from the viewer's left.
 fn Sheet.divide(self, edit rng: Rng, rack: Int, slot: Int) -> List<Bay> {
   contents = List.filled_by(columns, column => @at(Cell { rack, slot, column }))
@@ -154,6 +191,11 @@ table arrows(air: Air, is_front: Bool) -> [Str; 2] {
   :still     | _     => ["o", "o"]
 }
 
+fn duct_label(edit rng: Rng, least: Int, greatest: Int) -> Text {
+  start = if least == greatest and rng.chance(0.8) { "" } else { "{least}-" }
+  "{"~".repeat(rng.between(1, 4))} {start}{greatest}mm"
+}
+
 // What's written in each bay. `step` leads from a line's slot to the next line's.
 fn Sheet.random_labels(self, edit rng: Rng, step: Int) -> List<Text> {
   var labels = List<Text>()
@@ -163,6 +205,7 @@ fn Sheet.random_labels(self, edit rng: Rng, step: Int) -> List<Text> {
     labels.push(match bay.content {
       :open => ""
       :blank => "#".repeat(rng.between(1, 4))
+      :duct(least, greatest) => duct_label(edit rng, least, greatest)
       :device(_) if goes_on and rng.chance(0.6) => `"`
       :device(id) => if @is_front { "d{id}" } else { "D{id}" }
     })
@@ -235,6 +278,7 @@ pub fn random_plan(edit rng: Rng, name: Str) -> Plan {
   }
 
   plan.furnish(edit rng)
+  if rng.chance(0.6) { plan.fit_ducts(edit rng) }
   plan.front = drawn(edit rng, plan, plan.front)
   plan.rear = drawn(edit rng, plan, plan.rear)
   plan

@@ -389,6 +389,8 @@ test "the random halls have every kind of finding" {
     "reach the front",
     " need ",
     " needs 1001 mm",
+    ": duct (",
+    ": duct needs",
     "draws from the hot aisle",
     "into the cold aisle through",
     "behind a closed part",

@@ -4,7 +4,9 @@ import ./halls { Air, Cell, Figures, Patch, Plan, columns }
 
 data Unit { id: Int, name: Text, on_front: Bool, place: Patch, depth: Int, watts: Int, air: Air }
 
-data ModelRack { name: Text, index: Int, depth: Int, units: List<Unit> }
+data ModelDuct { place: Patch, least: Int, greatest: Int }
+
+data ModelRack { name: Text, index: Int, depth: Int, units: List<Unit>, ducts: List<ModelDuct> }
 
 fn around(cells: [Cell]) -> Patch? {
   Patch {
@@ -34,6 +36,18 @@ fn unit_of(plan: Plan, id: Int) -> Unit {
   }
 }
 
+// From the top down, and then from left to right.
+fn ducts_of(plan: Plan) -> List<ModelDuct> {
+  var ducts = List<ModelDuct>()
+  for bay in plan.front.bays {
+    if bay.content is :duct(least, greatest) {
+      ducts.push(ModelDuct { place: bay.place, least, greatest })
+    }
+  }
+
+  ducts.sorted_by(duct => (-duct.place.top, duct.place.left))
+}
+
 fn racks_of(plan: Plan) -> List<ModelRack> {
   units = Set.of(plan.front.figures.keys() + plan.rear.figures.keys())
     .map(id => unit_of(plan, id))
@@ -41,9 +55,9 @@ fn racks_of(plan: Plan) -> List<ModelRack> {
   List.filled_by(plan.racks, index => ModelRack {
     name: "R{index}",
     index,
-    depth: [plan.front, plan.rear].filter_map(it => it.rack_depths[index]).min()
-      else panic("every rack has a depth"),
+    depth: plan.rack_depth(index),
     units: units.filter(unit => unit.place.rack == index),
+    ducts: ducts_of(plan).filter(duct => duct.place.rack == index),
   })
 }
 
@@ -161,6 +175,29 @@ fn ModelRack.collisions(self) -> List<Text> {
     .map(unit => unit.about("{unit.name} needs {unit.depth} mm, but the rack has {@depth} mm"))
 }
 
+fn ModelRack.duct_collisions(self, duct: ModelDuct) -> List<Text> {
+  var found = List<Text>()
+  for cell in duct.place.cells() {
+    for unit in @units {
+      both = shared_part(duct.place, unit.place) else continue
+      if both.left == cell.column and duct.least > @extent(unit).0 {
+        found.push(
+          "{@name} {place_text(both)}: duct ({duct.least} mm) and {unit.name} ({unit.depth} mm) "
+            + "need {duct.least + unit.depth} mm, but the rack has {@depth} mm"
+        )
+      }
+    }
+
+    if cell.column == duct.place.left and duct.least > @depth {
+      found.push(
+        "{@name} {place_text(duct.place)}: duct needs {duct.least} mm, but the rack has {@depth} mm"
+      )
+    }
+  }
+
+  found
+}
+
 fn ModelRack.is_open(self, plan: Plan, cell: Cell) -> Bool {
   plan.front.at(cell) is :open
     and not @units.any(unit => unit.place.cells().has(cell) and @extent(unit).0 <= 0)
@@ -239,6 +276,7 @@ fn findings_of(plans: [Plan], tallest: Int) -> Findings {
       found.racks.push(rack)
       found.disagreements += rack.disagreements(plan)
       found.collisions += rack.collisions()
+        + rack.ducts.flat_map(duct => rack.duct_collisions(duct))
       found.air += rack.units.filter_map(unit => rack.air_problem(plan, unit))
       found.panels += rack.panels(plan, tallest)
     }

@@ -56,7 +56,7 @@ fn air_lines(audit: Audit) -> List<Text> {
 fn panel_lines(audit: Audit) -> List<Text> {
   var rows = List<List<Text>>()
   for each_rack in audit.racks {
-    for panel in each_rack.panels.sorted_by(it => (-it.top, it.span.left)) {
+    for panel in each_rack.panels.sorted_by(it => it.reading_order()) {
       rows.push([
         each_rack.rack.name,
         panel.describe_slots(),
