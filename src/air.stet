@@ -1,30 +1,36 @@
 // Checks where each device draws and expels air. The front faces the cold aisle.
+import ./drawing { Duct }
 import ./geometry { Area }
 import ./inventory { Device, Rack }
 
 pub type Fault =
   | heats_cold_aisle
   | heats_cold_aisle_through_gap
+  | heats_cold_aisle_through_duct
   | blows_forward  // at a closed part of the front, though the air may get out another way
   | draws_exhaust(from: Text)
   | draws_through_gap
   | draws_from_inside
+  | needs_duct(length: Int)  // the ducts in front of it are too short, or leave part of it out
   | blows_sideways
 
 pub data AirProblem { device: Device, fault: Fault }
 
 pub fn Fault.reaches_cold_aisle(self) -> Bool {
-  self is :heats_cold_aisle | :heats_cold_aisle_through_gap
+  self is :heats_cold_aisle | :heats_cold_aisle_through_gap | :heats_cold_aisle_through_duct
 }
 
 fn Fault.describe(self) -> Text {
   match self {
     :heats_cold_aisle => "draws from the hot aisle and blows hot air into the cold aisle"
     :heats_cold_aisle_through_gap => "blows hot air into the cold aisle through an open slot"
+    :heats_cold_aisle_through_duct => "blows hot air into the cold aisle through a duct"
     :blows_forward => "blows hot air toward the cold aisle, from behind a closed part of the front"
     :draws_exhaust(from) => "draws in the hot air behind {from}"
     :draws_through_gap => "draws cold air through an open slot, and needs a duct once that's closed"
     :draws_from_inside => "draws air from inside the rack, since the front is closed"
+    :needs_duct(length) =>
+      "draws air from inside the rack, and needs a {length} mm duct across its whole face"
     :blows_sideways => "draws and expels air at the sides of the rack, and not in the aisles"
   }
 }
@@ -33,27 +39,54 @@ pub fn AirProblem.describe(self, rack: Rack) -> Text {
   "{rack.name} {@device.area.describe()}: {@device.name} {@fault.describe()}"
 }
 
+// Whether a duct is long enough for a device that's behind it.
+fn reaches(duct: Duct, device: Device, rack: Rack) -> Bool {
+  duct.lengths.greatest >= device.duct_length(rack)
+}
+
+spec fn has_ducts_all_over(device: Device, rack: Rack) -> Bool {
+  every slot: Int, x: Int {
+    if device.area.has(slot, x) {
+      any duct in rack.ducts {
+        duct.area.has(slot, x) and duct.lengths.greatest + device.depth >= rack.depth
+      }
+    }
+  }
+}
+
+fn is_ducted(device: Device, rack: Rack) -> Bool {
+  claim result == has_ducts_all_over(device, rack)
+
+  device.area.is_covered_by(
+    rack.ducts.filter(duct => reaches(duct, device, rack)).map(duct => duct.area)
+  )
+}
+
 // `devices` are all of those in the rack, and `gaps` are the open parts of its front.
 fn fault_of(device: Device, rack: Rack, devices: [Device], gaps: [Area]) -> Fault? {
-  // A fan is only right if it draws straight from the cold aisle.
+  // A fan is only right if it draws from the cold aisle, straight or through ducts.
   claim (result is none)
     == (device.airflow is :no_fan
-      or (device.airflow is :front_to_rear and device.reaches(:front, rack)))
+      or (device.airflow is :front_to_rear
+        and (device.reaches(:front, rack) or has_ducts_all_over(device, rack))))
 
   is_at_front = device.reaches(:front, rack)
   is_behind_gap = gaps.any(gap => gap.overlaps(device.area))
+  is_behind_duct = rack.ducts.any(duct => duct.area.overlaps(device.area))
   match device.airflow {
     :no_fan => none
     :left_to_right | :right_to_left => :blows_sideways
     :rear_to_front if is_at_front => :heats_cold_aisle
     :rear_to_front if is_behind_gap => :heats_cold_aisle_through_gap
+    :rear_to_front if is_behind_duct => :heats_cold_aisle_through_duct
     :rear_to_front => :blows_forward
-    :front_to_rear if is_at_front => none
+    :front_to_rear if is_at_front or is_ducted(device, rack) => none
     :front_to_rear => {
       ahead =
         devices.first_where(other => warms_air_behind(other) and other.area.overlaps(device.area))
       if ahead is some(other) { return :draws_exhaust(other.name) }
-      if is_behind_gap { :draws_through_gap } else { :draws_from_inside }
+      if is_behind_gap { return :draws_through_gap }
+      if is_behind_duct { :needs_duct(device.duct_length(rack)) } else { :draws_from_inside }
     }
   }
 }
@@ -66,7 +99,8 @@ fn warms_air_behind(device: Device) -> Bool {
 spec fn has_wrong_fan(device: Device, rack: Rack) -> Bool {
   match device.airflow {
     :no_fan => false
-    :front_to_rear => device.rails is :rear and device.depth < rack.depth
+    :front_to_rear =>
+      device.rails is :rear and device.depth < rack.depth and not has_ducts_all_over(device, rack)
     :rear_to_front | :left_to_right | :right_to_left => true
   }
 }
@@ -74,7 +108,8 @@ spec fn has_wrong_fan(device: Device, rack: Rack) -> Bool {
 spec fn is_exposed(device: Device, rack: Rack, gaps: [Area]) -> Bool {
   device.rails is :front
     or device.depth >= rack.depth
-    or any gap in gaps { gap.overlaps(device.area) }
+    or (any gap in gaps { gap.overlaps(device.area) })
+    or any duct in rack.ducts { duct.area.overlaps(device.area) }
 }
 
 pub fn find_air_problems(rack: Rack, devices: [Device], gaps: [Area]) -> List<AirProblem> {
@@ -83,7 +118,7 @@ pub fn find_air_problems(rack: Rack, devices: [Device], gaps: [Area]) -> List<Ai
     if device.airflow is :rear_to_front { result.any(problem => problem.device == device) }
   }
 
-  // So is any other fan that doesn't draw straight from there, each once, and nothing else.
+  // So is any other fan that doesn't draw from there, each once, and nothing else.
   claim result.map(problem => problem.device)
     == devices.filter(device => has_wrong_fan(device, rack))
 

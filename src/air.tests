@@ -33,3 +33,24 @@ test "a short device on the rear rails draws whatever is in front of it" {
   expect fault("a 500mm 9W ^ :", "x 300mm 9W v") == :draws_exhaust("a")
   expect fault("a 500mm 9W ^ :", "x 300mm 9W v :") == :draws_through_gap
 }
+
+test "an intake passes if ducts reach all of it, to the millimeter" {
+  expect fault(each("~ 600mm", "~ 1-600mm", "~ 601mm", "~ 600mm : ~ 500-700mm"), "x 300mm 9W v")
+    == none
+  expect fault("~ 600mm : a 500mm 9W ^", ": x 300mm 9W v") == none
+  expect fault(each("~ 599mm", "~ 600mm : ~ 1-599mm", "~ 600mm : ##"), "x 300mm 9W v")
+    == :needs_duct(600)
+  expect fault("~ 600mm : ##", "x 300mm 9W v :") == :draws_from_inside
+}
+
+test "hot air and an open slot come before a duct that falls short" {
+  expect fault("~ 600mm : : a 500mm 9W ^", "x 300mm 9W v") == :draws_exhaust("a")
+  expect fault("~ 600mm :", "x 300mm 9W v") == :draws_through_gap
+}
+
+test "a duct of any length lets hot air into the cold aisle" {
+  expect fault("~ 1mm : ##", "x 300mm 9W ^") == :heats_cold_aisle_through_duct
+  expect fault("~ 1mm : ##", "x 300mm 9W ^ :") == :blows_forward
+  expect fault("~ 1mm :", "x 300mm 9W ^") == :heats_cold_aisle_through_gap
+  expect fault("~ 1mm", "x 900mm 9W ^") == :heats_cold_aisle
+}

@@ -118,12 +118,29 @@ spec fn reaches_front(views: Views, key: Text, rack: Int) -> Bool {
   is_in_front(views, key) or depth(views, key) >= rack_depth(views, rack)
 }
 
-// Whether either drawing gives a device a fan that doesn't draw straight from the cold aisle.
+// Whether a duct is at this point of the front, and is long enough for the device.
+spec fn reaches_at(views: Views, duct: Duct, key: Text, rack: Int, slot: Int, x: Int) -> Bool {
+  duct.area.has(slot, x) and duct.lengths.greatest + depth(views, key) >= rack_depth(views, rack)
+}
+
+// Whether every point of a device's face is behind a duct that reaches it.
+pub spec fn is_ducted(views: Views, key: Text, rack: Int) -> Bool {
+  every slot: Int, x: Int {
+    if is_at(views, key, slot, x) {
+      any duct in ducts(views, rack) { reaches_at(views, duct, key, rack, slot, x) }
+    }
+  }
+}
+
+// Whether either drawing gives a device a fan that doesn't draw from the cold aisle, straight or
+// through ducts.
 pub spec fn has_wrong_fan(views: Views, key: Text, rack: Int) -> Bool {
   has_arrow(views, key, :rear_to_front)
     or has_arrow(views, key, :left_to_right)
     or has_arrow(views, key, :right_to_left)
-    or (has_arrow(views, key, :front_to_rear) and not reaches_front(views, key, rack))
+    or (has_arrow(views, key, :front_to_rear)
+      and not reaches_front(views, key, rack)
+      and not is_ducted(views, key, rack))
 }
 
 pub spec fn is_behind_opening(views: Views, key: Text, rack: Int) -> Bool {
@@ -133,5 +150,7 @@ pub spec fn is_behind_opening(views: Views, key: Text, rack: Int) -> Bool {
 // Whether a device blows toward the cold aisle, with nothing in the way of at least some of it.
 pub spec fn heats_cold_aisle(views: Views, key: Text, rack: Int) -> Bool {
   has_arrow(views, key, :rear_to_front)
-    and (reaches_front(views, key, rack) or is_behind_opening(views, key, rack))
+    and (reaches_front(views, key, rack)
+      or is_behind_opening(views, key, rack)
+      or any duct in ducts(views, rack) { is_behind(views, key, duct) })
 }

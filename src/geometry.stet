@@ -98,6 +98,54 @@ pub spec fn covers(areas: [Area], slot: Int, x: Int) -> Bool {
   any area in areas { area.has(slot, x) }
 }
 
+// The parts of `spans` that are outside `cut`.
+fn without(spans: [Span], cut: Span) -> List<Span> {
+  claim every x: Int {
+    result.count(span => span.has(x))
+      == if cut.has(x) { 0 } else { spans.count(span => span.has(x)) }
+  }
+
+  var kept = List<Span>()
+  for span in spans {
+    if span.left < cut.left {
+      kept.push(Span { left: span.left, right: min(span.right, cut.left) })
+    }
+
+    if cut.right < span.right {
+      kept.push(Span { left: max(span.left, cut.right), right: span.right })
+    }
+  }
+
+  kept
+}
+
+// The parts of `within` that aren't closed in one slot, from left to right.
+pub fn openings(within: Span, closed: [Area], slot: Number) -> List<Span> {
+  claim every x: Int {
+    result.count(span => span.has(x)) == Int(within.has(x) and not covers(closed, slot, x))
+  }
+
+  var open: List<Span> = [within]
+  for area in closed {
+    if area.bottom <= slot <= area.top { open = without(open, area.span) }
+  }
+
+  open
+}
+
+// Whether the areas leave no point of this one uncovered, between them.
+pub fn Area.is_covered_by(self, areas: [Area]) -> Bool {
+  claim result == every slot: Int, x: Int {
+    if @has(slot, x) { covers(areas, slot, x) }
+  }
+
+  for slot in @bottom..@top + 1 {
+    if not openings(@span, areas, slot).is_empty() { return false }
+  }
+
+  true
+}
+
 // The rectangle that the bays make up, if they do. They come a line at a time, each next to the
 // last, as they're read from a drawing.
 pub fn outline(bays: [Area]) -> Area? {

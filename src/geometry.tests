@@ -26,6 +26,18 @@ test "areas overlap only if they share more than an edge" {
   expect both?.describe() == "U2 (1/6 wide, 1/3 from the left)"
 }
 
+test "several areas may cover one between them, if they leave no gap" {
+  face = Area { bottom: 1, top: 2, span: bay_span(0, 2) }
+  low = Area { bottom: 1, top: 1, span: whole_span }
+  (first, second) = (
+    Area { bottom: 2, top: 2, span: bay_span(0, 3) },
+    Area { bottom: 2, top: 3, span: bay_span(1, 3) },
+  )
+  expect face.is_covered_by([second, low, first])
+  expect not face.is_covered_by([second, low]) and not face.is_covered_by([first, second])
+  expect not face.is_covered_by([low, first]) and not face.is_covered_by([])
+}
+
 test "two areas are joined only if they make a rectangle" {
   low = Area { bottom: 1, top: 1, span: bay_span(0, 2) }
   joined = low.joined(Area { bottom: 2, top: 4, span: bay_span(0, 2) }) else panic("they do")

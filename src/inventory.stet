@@ -23,6 +23,14 @@ pub fn Device.reaches(self, side: Side, rack: Rack) -> Bool {
   @rails == side or @depth >= rack.depth
 }
 
+// Whether its face is an intake: it draws air from the front, but stops short of it.
+pub fn Device.has_intake(self, rack: Rack) -> Bool {
+  @airflow is :front_to_rear and not @reaches(:front, rack)
+}
+
+// The length of duct that would just reach a device on the rear rails.
+pub fn Device.duct_length(self, rack: Rack) -> Int { rack.depth - @depth }
+
 pub data Rack { name: Text, depth: Depth, front_blanks: List<Area>, ducts: List<Duct> }
 
 pub data Row { name: Text, bottom: Number, top: Number, racks: List<Rack>, devices: List<Device> }

@@ -392,11 +392,13 @@ test "the random halls have every kind of finding" {
     ": duct (",
     ": duct needs",
     "draws from the hot aisle",
-    "into the cold aisle through",
+    "into the cold aisle through an open slot",
+    "into the cold aisle through a duct",
     "behind a closed part",
     "hot air behind",
     "needs a duct",
-    "from inside the rack",
+    "from inside the rack, since",
+    "across its whole face",
     "at the sides",
     "No devices",
     "middle 1/3",
@@ -601,5 +603,50 @@ test "after any typing errors, there's a whole report or else a refusal with a p
         and result.stdout.contains("\nBlank panels to fit: ")
       expect result.stdout.lines().count(line => line.starts_with("ROW ")) == hall.plans.size
     }
+  })
+}
+
+test "a rack whose intakes are all ducted passes" with scenarios {
+  drawings = """
+    ROW A FRONT
+    | A1 1070mm |
+    4 | ~~~ 620mm |
+    3 | ~~~ 400-470mm |
+    2 | ~ 470-700mm : ~~~ 470mm |
+    1 | ~~~ 870mm : ### |
+    ROW A REAR
+    | A1 |
+    4 | tor 450mm 250W v |
+    3 | core 600mm 900W v |
+    2 | " |
+    1 |  : kvm 200mm 30W v |
+    """
+
+  expected = """
+    ROW A
+
+    Inventory
+      Rack  Slots          Device  Rails  Seen   Depth   Heat  Airflow
+      A1    U4             tor     rear   rear  450 mm  250 W  front to rear
+      A1    U2-3           core    rear   rear  600 mm  900 W  front to rear
+      A1    U1 (left 1/2)  kvm     rear   rear  200 mm   30 W  front to rear
+
+    Heat
+      A1     1,180 W  4,026 BTU/h
+      Total  1,180 W  4,026 BTU/h
+
+    SUMMARY
+
+    3 devices in 1 rack: 1,180 W, 4,026 BTU/h
+    Disagreements: 0
+    Collisions: 0
+    Devices that blow hot air into the cold aisle: 0
+    Other airflow problems: 0
+    Blank panels to fit: 0
+
+    """
+
+  with_tool(() => {
+    expect run_on([[drawings]]) == CommandResult { exit_code: 0, stdout: expected }
   })
 }

@@ -221,9 +221,23 @@ fn ModelRack.panels(self, plan: Plan, tallest: Int) -> List<Patch> {
   panels.sorted_by(it => (-it.top, it.left))
 }
 
+fn ModelRack.has_intake(self, unit: Unit) -> Bool {
+  not unit.on_front and unit.air is :backward and unit.depth < @depth
+}
+
+// Whether a duct in this cell comes as far back as an intake that's in it too.
+fn ModelRack.feeds(self, duct: ModelDuct, unit: Unit, cell: Cell) -> Bool {
+  @has_intake(unit)
+    and unit.place.cells().has(cell)
+    and duct.place.cells().has(cell)
+    and duct.greatest >= @extent(unit).0
+}
+
 fn ModelRack.air_problem(self, plan: Plan, unit: Unit) -> Text? {
   is_at_front = @extent(unit).0 <= 0
   is_behind_gap = unit.place.cells().any(cell => @is_open(plan, cell))
+  is_behind_duct = unit.place.cells().any(cell => plan.front.at(cell) is :duct(_, _))
+  is_ducted = unit.place.cells().all(cell => @ducts.any(duct => @feeds(duct, unit, cell)))
   heater = @units.first_where(it => {
     it.on_front
       and it.watts > 0
@@ -236,11 +250,14 @@ fn ModelRack.air_problem(self, plan: Plan, unit: Unit) -> Text? {
     :leftward | :rightward => "draws and expels air at the sides of the rack, and not in the aisles"
     :forward if is_at_front => "draws from the hot aisle and blows hot air into the cold aisle"
     :forward if is_behind_gap => "blows hot air into the cold aisle through an open slot"
+    :forward if is_behind_duct => "blows hot air into the cold aisle through a duct"
     :forward => "blows hot air toward the cold aisle, from behind a closed part of the front"
-    :backward if is_at_front => return none
+    :backward if is_at_front or is_ducted => return none
     :backward if heater is some(it) => "draws in the hot air behind {it.name}"
     :backward if is_behind_gap =>
       "draws cold air through an open slot, and needs a duct once that's closed"
+    :backward if is_behind_duct =>
+      "draws air from inside the rack, and needs a {@extent(unit).0} mm duct across its whole face"
     :backward => "draws air from inside the rack, since the front is closed"
   }
 

@@ -1,49 +1,14 @@
 // Chooses the blank panels that close the front of a rack.
 import ./drawn
-import ./geometry { Area, Number, Span, full_width, whole_span }
+import ./geometry { Area, Number, Span, full_width, openings, whole_span }
 import ./inventory { Device, Row, is_inventory_of }
 import ./views { Views }
 
 // A panel's height in slots.
 pub type Height = Int where it >= 1
 
-// The parts of `spans` that are outside `cut`.
-fn without(spans: [Span], cut: Span) -> List<Span> {
-  claim every x: Int {
-    result.count(span => span.has(x))
-      == if cut.has(x) { 0 } else { spans.count(span => span.has(x)) }
-  }
-
-  var kept = List<Span>()
-  for span in spans {
-    if span.left < cut.left {
-      kept.push(Span { left: span.left, right: min(span.right, cut.left) })
-    }
-
-    if cut.right < span.right {
-      kept.push(Span { left: max(span.left, cut.right), right: span.right })
-    }
-  }
-
-  kept
-}
-
 spec fn is_open(closed: [Area], slot: Int, x: Int) -> Bool {
   0 <= x < full_width and every area in closed { not area.has(slot, x) }
-}
-
-// The openings in one slot, from left to right.
-fn openings(closed: [Area], slot: Number) -> List<Span> {
-  claim every x: Int {
-    result.count(span => span.has(x)) == Int(is_open(closed, slot, x))
-  }
-
-  var open: List<Span> = [whole_span]
-  for area in closed {
-    if area.bottom <= slot <= area.top { open = without(open, area.span) }
-  }
-
-  open
 }
 
 // How many of the panels cover a point.
@@ -81,7 +46,7 @@ fn blank_panels(bottom: Number, top: Number, closed: [Area], tallest: Height) ->
 
   var panels = List<Area>()
   for slot in bottom..top + 1 {
-    spans = openings(closed, slot)
+    spans = openings(whole_span, closed, slot)
     for done, span in spans {
       invariant every at: Int, x: Int {
         layers(panels, at, x)
