@@ -137,3 +137,39 @@ pub fn find_air_problems(rack: Rack, devices: [Device], gaps: [Area]) -> List<Ai
 
   problems
 }
+
+spec fn is_sealed_all_over(duct: Duct, rack: Rack, devices: [Device]) -> Bool {
+  every slot: Int, x: Int {
+    if duct.area.has(slot, x) {
+      any device in devices {
+        device.area.has(slot, x)
+          and device.has_intake(rack)
+          and duct.lengths.greatest + device.depth >= rack.depth
+      }
+    }
+  }
+}
+
+fn is_sealed(duct: Duct, rack: Rack, devices: [Device]) -> Bool {
+  claim result == is_sealed_all_over(duct, rack, devices)
+
+  intakes = devices
+    .filter(
+      device => device.area.overlaps(duct.area)
+        and device.has_intake(rack)
+        and reaches(duct, device, rack)
+    )
+    .map(device => device.area)
+  duct.area.is_covered_by(intakes)
+}
+
+// The ducts that are holes in the front, since some point of each reaches no intake.
+pub fn find_holes(rack: Rack, devices: [Device]) -> List<Duct> {
+  claim result == rack.ducts.filter(duct => not is_sealed_all_over(duct, rack, devices))
+
+  rack.ducts.filter(duct => not is_sealed(duct, rack, devices))
+}
+
+pub fn describe_hole(duct: Duct, rack: Rack) -> Text {
+  "{rack.name} {duct.area.describe()}: duct isn't sealed to an intake"
+}

@@ -54,3 +54,17 @@ test "a duct of any length lets hot air into the cold aisle" {
   expect fault("~ 1mm :", "x 300mm 9W ^") == :heats_cold_aisle_through_gap
   expect fault("~ 1mm", "x 900mm 9W ^") == :heats_cold_aisle
 }
+
+fn holes(front: Str, rear: Str) -> List<Text> {
+  row = match_views(sketch("R 900mm / {front}", "R / {rear}"))
+  find_holes(row.racks[0], row.devices_in(0)).map(duct => duct.area.describe())
+}
+
+test "a duct is a hole unless every point of it reaches an intake" {
+  expect holes("~ 600mm", "x 300mm 9W v").is_empty()
+  expect holes("~ 500-600mm", "x 300mm 9W v : y 400mm 9W v").is_empty()
+  expect holes("~ 600mm", "x 300mm 9W v : y 299mm 9W v") == ["U1"]
+  expect holes("~ 600mm", each("", "##", "x 300mm 9W v :", "x 300mm 9W o", "x 900mm 9W v"))
+    == ["U1"]
+  expect holes("~ 600mm : ~ 600mm", "x 300mm 9W v :") == ["U1 (left 1/2)"]
+}

@@ -1,7 +1,8 @@
 // Everything that's found out about one row.
-import ./air { AirProblem, find_air_problems }
+import ./air { AirProblem, find_air_problems, find_holes }
 import ./collisions { Collision, find_collisions }
 import ./disagreements { find_disagreements }
+import ./drawing { Duct }
 import ./drawn
 import ./geometry { Area, covers }
 import ./heat
@@ -19,12 +20,13 @@ pub data RackAudit {
   collisions: List<Collision>,
   panels: List<Area>,
   air_problems: List<AirProblem>,
+  holes: List<Duct>,  // the ducts that aren't sealed to intakes
 }
 
 pub data Audit { row: Text, watts: Int, racks: List<RackAudit> }
 
 fn RackAudit.needs_work(self) -> Bool {
-  @disagreements.size + @collisions.size + @air_problems.size + @panels.size > 0
+  @disagreements.size + @collisions.size + @air_problems.size + @holes.size + @panels.size > 0
 }
 
 pub fn Audit.needs_work(self) -> Bool {
@@ -32,6 +34,7 @@ pub fn Audit.needs_work(self) -> Bool {
     it.disagreements.is_empty()
       and it.collisions.is_empty()
       and it.air_problems.is_empty()
+      and it.holes.is_empty()
       and it.panels.is_empty()
   }
 
@@ -113,6 +116,11 @@ spec fn has_its_hot_air(found: RackAudit, views: Views, rack: Int) -> Bool {
   }
 }
 
+// Each duct with a point that reaches no intake is listed once, and no other is.
+spec fn has_its_holes(found: RackAudit, views: Views, rack: Int) -> Bool {
+  found.holes == drawn.ducts(views, rack).filter(duct => not drawn.is_sealed(views, duct, rack))
+}
+
 spec fn is_right(found: RackAudit, views: Views, rack: Int) -> Bool {
   has_its_devices(found, views, rack)
     and has_its_heat(found, views)
@@ -122,6 +130,7 @@ spec fn is_right(found: RackAudit, views: Views, rack: Int) -> Bool {
     and hides_no_device(found, views, rack)
     and has_its_air_problems(found, views, rack)
     and has_its_hot_air(found, views, rack)
+    and has_its_holes(found, views, rack)
 }
 
 // The panels that are still to be fitted stand for the openings.
@@ -152,6 +161,7 @@ fn audit_rack(views: Views, row: Row, index: Size, watts: Int, tallest_panel: He
   claim hides_no_device(result, views, index)
   claim has_its_air_problems(result, views, index)
   claim has_its_hot_air(result, views, index)
+  claim has_its_holes(result, views, index)
   claim result.panels.all(panel => panel.top - panel.bottom < tallest_panel)
   claim result.watts == watts
 
@@ -175,6 +185,7 @@ fn audit_rack(views: Views, row: Row, index: Size, watts: Int, tallest_panel: He
     collisions: find_collisions(rack, devices),
     panels,
     air_problems: find_air_problems(rack, devices, gaps: panels),
+    holes: find_holes(rack, devices),
   }
 }
 

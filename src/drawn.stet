@@ -132,6 +132,26 @@ pub spec fn is_ducted(views: Views, key: Text, rack: Int) -> Bool {
   }
 }
 
+// Whether a device is on this rack's rear rails, blows front to rear and stops short of the front.
+pub spec fn has_intake(views: Views, key: Text, rack: Int) -> Bool {
+  is_in_rack(views, key, rack)
+    and not reaches_front(views, key, rack)
+    and has_arrow(views, key, :front_to_rear)
+}
+
+// Whether every point of a duct reaches an intake.
+pub spec fn is_sealed(views: Views, duct: Duct, rack: Int) -> Bool {
+  every slot: Int, x: Int {
+    if duct.area.has(slot, x) {
+      any key: Text {
+        has_intake(views, key, rack)
+          and is_at(views, key, slot, x)
+          and reaches_at(views, duct, key, rack, slot, x)
+      }
+    }
+  }
+}
+
 // Whether either drawing gives a device a fan that doesn't draw from the cold aisle, straight or
 // through ducts.
 pub spec fn has_wrong_fan(views: Views, key: Text, rack: Int) -> Bool {

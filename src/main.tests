@@ -400,6 +400,7 @@ test "the random halls have every kind of finding" {
     "from inside the rack, since",
     "across its whole face",
     "at the sides",
+    "isn't sealed",
     "No devices",
     "middle 1/3",
   ] {
@@ -649,4 +650,118 @@ test "a rack whose intakes are all ducted passes" with scenarios {
   with_tool(() => {
     expect run_on([[drawings]]) == CommandResult { exit_code: 0, stdout: expected }
   })
+}
+
+test "a duct that's too short is a hole, and one that's too long collides" with scenarios {
+  drawings = """
+    ROW A FRONT
+    | A1 1000mm |
+    4 | ~~~ 400-549mm |
+    3 | ~~~ 551-700mm |
+    2 | ~~~ 1001mm |
+    1 | db 900mm 900W ^ |
+    ROW A REAR
+    | A1 |
+    4 | sw1 450mm 250W v |
+    3 | sw2 450mm 250W v |
+    2 |  |
+    1 | pdu 150mm 5W o |
+    """
+
+  expected = """
+    ROW A
+
+    Inventory
+      Rack  Slots  Device  Rails  Seen    Depth   Heat  Airflow
+      A1    U4     sw1     rear   rear   450 mm  250 W  front to rear
+      A1    U3     sw2     rear   rear   450 mm  250 W  front to rear
+      A1    U1     db      front  front  900 mm  900 W  front to rear
+      A1    U1     pdu     rear   rear   150 mm    5 W  no fan
+
+    Heat
+      A1     1,405 W  4,794 BTU/h
+      Total  1,405 W  4,794 BTU/h
+
+    Collisions
+      A1 U1: db (900 mm) and pdu (150 mm) need 1050 mm, but the rack has 1000 mm
+      A1 U3: duct (551 mm) and sw2 (450 mm) need 1001 mm, but the rack has 1000 mm
+      A1 U2: duct needs 1001 mm, but the rack has 1000 mm
+
+    Airflow problems
+      A1 U4: sw1 draws air from inside the rack, and needs a 550 mm duct across its whole face
+      A1 U4: duct isn't sealed to an intake
+      A1 U2: duct isn't sealed to an intake
+
+    SUMMARY
+
+    4 devices in 1 rack: 1,405 W, 4,794 BTU/h
+    Disagreements: 0
+    Collisions: 3
+    Devices that blow hot air into the cold aisle: 0
+    Other airflow problems: 3
+    Blank panels to fit: 0
+
+    """
+
+  with_tool(() => {
+    expect run_on([[drawings]]) == CommandResult { exit_code: 1, stdout: expected }
+  })
+}
+
+test "a duct to anything but an intake is a hole" with scenarios {
+  drawings = """
+    ROW A FRONT
+    | A1 1000mm |
+    4 | ~~~ 300mm |
+    3 | ~~~ 950mm |
+    2 | ~~~ 600mm |
+    1 | ~~~ 800mm |
+    ROW A REAR
+    | A1 |
+    4 | sw 400mm 200W ^ |
+    3 | patch 50mm 0W |
+    2 | router 400mm 250W < |
+    1 | kvm 200mm 30W v :  |
+    """
+
+  expected = """
+    ROW A
+
+    Inventory
+      Rack  Slots           Device  Rails  Seen   Depth   Heat  Airflow
+      A1    U4              sw      rear   rear  400 mm  200 W  rear to front
+      A1    U3              patch   rear   rear   50 mm    0 W  no fan
+      A1    U2              router  rear   rear  400 mm  250 W  left to right
+      A1    U1 (right 1/2)  kvm     rear   rear  200 mm   30 W  front to rear
+
+    Heat
+      A1     480 W  1,638 BTU/h
+      Total  480 W  1,638 BTU/h
+
+    Airflow problems
+      A1 U4: sw blows hot air into the cold aisle through a duct
+      A1 U2: router draws and expels air at the sides of the rack, and not in the aisles
+      A1 U4: duct isn't sealed to an intake
+      A1 U3: duct isn't sealed to an intake
+      A1 U2: duct isn't sealed to an intake
+      A1 U1: duct isn't sealed to an intake
+
+    SUMMARY
+
+    4 devices in 1 rack: 480 W, 1,638 BTU/h
+    Disagreements: 0
+    Collisions: 0
+    Devices that blow hot air into the cold aisle: 1
+    Other airflow problems: 5
+    Blank panels to fit: 0
+
+    """
+
+  with_tool(() => {
+    expect run_on([[drawings]]) == CommandResult { exit_code: 1, stdout: expected }
+  })
+}
+
+test "a hole is something to mend, though nothing else is wrong" with scenarios {
+  with_tool(() => expect run_rack("1 | ~~~ 500mm |", "1 | |").exit_code == 1)
 }

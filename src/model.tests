@@ -264,6 +264,14 @@ fn ModelRack.air_problem(self, plan: Plan, unit: Unit) -> Text? {
   unit.about("{unit.name} {problem}")
 }
 
+fn ModelRack.holes(self) -> List<Text> {
+  @ducts
+    .filter(
+      duct => duct.place.cells().any(cell => not @units.any(unit => @feeds(duct, unit, cell)))
+    )
+    .map(duct => "{@name} {place_text(duct.place)}: duct isn't sealed to an intake")
+}
+
 fn Unit.inventory_line(self, plan: Plan) -> Text {
   rails = if @on_front { "front" } else { "rear" }
   seen = if @on_front and plan.rear.figures.has(@id) { "both" } else { rails }
@@ -294,7 +302,7 @@ fn findings_of(plans: [Plan], tallest: Int) -> Findings {
       found.disagreements += rack.disagreements(plan)
       found.collisions += rack.collisions()
         + rack.ducts.flat_map(duct => rack.duct_collisions(duct))
-      found.air += rack.units.filter_map(unit => rack.air_problem(plan, unit))
+      found.air += rack.units.filter_map(unit => rack.air_problem(plan, unit)) + rack.holes()
       found.panels += rack.panels(plan, tallest)
     }
   }

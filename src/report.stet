@@ -1,5 +1,6 @@
 // Lays out the report.
 import unicode
+import ./air { describe_hole }
 import ./audit { Audit }
 import ./geometry { Area, fraction, full_width }
 import ./heat
@@ -50,7 +51,11 @@ fn collision_lines(audit: Audit) -> List<Text> {
 }
 
 fn air_lines(audit: Audit) -> List<Text> {
-  audit.racks.flat_map(it => it.air_problems.map(problem => problem.describe(it.rack)))
+  audit.racks.flat_map(it => {
+    holes = it.holes.sorted_by(duct => duct.area.reading_order())
+    it.air_problems.map(problem => problem.describe(it.rack))
+      + holes.map(duct => describe_hole(duct, it.rack))
+  })
 }
 
 fn panel_lines(audit: Audit) -> List<Text> {
@@ -99,13 +104,14 @@ fn summary(audits: [Audit]) -> Text {
   watts = audits.sum(audit => audit.watts)
   faults = racks.flat_map(it => it.air_problems.map(problem => problem.fault))
   into_cold_aisle = faults.count(fault => fault.reaches_cold_aisle())
+  holes = racks.sum(it => it.holes.size)
   panels = racks.flat_map(it => it.panels)
   "SUMMARY\n\n{devices} in {racks.size.with_noun("rack", "racks")}: "
     + "{watts.with_commas()} W, {heat.btu_per_hour(watts).with_commas()} BTU/h\n"
     + "Disagreements: {racks.sum(it => it.disagreements.size)}\n"
     + "Collisions: {racks.sum(it => it.collisions.size)}\n"
     + "Devices that blow hot air into the cold aisle: {into_cold_aisle}\n"
-    + "Other airflow problems: {faults.size - into_cold_aisle}\n"
+    + "Other airflow problems: {faults.size - into_cold_aisle + holes}\n"
     + "Blank panels to fit: {panels.size}\n{shopping_list(panels)}"
 }
 
