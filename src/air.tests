@@ -5,7 +5,8 @@ import ./sketches { sketch }
 // The fault of the device called x, in a rack with one slot.
 fn fault(front: Str, rear: Str) -> Fault? {
   row = match_views(sketch("R 900mm / {front}", "R / {rear}"))
-  problems = find_air_problems(row.racks[0], row.devices_in(0), close_front(row, 0, 4))
+  gaps = close_front(row, 0, 4).map(panel => panel.area)
+  problems = find_air_problems(row.racks[0], row.devices_in(0), gaps)
   problems.first_where(problem => problem.device.name == "x")?.fault
 }
 

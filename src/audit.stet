@@ -9,7 +9,7 @@ import ./heat
 import ./inventory {
   Device, Rack, Row, is_as_drawn, is_inventory_of, is_rack_as_drawn, match_views,
 }
-import ./panels { Height, close_front, equipment_is_as_drawn }
+import ./panels { Height, Panel, close_front, equipment_is_as_drawn }
 import ./views { Views }
 
 pub data RackAudit {
@@ -18,7 +18,7 @@ pub data RackAudit {
   watts: Int,
   disagreements: List<Text>,
   collisions: List<Collision>,
-  panels: List<Area>,
+  panels: List<Panel>,
   air_problems: List<AirProblem>,
   holes: List<Duct>,  // the ducts that aren't sealed to intakes
 }
@@ -89,7 +89,27 @@ spec fn has_its_duct_collisions(found: RackAudit, views: Views, rack: Int) -> Bo
 // Each open point of the front is behind exactly one panel, and no other point is behind any.
 spec fn has_its_panels(found: RackAudit, views: Views, rack: Int) -> Bool {
   every slot: Int, x: Int {
-    found.panels.count(panel => panel.has(slot, x)) == Int(drawn.is_open(views, rack, slot, x))
+    found.panels.count(panel => panel.area.has(slot, x)) == Int(drawn.is_open(views, rack, slot, x))
+  }
+}
+
+// A ducted panel is all in front of one intake, and its duct fills the depth that the device
+// leaves. A plain panel closes no part of an intake.
+spec fn suits_its_place(panel: Panel, views: Views, rack: Int) -> Bool {
+  if panel.duct is some(duct) {
+    key = duct.device.key
+    is_as_drawn(duct.device, views)
+      and drawn.has_intake(views, key, rack)
+      and duct.length == drawn.rack_depth(views, rack) - drawn.depth(views, key)
+      and every slot: Int, x: Int {
+        if panel.area.has(slot, x) { drawn.is_at(views, key, slot, x) }
+      }
+  } else {
+    every key: Text, slot: Int, x: Int {
+      if drawn.has_intake(views, key, rack) and drawn.is_at(views, key, slot, x) {
+        not panel.area.has(slot, x)
+      }
+    }
   }
 }
 
@@ -99,7 +119,7 @@ spec fn hides_no_device(found: RackAudit, views: Views, rack: Int) -> Bool {
     if views.front.sightings.get(key) is some(seen)
         and seen.rack == rack
         and covers(seen.bays, slot, x) {
-      found.panels.count(panel => panel.has(slot, x)) == 0
+      found.panels.count(panel => panel.area.has(slot, x)) == 0
     }
   }
 }
@@ -127,6 +147,7 @@ spec fn is_right(found: RackAudit, views: Views, rack: Int) -> Bool {
     and has_its_collisions(found, views, rack)
     and has_its_duct_collisions(found, views, rack)
     and has_its_panels(found, views, rack)
+    and (every panel in found.panels { suits_its_place(panel, views, rack) })
     and hides_no_device(found, views, rack)
     and has_its_air_problems(found, views, rack)
     and has_its_hot_air(found, views, rack)
@@ -158,11 +179,12 @@ fn audit_rack(views: Views, row: Row, index: Size, watts: Int, tallest_panel: He
   claim has_its_collisions(result, views, index)
   claim has_its_duct_collisions(result, views, index)
   claim has_its_panels(result, views, index)
+  claim every panel in result.panels { suits_its_place(panel, views, index) }
   claim hides_no_device(result, views, index)
   claim has_its_air_problems(result, views, index)
   claim has_its_hot_air(result, views, index)
   claim has_its_holes(result, views, index)
-  claim result.panels.all(panel => panel.top - panel.bottom < tallest_panel)
+  claim result.panels.all(panel => panel.area.top - panel.area.bottom < tallest_panel)
   claim result.watts == watts
 
   rack = row.racks[index]
@@ -170,11 +192,12 @@ fn audit_rack(views: Views, row: Row, index: Size, watts: Int, tallest_panel: He
   proof sum_same(devices, it => Int(it.watts), it => drawn.watts(views, it.key))
   proof equipment_is_as_drawn(row, views, index)
   panels = close_front(row, index, tallest_panel)
+  gaps = panels.map(panel => panel.area)
   prove every device in devices {
-    (any panel in panels { panel.overlaps(device.area) })
+    (any gap in gaps { gap.overlaps(device.area) })
       == drawn.is_behind_opening(views, device.key, index)
   } by {
-    panels_are_openings(panels, device, views, index)
+    panels_are_openings(gaps, device, views, index)
   }
 
   RackAudit {
@@ -184,7 +207,7 @@ fn audit_rack(views: Views, row: Row, index: Size, watts: Int, tallest_panel: He
     disagreements: find_disagreements(views, index, rack, devices),
     collisions: find_collisions(rack, devices),
     panels,
-    air_problems: find_air_problems(rack, devices, gaps: panels),
+    air_problems: find_air_problems(rack, devices, gaps),
     holes: find_holes(rack, devices),
   }
 }
@@ -207,7 +230,7 @@ pub fn audit(views: Views, tallest_panel: Height) -> Audit {
 
   claim if succeeds {
     every found in result.racks {
-      found.panels.all(panel => panel.top - panel.bottom < tallest_panel)
+      found.panels.all(panel => panel.area.top - panel.area.bottom < tallest_panel)
     }
   }
 

@@ -115,7 +115,7 @@ fn check(units: [Unit], tallest: Slot) {
   open = cells.filter(cell => not units.any(unit => unit.fills(cell, 0)))
   for cell in cells {
     for x in [cell.column * (full_width / 6), (cell.column + 1) * (full_width / 6) - 1] {
-      layers = found.racks[cell.rack].panels.count(panel => {
+      layers = found.racks[cell.rack].panels.map(it => it.area).count(panel => {
         panel.bottom <= cell.slot <= panel.top and panel.span.left <= x < panel.span.right
       })
 

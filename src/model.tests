@@ -203,22 +203,49 @@ fn ModelRack.is_open(self, plan: Plan, cell: Cell) -> Bool {
     and not @units.any(unit => unit.place.cells().has(cell) and @extent(unit).0 <= 0)
 }
 
-fn ModelRack.panels(self, plan: Plan, tallest: Int) -> List<Patch> {
-  var panels = List<Patch>()
+// `serves` is the device whose intake is behind it.
+pub data ModelPanel { place: Patch, serves: Text?, length: Int? }
+
+fn ModelRack.panel_for(self, cell: Cell) -> ModelPanel {
+  intake = @units.first_where(unit => @has_intake(unit) and unit.place.cells().has(cell))
+  ModelPanel {
+    place: around([cell]) else panic("there's a cell"),
+    serves: intake?.name,
+    length: intake.map(unit => @extent(unit).0),
+  }
+}
+
+fn ModelRack.panels(self, plan: Plan, tallest: Int) -> List<ModelPanel> {
+  var panels = List<ModelPanel>()
   for slot in plan.bottom..=plan.top {
-    cells = List.filled_by(columns, column => Cell { rack: @index, slot, column })
-    for run in cells.split_where(cell => not @is_open(plan, cell)) {
-      gap = around(run) else continue
+    var runs = List<ModelPanel>()
+    for column in 0..columns {
+      cell = Cell { rack: @index, slot, column }
+      if not @is_open(plan, cell) { continue }
+      panel = @panel_for(cell)
+      beside = runs.find_where(it => it.place.right == column and it.serves == panel.serves)
+      if beside is some(at) { runs[at].place.right += 1 } else { runs.push(panel) }
+    }
+
+    for run in runs {
       below = panels.find_where(it => {
-        (it.top + 1, it.left, it.right) == (slot, gap.left, gap.right)
-          and slot - it.bottom < tallest
+        (it.place.top + 1, it.place.left, it.place.right) == (slot, run.place.left, run.place.right)
+          and it.serves == run.serves
+          and slot - it.place.bottom < tallest
       })
 
-      if below is some(at) { panels[at].top = slot } else { panels.push(gap) }
+      if below is some(at) { panels[at].place.top = slot } else { panels.push(run) }
     }
   }
 
-  panels.sorted_by(it => (-it.top, it.left))
+  panels.sorted_by(it => (-it.place.top, it.place.left))
+}
+
+fn ModelPanel.line(self) -> Text {
+  it = @place
+  plain = "R{it.rack} {slots_text(it)} {it.top - it.bottom + 1}U {width_text(it)}"
+  (some(name), some(length)) = (@serves, @length) else return plain
+  "{plain} with a {length} mm duct to {name}"
 }
 
 fn ModelRack.has_intake(self, unit: Unit) -> Bool {
@@ -291,7 +318,7 @@ data Findings {
   disagreements: List<Text> = [],
   collisions: List<Text> = [],
   air: List<Text> = [],
-  panels: List<Patch> = [],
+  panels: List<ModelPanel> = [],
 }
 
 fn findings_of(plans: [Plan], tallest: Int) -> Findings {
@@ -324,8 +351,7 @@ fn row_lines(plan: Plan, tallest: Int) -> List<Text> {
   inventory += units.map(unit => unit.inventory_line(plan))
   var heat = found.racks.map(rack => "{rack.name} {heat_text(rack.units, " ")}")
   heat.push("Total {heat_text(units, " ")}")
-  panels =
-    found.panels.map(it => "R{it.rack} {slots_text(it)} {it.top - it.bottom + 1}U {width_text(it)}")
+  panels = found.panels.map(panel => panel.line())
 
   var lines: List<Text> = ["ROW {plan.name}"]
   lines += section("Inventory", inventory) + section("Heat", heat)
@@ -355,9 +381,16 @@ pub fn expected_report(plans: [Plan], tallest: Int) -> Expected {
 
   for width in reverse 1..=columns {
     for height in reverse 1..=tallest {
-      count =
-        found.panels.count(it => (it.right - it.left, it.top - it.bottom + 1) == (width, height))
-      if count > 0 { lines.push("{count} x {height}U, {sixths[width]} width") }
+      alike = found.panels.filter(it => {
+        (it.place.right - it.place.left, it.place.top - it.place.bottom + 1) == (width, height)
+      })
+
+      size = "{height}U, {sixths[width]} width"
+      plain = alike.count(it => it.length is none)
+      if plain > 0 { lines.push("{plain} x {size}") }
+      for length in Set.of(alike.filter_map(it => it.length).sorted()) {
+        lines.push("{alike.count(it => it.length == length)} x {size}, with a {length} mm duct")
+      }
     }
   }
 

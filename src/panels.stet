@@ -1,15 +1,16 @@
-// Chooses the blank panels that close the front of a rack.
+// Chooses the panels that close the front of a rack.
 import ./drawn
-import ./geometry { Area, Number, Span, full_width, openings, whole_span }
-import ./inventory { Device, Row, is_inventory_of }
+import ./geometry { Area, Number, Span, covers, openings, whole_span }
+import ./inventory { Device, Rack, Row, is_inventory_of }
 import ./views { Views }
 
 // A panel's height in slots.
 pub type Height = Int where it >= 1
 
-spec fn is_open(closed: [Area], slot: Int, x: Int) -> Bool {
-  0 <= x < full_width and every area in closed { not area.has(slot, x) }
-}
+// The duct that comes with a panel, and the one device that it serves.
+pub data Feed { length: Int, device: Device }
+
+pub data Panel { area: Area, duct: Feed? = none }
 
 // How many of the panels cover a point.
 spec fn layers(panels: [Area], slot: Int, x: Int) -> Int {
@@ -34,26 +35,26 @@ fn cover(edit panels: List<Area>, slot: Number, span: Span, tallest: Height) {
   }
 }
 
-// The panels for the slots from `bottom` to `top`, from the bottom up. `closed` is all that
+// The panels for the openings in `part` of the front, from the bottom up. `closed` is all that
 // already fills the front, in any order, and its areas may overlap.
-fn blank_panels(bottom: Number, top: Number, closed: [Area], tallest: Height) -> List<Area> {
+fn blank_panels(part: Area, closed: [Area], tallest: Height) -> List<Area> {
   // Each open point is behind exactly one panel, and no other point is behind any.
   claim every slot: Int, x: Int {
-    layers(result, slot, x) == Int(bottom <= slot <= top and is_open(closed, slot, x))
+    layers(result, slot, x) == Int(part.has(slot, x) and not covers(closed, slot, x))
   }
 
   claim result.all(panel => panel.height() <= tallest)
 
   var panels = List<Area>()
-  for slot in bottom..top + 1 {
-    spans = openings(whole_span, closed, slot)
+  for slot in part.bottom..part.top + 1 {
+    spans = openings(part.span, closed, slot)
     for done, span in spans {
       invariant every at: Int, x: Int {
         layers(panels, at, x)
           == if at == slot {
             spans[..done].count(each => each.has(x))
           } else {
-            Int(bottom <= at < slot and is_open(closed, at, x))
+            Int(at < slot and part.has(at, x) and not covers(closed, at, x))
           }
       }
 
@@ -62,6 +63,46 @@ fn blank_panels(bottom: Number, top: Number, closed: [Area], tallest: Height) ->
   }
 
   panels
+}
+
+// A ducted panel is wholly in front of the intake that it serves, and its duct just reaches that. A
+// plain one is in front of no part of any.
+spec fn suits(panel: Panel, rack: Rack, intakes: [Device]) -> Bool {
+  if panel.duct is some(duct) {
+    intakes.has(duct.device)
+      and duct.length + duct.device.depth == rack.depth
+      and duct.device.area.contains(panel.area)
+  } else {
+    every device in intakes { not panel.area.overlaps(device.area) }
+  }
+}
+
+// Ducted panels for what's open in front of each of `intakes`, and plain ones for the rest.
+fn choose_panels(
+  front: Area,
+  closed: [Area],
+  rack: Rack,
+  intakes: [Device],
+  tallest: Height,
+) -> List<Panel> {
+  claim every slot: Int, x: Int {
+    result.count(panel => panel.area.has(slot, x))
+      == Int(front.has(slot, x) and not covers(closed, slot, x))
+  }
+
+  claim every panel in result {
+    panel.area.height() <= tallest and suits(panel, rack, intakes)
+  }
+
+  var panels = List<Panel>(), taken = copy closed
+  for device in intakes {
+    face = front.overlap(device.area) else panic("a device is in its rack's slots")
+    duct = Feed { length: device.duct_length(rack), device }
+    panels.append(blank_panels(face, taken, tallest).map(area => Panel { area, duct }))
+    taken.push(device.area)
+  }
+
+  panels + blank_panels(front, taken, tallest).map(area => Panel { area })
 }
 
 // Whether equipment is in the way of a panel. A device on the rear rails is only in the way if it's
@@ -97,29 +138,33 @@ pub proof fn equipment_is_as_drawn(row: Row, views: Views, rack: Size) {
 }
 
 // The panels that one rack still needs.
-pub fn close_front(row: Row, rack: Size, tallest: Height) -> List<Area> {
+pub fn close_front(row: Row, rack: Size, tallest: Height) -> List<Panel> {
   require rack < row.racks.size
 
   // No panel covers any equipment.
   claim every slot: Int, x: Int {
-    not has_equipment(row, rack, slot, x) or layers(result, slot, x) == 0
+    not has_equipment(row, rack, slot, x) or result.count(panel => panel.area.has(slot, x)) == 0
   }
 
   // Each point of the front that has no equipment, fitted blank or duct gets exactly one panel.
   claim every slot: Int, x: Int {
-    layers(result, slot, x) == Int(
+    result.count(panel => panel.area.has(slot, x)) == Int(
       row.bottom <= slot <= row.top
-        and is_open(row.racks[rack].front_blanks, slot, x)
+        and whole_span.has(x)
+        and not covers(row.racks[rack].front_blanks, slot, x)
         and (every duct in row.racks[rack].ducts { not duct.area.has(slot, x) })
         and not has_equipment(row, rack, slot, x)
     )
   }
 
-  claim result.all(panel => panel.height() <= tallest)
+  claim result.all(panel => panel.area.height() <= tallest)
 
+  frame = row.racks[rack]
   equipment = row.devices
-    .filter(device => device.rack == rack and device.reaches(:front, row.racks[rack]))
+    .filter(device => device.rack == rack and device.reaches(:front, frame))
     .map(device => device.area)
-  fitted = row.racks[rack].front_blanks + row.racks[rack].ducts.map(duct => duct.area)
-  blank_panels(row.bottom, row.top, fitted + equipment, tallest)
+  intakes = row.devices.filter(device => device.rack == rack and device.has_intake(frame))
+  closed = frame.front_blanks + frame.ducts.map(duct => duct.area) + equipment
+  front = Area { bottom: row.bottom, top: row.top, span: whole_span }
+  choose_panels(front, closed, frame, intakes, tallest)
 }

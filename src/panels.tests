@@ -3,7 +3,9 @@ import ./inventory { match_views }
 import ./sketches { sketch }
 
 fn listed(top: Number, closed: [Area], tallest: Height = 4) -> Text {
-  blank_panels(1, top, closed, tallest).map(panel => panel.describe()).join("; ")
+  blank_panels(Area { bottom: 1, top, span: whole_span }, closed, tallest)
+    .map(panel => panel.describe())
+    .join("; ")
 }
 
 fn bay(slot: Number, index: Int, count: Int) -> Area {
@@ -33,7 +35,9 @@ test "closed areas may overlap" {
 
 fn needed(front: Str, rear: Str) -> List<Text> {
   row = match_views(sketch("R 900mm / {front}", "R / {rear}"))
-  close_front(row, 0, 4).map(panel => panel.describe())
+  close_front(row, 0, 4).map(panel => {
+    panel.area.describe() + (panel.duct.map(it => " {it.length} mm to {it.device.name}") else "")
+  })
 }
 
 test "a fitted blank closes the front only if it's in the front" {
@@ -48,4 +52,16 @@ test "a fitted duct gets no panel, whatever is behind it" {
 test "a device on the rear rails closes the front only if it comes through" {
   expect needed("", "a 899mm 0W :") == ["U1"]
   expect needed("", "a 900mm 0W :") == ["U1 (left 1/2)"]
+}
+
+test "what's open in front of an intake gets a ducted panel, which serves one device" {
+  expect needed("/", "a 899mm 9W v / b 899mm 9W v") == ["U2 1 mm to a", "U1 1 mm to b"]
+  expect needed("/ / ## : :", "/ a 300mm 9W v / a")
+    == ["U1 (right 2/3) 600 mm to a", "U2 600 mm to a", "U3"]
+  expect needed("", ": a 300mm 9W v :")
+    == ["U1 (middle 1/3) 600 mm to a", "U1 (left 1/3)", "U1 (right 1/3)"]
+}
+
+test "any other short device on the rear rails gets a plain panel" {
+  expect needed("/", "a 300mm 9W {each("^", "<", ">", "o")} /") == ["U1-2"]
 }

@@ -2,8 +2,9 @@
 import unicode
 import ./air { describe_hole }
 import ./audit { Audit }
-import ./geometry { Area, fraction, full_width }
+import ./geometry { fraction, full_width }
 import ./heat
+import ./panels { Panel }
 
 // A section with no lines is left out.
 fn section(title: Str, lines: [Text]) -> Text {
@@ -61,29 +62,39 @@ fn air_lines(audit: Audit) -> List<Text> {
 fn panel_lines(audit: Audit) -> List<Text> {
   var rows = List<List<Text>>()
   for each_rack in audit.racks {
-    for panel in each_rack.panels.sorted_by(it => it.reading_order()) {
-      rows.push([
+    for panel in each_rack.panels.sorted_by(it => it.area.reading_order()) {
+      area = panel.area
+      var row: List<Text> = [
         each_rack.rack.name,
-        panel.describe_slots(),
-        "{panel.height()}U",
-        panel.span.describe(),
-      ])
+        area.describe_slots(),
+        "{area.height()}U",
+        area.span.describe(),
+      ]
+      if panel.duct is some(duct) {
+        row.push("with a {duct.length} mm duct to {duct.device.name}")
+      }
+
+      rows.push(row)
     }
   }
 
   columns(rows)
 }
 
-// How many panels there are of each size, widest and tallest first.
-fn shopping_list(panels: [Area]) -> Text {
-  var counts = Map<(Int, Int), Int>()
-  for panel in panels.sorted_by(it => (-it.width(), -it.height())) {
-    counts.increment((panel.width(), panel.height()))
+// How many panels there are of each size, widest and tallest first. Of one size, the plain ones
+// come first, and then those with the shortest duct.
+fn shopping_list(panels: [Panel]) -> Text {
+  var counts = Map<(Int, Int, Int?), Int>()
+  for panel in panels.sorted_by(
+    it => (-it.area.width(), -it.area.height(), it.duct?.length else 0)
+  ) {
+    counts.increment((panel.area.width(), panel.area.height(), panel.duct?.length))
   }
 
   counts
-    .map(((width, height), count) => {
-      "  {count} x {height}U, {if width == full_width { "full" } else { fraction(width) }} width\n"
+    .map(((width, height, duct), count) => {
+      size = "{height}U, {if width == full_width { "full" } else { fraction(width) }} width"
+      "  {count} x {size}{if duct is some(length) { ", with a {length} mm duct" } else { "" }}\n"
     })
     .join("")
 }
