@@ -260,6 +260,12 @@ fn drawn(edit rng: Rng, plan: Plan, take blank_sheet: Sheet) -> Sheet {
   sheet
 }
 
+// Draws the front again, with these things fitted in it.
+pub fn Plan.refit(edit self, edit rng: Rng, fitted: [(Patch, Content)]) {
+  for (patch, content) in fitted { @front.paint(patch, content) }
+  @front = drawn(edit rng, self, Sheet { ..@front, bays: [] })
+}
+
 pub fn random_plan(edit rng: Rng, name: Str) -> Plan {
   bottom = pick(edit rng, [1, 1, 0, 8])
   var plan = Plan {

@@ -2,7 +2,7 @@
 import random
 import unicode
 import server/scenarios { CommandResult, run_command }
-import ./halls { Content, Hall, Sheet, pick, random_hall, random_plan }
+import ./halls { Content, Hall, Plan, Sheet, pick, random_hall, random_plan }
 import ./model { expected_report }
 import ./slips { Place, bad_byte, is_drawn, is_slot_line, places_where, random_slip }
 
@@ -955,5 +955,56 @@ test "each intake gets its own panel, whose duct goes by the rack's lesser depth
 
   with_tool(() => {
     expect run_on([[drawings]]) == CommandResult { exit_code: 1, stdout: expected }
+  })
+}
+
+// The report's lines that have these words, without the part of a slot that each names. That can
+// change when a slot is divided again.
+fn findings_with(report: Str, words: Str) -> Set<Text> {
+  Set.of(unaligned(report).filter(line => line.contains(words)).map(line => {
+    (place, finding) = line.cut(':')
+    "{place.cut('(').0.trim()}:{finding else ""}"
+  }))
+}
+
+// The names of the devices whose intakes have nothing in front of them.
+fn open_intakes(plan: Plan) -> List<Text> {
+  var names = List<Text>()
+  for id, figures in plan.rear.figures {
+    if plan.front.figures.has(id) or figures.air != :backward { continue }
+    face = plan.rear.cells.keys().filter(cell => plan.rear.at(cell) == :device(id))
+    is_short = figures.depth is some(depth) and depth < plan.rack_depth(face[0].rack)
+    if is_short and face.all(cell => plan.front.at(cell) is :open) { names.push("D{id}") }
+  }
+
+  names
+}
+
+test "once the panels are fitted and drawn, nothing is open or worse, and open intakes pass" (
+  seed: u64,
+) with scenarios {
+  var rng = random.new(seed)
+  plan = random_plan(edit rng, "A")
+  expected = expected_report([plan], 4)
+  var fitted = copy plan
+  fitted.refit(edit rng, expected.panels.map(panel => {
+    (
+      panel.place,
+      if panel.length is some(length) { Content.duct(length, length) } else { Content.blank },
+    )
+  }))
+
+  with_tool(() => {
+    before = run_on([plan.front.lines, plan.rear.lines]).stdout
+    expect unaligned(before) == expected.lines
+    after = run_on([fitted.front.lines, fitted.rear.lines]).stdout
+    expect after.ends_with("\nBlank panels to fit: 0\n")
+    for words in ["but the rack has", "isn't sealed"] {
+      expect findings_with(after, words) == findings_with(before, words)
+    }
+
+    for name in open_intakes(plan) {
+      expect before.contains(": {name} draws ") and not after.contains(": {name} draws ")
+    }
   })
 }

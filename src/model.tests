@@ -361,7 +361,7 @@ fn row_lines(plan: Plan, tallest: Int) -> List<Text> {
   lines + [""]
 }
 
-pub data Expected { lines: List<Text>, exit_code: Int }
+pub data Expected { lines: List<Text>, exit_code: Int, panels: List<ModelPanel> }
 
 pub fn expected_report(plans: [Plan], tallest: Int) -> Expected {
   found = findings_of(plans, tallest)
@@ -395,5 +395,5 @@ pub fn expected_report(plans: [Plan], tallest: Int) -> Expected {
   }
 
   work = found.disagreements.size + found.collisions.size + found.air.size + found.panels.size
-  Expected { lines, exit_code: Int(work > 0) }
+  Expected { lines, exit_code: Int(work > 0), panels: found.panels }
 }

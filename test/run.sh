@@ -44,6 +44,41 @@ code=0
 test "$code" = 1
 tail -n 8 report | diff expected -
 
+# Draws as large a hall with two half-width switches on the rear rails in every slot. Those in the
+# bottom 24 slots have their ducts, and the others are open.
+draw_switches() {
+  awk -v side="$1" 'BEGIN {
+    for (row = 1; row <= 40; row++) {
+      print "ROW", row, side
+      for (slot = 49; slot >= 1; slot--) {
+        line = slot == 49 ? "|" : slot " |"
+        for (n = 1; n <= 50; n++) {
+          rack = side == "FRONT" ? n : 51 - n
+          if (slot == 49) cell = "R" rack " 1000mm"
+          else if (side == "FRONT") cell = slot > 24 ? "" : "~~~ 600mm : ~~~ 500-800mm"
+          else cell = "b" rack "-" slot " 300mm 100W v : a" rack "-" slot " 400mm 100W v"
+          line = line " " cell " |"
+        }
+        print line
+      }
+    }
+  }'
+}
+
+cat > expected <<'END'
+Collisions: 0
+Devices that blow hot air into the cold aisle: 0
+Other airflow problems: 96000
+Blank panels to fit: 96000
+  48000 x 1U, 1/2 width, with a 600 mm duct
+  48000 x 1U, 1/2 width, with a 700 mm duct
+END
+
+code=0
+{ draw_switches FRONT; draw_switches REAR; } | "$PROGRAM" - > report || code=$?
+test "$code" = 1
+tail -n 6 report | diff expected -
+
 # The report is far larger than a pipe holds, so its reader is gone before it's all written.
 { "$PROGRAM" front rear 2> error || echo $? > code; } | head -n 1 > /dev/null
 test "$(cat code)" = 141
