@@ -44,7 +44,7 @@ fn reaches(duct: Duct, device: Device, rack: Rack) -> Bool {
   duct.lengths.greatest >= device.duct_length(rack)
 }
 
-spec fn has_ducts_all_over(device: Device, rack: Rack) -> Bool {
+pub spec fn has_ducts_all_over(device: Device, rack: Rack) -> Bool {
   every slot: Int, x: Int {
     if device.area.has(slot, x) {
       any duct in rack.ducts {
@@ -96,7 +96,7 @@ fn warms_air_behind(device: Device) -> Bool {
   device.rails is :front and device.watts > 0 and device.airflow is :front_to_rear | :no_fan
 }
 
-spec fn has_wrong_fan(device: Device, rack: Rack) -> Bool {
+pub spec fn has_wrong_fan(device: Device, rack: Rack) -> Bool {
   match device.airflow {
     :no_fan => false
     :front_to_rear =>
@@ -105,7 +105,7 @@ spec fn has_wrong_fan(device: Device, rack: Rack) -> Bool {
   }
 }
 
-spec fn is_exposed(device: Device, rack: Rack, gaps: [Area]) -> Bool {
+pub spec fn is_exposed(device: Device, rack: Rack, gaps: [Area]) -> Bool {
   device.rails is :front
     or device.depth >= rack.depth
     or (any gap in gaps { gap.overlaps(device.area) })
@@ -138,7 +138,7 @@ pub fn find_air_problems(rack: Rack, devices: [Device], gaps: [Area]) -> List<Ai
   problems
 }
 
-spec fn is_sealed_all_over(duct: Duct, rack: Rack, devices: [Device]) -> Bool {
+pub spec fn is_sealed_all_over(duct: Duct, rack: Rack, devices: [Device]) -> Bool {
   every slot: Int, x: Int {
     if duct.area.has(slot, x) {
       any device in devices {

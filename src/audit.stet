@@ -1,6 +1,8 @@
 // Everything that's found out about one row.
+part proofs/audit
+
 import ./air { AirProblem, find_air_problems, find_holes }
-import ./collisions { Collision, find_collisions }
+import ./collisions { Collision, find_collisions, lists_devices, lists_ducts }
 import ./disagreements { find_disagreements }
 import ./drawing { Duct }
 import ./drawn
@@ -9,7 +11,7 @@ import ./heat
 import ./inventory {
   Device, Rack, Row, is_as_drawn, is_inventory_of, is_rack_as_drawn, match_views,
 }
-import ./panels { Height, Panel, close_front, equipment_is_as_drawn }
+import ./panels { Height, Panel, close_front, equipment_is_as_drawn, intakes_in, suits }
 import ./views { Views }
 
 pub data RackAudit {
@@ -154,22 +156,6 @@ spec fn is_right(found: RackAudit, views: Views, rack: Int) -> Bool {
     and has_its_holes(found, views, rack)
 }
 
-// The panels that are still to be fitted stand for the openings.
-proof fn panels_are_openings(panels: [Area], device: Device, views: Views, rack: Int) {
-  require is_as_drawn(device, views)
-  require every slot: Int, x: Int {
-    panels.count(panel => panel.has(slot, x)) == Int(drawn.is_open(views, rack, slot, x))
-  }
-
-  claim (any panel in panels { panel.overlaps(device.area) })
-    == drawn.is_behind_opening(views, device.key, rack)
-
-  if panels.first_where(panel => panel.overlaps(device.area)) is some(panel) {
-    (slot, x) = (max(panel.bottom, device.area.bottom), max(panel.span.left, device.area.span.left))
-    prove panel.has(slot, x) and device.area.has(slot, x)
-  }
-}
-
 fn audit_rack(views: Views, row: Row, index: Size, watts: Int, tallest_panel: Height) -> RackAudit {
   proved require is_inventory_of(row, views)
   proved require watts
@@ -193,14 +179,7 @@ fn audit_rack(views: Views, row: Row, index: Size, watts: Int, tallest_panel: He
   proof equipment_is_as_drawn(row, views, index)
   panels = close_front(row, index, tallest_panel)
   gaps = panels.map(panel => panel.area)
-  prove every device in devices {
-    (any gap in gaps { gap.overlaps(device.area) })
-      == drawn.is_behind_opening(views, device.key, index)
-  } by {
-    panels_are_openings(gaps, device, views, index)
-  }
-
-  RackAudit {
+  found = RackAudit {
     rack,
     devices,
     watts,
@@ -210,6 +189,14 @@ fn audit_rack(views: Views, row: Row, index: Size, watts: Int, tallest_panel: He
     air_problems: find_air_problems(rack, devices, gaps),
     holes: find_holes(rack, devices),
   }
+
+  prove has_its_devices(found, views, index)
+  prove has_its_panels(found, views, index)
+  proof collisions_are_as_drawn(found, views, index)
+  proof air_is_as_drawn(found, gaps, views, index)
+  proof holes_are_as_drawn(found, views, index)
+  proof panels_suit_drawing(found.panels, row, views, index)
+  found
 }
 
 pub fn audit(views: Views, tallest_panel: Height) -> Audit {

@@ -43,18 +43,21 @@ fn collide(a: Device, b: Device, rack_depth: Depth) -> Bool {
   is_too_deep
 }
 
-fn device_collisions(rack: Rack, devices: [Device]) -> List<Collision> {
-  // A pair is listed once if the two would have to be in the same place, and otherwise not at all.
-  claim every i: Size, j: Size {
-    result.count_of(:between(i, j))
+// A pair is listed once if the two would have to be in the same place, and otherwise not at all. So
+// is a device that's deeper than the rack.
+pub spec fn lists_devices(found: [Collision], rack: Rack, devices: [Device]) -> Bool {
+  pairs = every i: Size, j: Size {
+    found.count_of(:between(i, j))
       == Int(i < j < devices.size and share_a_point(devices[i], devices[j], rack.depth))
   }
 
-  // So is a device that's deeper than the rack.
-  claim every i: Size {
-    result.count_of(:too_deep(i)) == Int(i < devices.size and devices[i].depth > rack.depth)
+  pairs and every i: Size {
+    found.count_of(:too_deep(i)) == Int(i < devices.size and devices[i].depth > rack.depth)
   }
+}
 
+fn device_collisions(rack: Rack, devices: [Device]) -> List<Collision> {
+  claim lists_devices(result, rack, devices)
   claim every it in result { it is :between(_, _) | :too_deep(_) }
 
   var found = List<Collision>()
@@ -81,28 +84,51 @@ fn device_collisions(rack: Rack, devices: [Device]) -> List<Collision> {
 }
 
 // Whether a duct and a device overlap, and need more than the rack's depth between them.
-pub spec fn runs_into(duct: Duct, device: Device, rack_depth: Int) -> Bool {
+spec fn runs_into(duct: Duct, device: Device, rack_depth: Int) -> Bool {
   duct.area.overlaps(device.area) and duct.lengths.least + device.depth > rack_depth
+}
+
+// Each such pair is listed once, and no other is. So is a duct that's longer than the rack.
+pub spec fn lists_ducts(found: [Collision], rack: Rack, devices: [Device]) -> Bool {
+  ducts = rack.ducts
+  pairs = every i: Size, j: Size {
+    found.count_of(:with_duct(i, j))
+      == Int(i < ducts.size and j < devices.size and runs_into(ducts[i], devices[j], rack.depth))
+  }
+
+  pairs and every i: Size {
+    found.count_of(:too_long(i)) == Int(i < ducts.size and ducts[i].lengths.least > rack.depth)
+  }
 }
 
 // From the top down, and then from left to right.
 fn duct_collisions(rack: Rack, devices: [Device]) -> List<Collision> {
-  claim every i: Size, j: Size {
-    result.count_of(:with_duct(i, j)) == Int(
-      i < rack.ducts.size and j < devices.size and runs_into(rack.ducts[i], devices[j], rack.depth)
-    )
-  }
-
-  claim every i: Size {
-    result.count_of(:too_long(i))
-      == Int(i < rack.ducts.size and rack.ducts[i].lengths.least > rack.depth)
-  }
-
+  claim lists_ducts(result, rack, devices)
   claim every it in result { it is :with_duct(_, _) | :too_long(_) }
 
   var found = List<Collision>()
   for at, duct in rack.ducts {
+    invariant every i: Size, j: Size {
+      found.count_of(:with_duct(i, j))
+        == Int(i < at and j < devices.size and runs_into(rack.ducts[i], devices[j], rack.depth))
+    }
+
+    invariant every i: Size {
+      found.count_of(:too_long(i)) == Int(i < at and rack.ducts[i].lengths.least > rack.depth)
+    }
+
     for index, device in devices {
+      invariant every i: Size, j: Size {
+        found.count_of(:with_duct(i, j)) == Int(
+          ((i < at and j < devices.size) or (i == at and j < index))
+            and runs_into(rack.ducts[i], devices[j], rack.depth)
+        )
+      }
+
+      invariant every i: Size {
+        found.count_of(:too_long(i)) == Int(i < at and rack.ducts[i].lengths.least > rack.depth)
+      }
+
       if duct.area.overlaps(device.area) and duct.lengths.least + device.depth > rack.depth {
         found.push(:with_duct(at, index))
       }
@@ -115,6 +141,9 @@ fn duct_collisions(rack: Rack, devices: [Device]) -> List<Collision> {
 }
 
 pub fn find_collisions(rack: Rack, devices: [Device]) -> List<Collision> {
+  claim lists_devices(result, rack, devices)
+  claim lists_ducts(result, rack, devices)
+
   device_collisions(rack, devices) + duct_collisions(rack, devices)
 }
 

@@ -140,7 +140,10 @@ pub fn Area.is_covered_by(self, areas: [Area]) -> Bool {
   }
 
   for slot in @bottom..@top + 1 {
-    if not openings(@span, areas, slot).is_empty() { return false }
+    if openings(@span, areas, slot).first() is some(gap) {
+      prove @has(slot, gap.left) and not covers(areas, slot, gap.left)
+      return false
+    }
   }
 
   true

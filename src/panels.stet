@@ -67,13 +67,17 @@ fn blank_panels(part: Area, closed: [Area], tallest: Height) -> List<Area> {
 
 // A ducted panel is wholly in front of the intake that it serves, and its duct just reaches that. A
 // plain one is in front of no part of any.
-spec fn suits(panel: Panel, rack: Rack, intakes: [Device]) -> Bool {
+pub spec fn suits(panel: Panel, rack: Rack, intakes: [Device]) -> Bool {
   if panel.duct is some(duct) {
     intakes.has(duct.device)
       and duct.length + duct.device.depth == rack.depth
-      and duct.device.area.contains(panel.area)
+      and every slot: Int, x: Int {
+        if panel.area.has(slot, x) { duct.device.area.has(slot, x) }
+      }
   } else {
-    every device in intakes { not panel.area.overlaps(device.area) }
+    every device in intakes {
+      every slot: Int, x: Int { not (panel.area.has(slot, x) and device.area.has(slot, x)) }
+    }
   }
 }
 
@@ -95,7 +99,21 @@ fn choose_panels(
   }
 
   var panels = List<Panel>(), taken = copy closed
-  for device in intakes {
+  for at, device in intakes {
+    invariant every slot: Int, x: Int {
+      panels.count(panel => panel.area.has(slot, x))
+        == Int(front.has(slot, x) and covers(taken, slot, x) and not covers(closed, slot, x))
+    }
+
+    invariant every slot: Int, x: Int {
+      covers(taken, slot, x)
+        == (covers(closed, slot, x) or any done in intakes[..at] { done.area.has(slot, x) })
+    }
+
+    invariant every panel in panels {
+      panel.area.height() <= tallest and suits(panel, rack, intakes)
+    }
+
     face = front.overlap(device.area) else panic("a device is in its rack's slots")
     duct = Feed { length: device.duct_length(rack), device }
     panels.append(blank_panels(face, taken, tallest).map(area => Panel { area, duct }))
@@ -137,6 +155,11 @@ pub proof fn equipment_is_as_drawn(row: Row, views: Views, rack: Size) {
   }
 }
 
+// The devices that have intakes in `rack`, which is at this index in the row.
+pub fn intakes_in(row: Row, index: Size, rack: Rack) -> List<Device> {
+  row.devices.filter(device => device.rack == index and device.has_intake(rack))
+}
+
 // The panels that one rack still needs.
 pub fn close_front(row: Row, rack: Size, tallest: Height) -> List<Panel> {
   require rack < row.racks.size
@@ -158,13 +181,15 @@ pub fn close_front(row: Row, rack: Size, tallest: Height) -> List<Panel> {
   }
 
   claim result.all(panel => panel.area.height() <= tallest)
+  claim every panel in result {
+    suits(panel, row.racks[rack], intakes_in(row, rack, row.racks[rack]))
+  }
 
   frame = row.racks[rack]
   equipment = row.devices
     .filter(device => device.rack == rack and device.reaches(:front, frame))
     .map(device => device.area)
-  intakes = row.devices.filter(device => device.rack == rack and device.has_intake(frame))
   closed = frame.front_blanks + frame.ducts.map(duct => duct.area) + equipment
   front = Area { bottom: row.bottom, top: row.top, span: whole_span }
-  choose_panels(front, closed, frame, intakes, tallest)
+  choose_panels(front, closed, frame, intakes_in(row, rack, frame), tallest)
 }

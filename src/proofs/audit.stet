@@ -1,0 +1,154 @@
+// Lemmas that carry what's proved of the inventory over to the drawings.
+part of audit
+
+// The panels that are still to be fitted stand for the openings.
+proof fn panels_are_openings(panels: [Area], device: Device, views: Views, rack: Int) {
+  require is_as_drawn(device, views)
+  require every slot: Int, x: Int {
+    panels.count(panel => panel.has(slot, x)) == Int(drawn.is_open(views, rack, slot, x))
+  }
+
+  claim (any panel in panels { panel.overlaps(device.area) })
+    == drawn.is_behind_opening(views, device.key, rack)
+
+  if panels.first_where(panel => panel.overlaps(device.area)) is some(panel) {
+    (slot, x) = (max(panel.bottom, device.area.bottom), max(panel.span.left, device.area.span.left))
+    prove panel.has(slot, x) and device.area.has(slot, x)
+  }
+}
+
+proof fn ducting_is_as_drawn(device: Device, rack: Rack, views: Views, index: Int) {
+  require is_as_drawn(device, views), is_rack_as_drawn(rack, views, index)
+  claim air.has_ducts_all_over(device, rack) == drawn.is_ducted(views, device.key, index)
+}
+
+proof fn overlap_is_as_drawn(duct: Duct, device: Device, views: Views) {
+  require is_as_drawn(device, views)
+  claim duct.area.overlaps(device.area) == drawn.is_behind(views, device.key, duct)
+
+  if duct.area.overlap(device.area) is some(both) {
+    prove duct.area.has(both.bottom, both.span.left)
+      and device.area.has(both.bottom, both.span.left)
+  }
+}
+
+proof fn intake_is_as_drawn(device: Device, rack: Rack, views: Views, index: Int) {
+  require is_as_drawn(device, views), is_rack_as_drawn(rack, views, index)
+  claim (device.rack == index and device.has_intake(rack))
+    == drawn.has_intake(views, device.key, index)
+}
+
+proof fn seal_is_as_drawn(duct: Duct, rack: Rack, devices: [Device], views: Views, index: Int) {
+  require is_rack_as_drawn(rack, views, index)
+  require every device in devices { is_as_drawn(device, views) }
+  require every key: Text {
+    devices.count(device => device.key == key) == Int(drawn.is_in_rack(views, key, index))
+  }
+
+  claim air.is_sealed_all_over(duct, rack, devices) == drawn.is_sealed(views, duct, index)
+
+  prove every device in devices { device.rack == index }
+  prove every device in devices {
+    device.has_intake(rack) == drawn.has_intake(views, device.key, index)
+  } by {
+    intake_is_as_drawn(device, rack, views, index)
+  }
+
+  prove every key: Text {
+    if drawn.has_intake(views, key, index) {
+      any device in devices { device.key == key }
+    }
+  }
+}
+
+proof fn panel_suits_drawing(panel: Panel, row: Row, views: Views, index: Size) {
+  require is_inventory_of(row, views), index < row.racks.size
+  require suits(panel, row.racks[index], intakes_in(row, index, row.racks[index]))
+  claim suits_its_place(panel, views, index)
+
+  prove every device in row.devices {
+    (device.rack == index and device.has_intake(row.racks[index]))
+      == drawn.has_intake(views, device.key, index)
+  } by {
+    intake_is_as_drawn(device, row.racks[index], views, index)
+  }
+
+  prove every key: Text {
+    if drawn.has_intake(views, key, index) {
+      any device in intakes_in(row, index, row.racks[index]) { device.key == key }
+    }
+  }
+}
+
+proof fn panels_suit_drawing(panels: [Panel], row: Row, views: Views, index: Size) {
+  require is_inventory_of(row, views), index < row.racks.size
+  require every panel in panels {
+    suits(panel, row.racks[index], intakes_in(row, index, row.racks[index]))
+  }
+
+  claim every panel in panels { suits_its_place(panel, views, index) } by {
+    panel_suits_drawing(panel, row, views, index)
+  }
+}
+
+proof fn collisions_are_as_drawn(found: RackAudit, views: Views, index: Int) {
+  require has_its_devices(found, views, index)
+  require lists_devices(found.collisions, found.rack, found.devices)
+  require lists_ducts(found.collisions, found.rack, found.devices)
+  claim has_its_collisions(found, views, index)
+  claim has_its_duct_collisions(found, views, index)
+
+  prove every device in found.devices { device.rack == index }
+  prove every duct in found.rack.ducts, device in found.devices {
+    duct.area.overlaps(device.area) == drawn.is_behind(views, device.key, duct)
+  } by {
+    overlap_is_as_drawn(duct, device, views)
+  }
+}
+
+proof fn air_is_as_drawn(found: RackAudit, gaps: [Area], views: Views, index: Int) {
+  require has_its_devices(found, views, index), has_its_panels(found, views, index)
+  require gaps == found.panels.map(panel => panel.area)
+  require found.air_problems.map(problem => problem.device)
+    == found.devices.filter(device => air.has_wrong_fan(device, found.rack))
+  require every problem in found.air_problems {
+    problem.fault.reaches_cold_aisle()
+      == (problem.device.airflow is :rear_to_front
+        and air.is_exposed(problem.device, found.rack, gaps))
+  }
+
+  claim has_its_air_problems(found, views, index)
+  claim has_its_hot_air(found, views, index)
+
+  prove every device in found.devices {
+    (any gap in gaps { gap.overlaps(device.area) })
+      == drawn.is_behind_opening(views, device.key, index)
+  } by {
+    panels_are_openings(gaps, device, views, index)
+  }
+
+  prove every device in found.devices {
+    air.has_ducts_all_over(device, found.rack) == drawn.is_ducted(views, device.key, index)
+  } by {
+    ducting_is_as_drawn(device, found.rack, views, index)
+  }
+
+  prove every duct in found.rack.ducts, device in found.devices {
+    duct.area.overlaps(device.area) == drawn.is_behind(views, device.key, duct)
+  } by {
+    overlap_is_as_drawn(duct, device, views)
+  }
+}
+
+proof fn holes_are_as_drawn(found: RackAudit, views: Views, index: Int) {
+  require has_its_devices(found, views, index)
+  require found.holes
+    == found.rack.ducts.filter(duct => not air.is_sealed_all_over(duct, found.rack, found.devices))
+  claim has_its_holes(found, views, index)
+
+  prove every duct in found.rack.ducts {
+    air.is_sealed_all_over(duct, found.rack, found.devices) == drawn.is_sealed(views, duct, index)
+  } by {
+    seal_is_as_drawn(duct, found.rack, found.devices, views, index)
+  }
+}
