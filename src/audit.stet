@@ -1,5 +1,5 @@
 // Everything that's found out about one row.
-part proofs/audit
+part refit, proofs/audit
 
 import ./air { AirProblem, find_air_problems, find_holes }
 import ./collisions { Collision, find_collisions, lists_devices, lists_ducts }
@@ -11,6 +11,7 @@ import ./heat
 import ./inventory {
   Device, Rack, Row, is_as_drawn, is_inventory_of, is_rack_as_drawn, match_views,
 }
+import ./labels { Airflow, Lengths }
 import ./panels { Height, Panel, close_front, equipment_is_as_drawn, intakes_in, suits }
 import ./views { Views }
 

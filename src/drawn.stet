@@ -119,7 +119,7 @@ spec fn reaches_front(views: Views, key: Text, rack: Int) -> Bool {
 }
 
 // Whether a duct is at this point of the front, and is long enough for the device.
-spec fn reaches_at(views: Views, duct: Duct, key: Text, rack: Int, slot: Int, x: Int) -> Bool {
+pub spec fn reaches_at(views: Views, duct: Duct, key: Text, rack: Int, slot: Int, x: Int) -> Bool {
   duct.area.has(slot, x) and duct.lengths.greatest + depth(views, key) >= rack_depth(views, rack)
 }
 
