@@ -192,7 +192,6 @@ fn audit_rack(views: Views, row: Row, index: Size, watts: Int, tallest_panel: He
   }
 
   prove has_its_devices(found, views, index)
-  prove has_its_panels(found, views, index)
   proof collisions_are_as_drawn(found, views, index)
   proof air_is_as_drawn(found, gaps, views, index)
   proof holes_are_as_drawn(found, views, index)

@@ -108,6 +108,7 @@ fn duct_collisions(rack: Rack, devices: [Device]) -> List<Collision> {
 
   var found = List<Collision>()
   for at, duct in rack.ducts {
+    // The ducts before this one are listed, and no others.
     invariant every i: Size, j: Size {
       found.count_of(:with_duct(i, j))
         == Int(i < at and j < devices.size and runs_into(rack.ducts[i], devices[j], rack.depth))
@@ -123,10 +124,6 @@ fn duct_collisions(rack: Rack, devices: [Device]) -> List<Collision> {
           ((i < at and j < devices.size) or (i == at and j < index))
             and runs_into(rack.ducts[i], devices[j], rack.depth)
         )
-      }
-
-      invariant every i: Size {
-        found.count_of(:too_long(i)) == Int(i < at and rack.ducts[i].lengths.least > rack.depth)
       }
 
       if duct.area.overlaps(device.area) and duct.lengths.least + device.depth > rack.depth {

@@ -79,22 +79,12 @@ proof fn point_is_closed(
   require follows_report(before, after, rack, found)
   claim not drawn.is_open(after, rack, slot, x)
 
-  prove every key: Text {
-    drawn.fills(after, key, rack, slot, x, 0) == drawn.fills(before, key, rack, slot, x, 0)
-  }
-
   if drawn.ducts(before, rack).first_where(duct => duct.area.has(slot, x)) is some(duct) {
-    prove has_duct_of(before, rack, duct.lengths, slot, x)
     prove has_duct_of(after, rack, duct.lengths, slot, x)
   } else if found.panels.first_where(panel => panel.area.has(slot, x)) is some(panel) {
     if panel.duct is some(duct) {
       prove has_duct_of(after, rack, Lengths { least: duct.length, greatest: duct.length }, slot, x)
-    } else {
-      prove has_blank(after, rack, slot, x)
     }
-  } else {
-    prove not drawn.is_open(before, rack, slot, x)
-    prove has_blank(before, rack, slot, x) == has_blank(after, rack, slot, x)
   }
 }
 
@@ -129,7 +119,6 @@ pub proof fn refit_adds_no_collision(
 
   prove any panel in found.panels { panel.area.has(slot, x) and comes_with(panel, lengths) }
   prove drawn.is_open(before, rack, slot, x)
-  prove every key: Text { not drawn.fills(before, key, rack, slot, x, 0) }
 }
 
 proof fn point_is_fed(

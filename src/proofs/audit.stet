@@ -32,12 +32,6 @@ proof fn overlap_is_as_drawn(duct: Duct, device: Device, views: Views) {
   }
 }
 
-proof fn intake_is_as_drawn(device: Device, rack: Rack, views: Views, index: Int) {
-  require is_as_drawn(device, views), is_rack_as_drawn(rack, views, index)
-  claim (device.rack == index and device.has_intake(rack))
-    == drawn.has_intake(views, device.key, index)
-}
-
 proof fn seal_is_as_drawn(duct: Duct, rack: Rack, devices: [Device], views: Views, index: Int) {
   require is_rack_as_drawn(rack, views, index)
   require every device in devices { is_as_drawn(device, views) }
@@ -47,17 +41,8 @@ proof fn seal_is_as_drawn(duct: Duct, rack: Rack, devices: [Device], views: View
 
   claim air.is_sealed_all_over(duct, rack, devices) == drawn.is_sealed(views, duct, index)
 
-  prove every device in devices { device.rack == index }
   prove every device in devices {
     device.has_intake(rack) == drawn.has_intake(views, device.key, index)
-  } by {
-    intake_is_as_drawn(device, rack, views, index)
-  }
-
-  prove every key: Text {
-    if drawn.has_intake(views, key, index) {
-      any device in devices { device.key == key }
-    }
   }
 }
 
@@ -65,13 +50,6 @@ proof fn panel_suits_drawing(panel: Panel, row: Row, views: Views, index: Size) 
   require is_inventory_of(row, views), index < row.racks.size
   require suits(panel, row.racks[index], intakes_in(row, index, row.racks[index]))
   claim suits_its_place(panel, views, index)
-
-  prove every device in row.devices {
-    (device.rack == index and device.has_intake(row.racks[index]))
-      == drawn.has_intake(views, device.key, index)
-  } by {
-    intake_is_as_drawn(device, row.racks[index], views, index)
-  }
 
   prove every key: Text {
     if drawn.has_intake(views, key, index) {
