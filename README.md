@@ -2,7 +2,7 @@
 
 Reconciles the front and rear drawings of rows of equipment racks. It matches the two views into one
 inventory, and lists heat totals, disagreements between the drawings, depth collisions, airflow
-problems and the blank panels that would close the front.
+problems and the panels, plain or ducted, that would close the front.
 
     stet build                      # writes tmp/main
     tmp/main examples/row-a.txt     # prints examples/row-a.report
@@ -54,6 +54,7 @@ Here `db` is counted once, it collides with `pdu`, and two panels are needed.
 | `:` | a slot that's divided into equal bays, up to 24. `a : a : b` gives `a` two thirds |
 | `"`, or the name again | a device that goes on from the line above |
 | `###` | a blank panel that's already fitted, or a slot that a shorter rack doesn't have |
+| `~~~ 620mm`, `~~~ 500-700mm` | a duct that's already fitted, in the front drawing |
 | nothing | an open slot or bay |
 
 - **A name is one device.** Use the same name in both drawings, and no name for two devices
@@ -70,10 +71,70 @@ Here `db` is counted once, it collides with `pdu`, and two panels are needed.
 - Numbers are whole, with at most nine digits. The bars needn't line up. Empty lines, border lines
   and lines that begin with `//` are skipped.
 
+## Ducts
+
+A device on the rear rails that blows front to rear, and stops short of the front, needs a duct to
+get cold air. Its whole face is its **intake**.
+
+`~~~ 620mm`, with any number of tildes, is a fitted duct that runs back from the front rails, and
+`~~~ 500-700mm` telescopes between those lengths. As with `###`, each bay stands alone, so write it
+again in place of a ditto mark. A duct gets no panel, and is in no inventory. It's refused in a rear
+drawing, and with no length, 0mm, a backward range or any further word.
+
+```
+ROW B FRONT
+   | A1 1070mm     |
+ 4 |               |
+ 3 | ~~~ 500-700mm |
+ 2 | ~~~ 400mm     |
+ 1 | ~~~ 1050mm    |
+
+ROW B REAR
+   | A1               |
+ 4 | tor 450mm 250W v |
+ 3 | oob 400mm 60W v  |
+ 2 | kvm 200mm 30W v  |
+ 1 | patch 50mm 0W    |
+```
+
+That's examples/ducts.txt. `oob` passes, and the report has:
+
+```
+Collisions
+  A1 U1: duct (1050 mm) and patch (50 mm) need 1100 mm, but the rack has 1070 mm
+
+Airflow problems
+  A1 U4: tor draws cold air through an open slot, and needs a duct once that's closed
+  A1 U2: kvm draws air from inside the rack, and needs a 870 mm duct across its whole face
+  A1 U2: duct isn't sealed to an intake
+  A1 U1: duct isn't sealed to an intake
+
+Blank panels to fit, as seen from the front
+  A1  U4  1U  full width  with a 620 mm duct to tor
+```
+
+- **Collisions.** A duct collides with a device behind it if its least length and the device's depth
+  exceed the rack's depth. It's also listed if that length alone does.
+- **A duct reaches a device** behind it if its greatest length and the device's depth add up to the
+  rack's depth or more. A device passes if every point of its intake is behind a duct that reaches
+  it, and several ducts may share that job. Otherwise you're told of hot air from a device in front
+  of it, or else of an open slot, or else, if there's any duct in front of it, of the one it needs.
+- **A rear device that blows forward** behind any duct, of any length, counts as heating the cold
+  aisle. Unless it reaches the front or is behind an open slot, the report says
+  `sw blows hot air into the cold aisle through a duct`.
+- **A duct is a hole in the front** unless every point of it reaches an intake. That counts under
+  other airflow problems. In both sections, a rack's lines about ducts follow its other lines, from
+  the top down and then left to right.
+- **Whatever is open in front of an intake gets a ducted panel,** and all else a plain one. A ducted
+  panel serves one device, and its length is the rack's depth less the device's. Both kinds are
+  filled from the bottom, keep to the height limit and share one list and count. In the summary,
+  ducted panels follow the plain ones of their size, shortest duct first, as in
+  `2 x 1U, full width, with a 620 mm duct`. The device stays a problem until you draw its duct.
+
 ## What's proved, and what's tested
 
 Most proofs begin with the drawings as they were read, which means the bays and figures of each name,
-and each rack's depth and blanks. They end with the findings that the report is written from.
+and each rack's depth, blanks and ducts. They end with the findings that the report is written from.
 src/drawn.stet says what the drawings mean, and the claims on `audit` compare the findings with that.
 
 Proved, if the drawings are accepted:
@@ -85,11 +146,21 @@ Proved, if the drawings are accepted:
 - The heat of each rack and of each row counts each device once.
 - A pair is listed as a collision, once, if and only if both would fill the same point. A device is
   listed as too deep if and only if it's deeper than its rack.
-- The panels cover each open point of a rack's front exactly once, and none is taller than the limit.
-  None covers a fitted blank, a device in the front drawing, or one that comes through from the rear.
+- A duct is listed with a device behind it, or by itself, once, if and only if its least length
+  leaves no room.
+- The panels, plain and ducted, cover each open point of a rack's front exactly once, and none is
+  taller than the limit. None covers a fitted blank or duct, a device in the front drawing, or one
+  that comes through from the rear.
+- No plain panel closes any part of an intake. Each ducted one is wholly in front of the intake that
+  it serves, and its length is the rack's depth less that device's.
 - A device is an airflow problem, once, if and only if either drawing gives it a fan that doesn't
-  draw straight from the cold aisle. It counts as heating that aisle just when it blows forward, and
-  reaches the front or is behind an opening.
+  draw from the cold aisle, either straight or through ducts that reach its whole intake. It counts
+  as heating that aisle just when it blows forward, and reaches the front or is behind an opening or
+  a duct.
+- A duct is listed as a hole, once, if and only if some point of it reaches no intake.
+- Once the listed panels are fitted and drawn, nothing is open, no new duct collides, and every
+  intake that was wholly open passes (src/refit.stet). The last two assume that the rear drawing has
+  at most one device in each place, which is only tested.
 - Every drawing that was read is audited with one from the other side, which has the same row, racks
   and slots. What's printed is the report of those audits. Once it's written, the exit code is 0
   just when they found nothing.
@@ -103,15 +174,18 @@ Only tested:
 - Reading and mirroring the drawings, which lines are skipped, and which drawings are refused.
 - Which spellings are the same name, on which counting a device once depends.
 - That the files that are opened are the ones that were named, and that a refusal is printed.
-- The disagreements, and the kinds of other airflow problems.
+- The disagreements, which sentence an airflow problem gets, and the length of duct that it names.
+- How an opening is divided into panels, and the order of the report's lines.
 - Turning the findings into the report's text, with its BTU figures and its summary.
 
 Indexes and arithmetic that aren't proved safe are checked at run time, so it's only tested that no
-input crashes the program. One such check is that each device's rack is in its row.
+input crashes the program. Two such checks are that each device's rack is in its row, and that each
+intake is in its rack's slots.
 
-The main tests draw random halls (src/halls.tests), with fitted blanks, ditto marks, every arrow,
-racks of different depths and drawings that disagree. They check that both sides are read back as
-drawn, and compare the whole printed report, apart from its spacing, with a cell-by-cell model
-(src/model.tests), also with repeated figures, invisible characters and every kind of space. Then
-they add mistakes (src/slips.tests), cut files short and make typing errors, and check each
-refusal's file and line. A script runs the built program on 2,000 racks.
+The main tests draw random halls (src/halls.tests), with fitted blanks and ducts, ditto marks, every
+arrow, racks of different depths and drawings that disagree. They check that both sides are read back
+as drawn, and compare the whole printed report, apart from its spacing, with a cell-by-cell model
+(src/model.tests), also with repeated figures, invisible characters and every kind of space. They
+draw the listed panels in, and run the command again. Then they add mistakes (src/slips.tests), cut
+files short and make typing errors, and check each refusal's file and line. A script runs the built
+program on 2,000 racks of servers, and on as many with ducts.

@@ -74,6 +74,17 @@ test "the example with every kind of finding gives its saved report" with scenar
   })
 }
 
+const ducts_example: [u8] = embed "../examples/ducts.txt"
+const ducts_report: [u8] = embed "../examples/ducts.report"
+
+test "the example with ducts gives its saved report" with scenarios {
+  with_tool(() => {
+    scenarios.write_file("example", ducts_example)
+    expect run_command("example")
+      == CommandResult { exit_code: 1, stdout: ducts_report.utf8_lossy() }
+  })
+}
+
 test "the summary adds up the rows, which may use the same names" with scenarios {
   with_tool(() => {
     result = run_command("front rear -", input: (front + rear).replace("ROW A", "ROW B"))
