@@ -1,11 +1,13 @@
 # Notes
 
 ## Open questions
-- **Some ducted panels can't be drawn.** A slot has at most 24 bays. With fifths in the front and an
-  intake in sevenths behind, the listed panels are right, but drawing them would take 35. The ticket
-  doesn't raise that limit, so it stays. Should it go up?
-- **One telescoping duct may reach two intakes of different depths,** and then both pass, as the
-  ticket has it. A real duct is set to one length. Should that be a problem?
+- **A name that each drawing has in just one rack, but not the same rack, is still one device,** and
+  a disagreement. The ticket only separates names that one drawing repeats, and rule 1 says to count
+  a misdrawn device once. But it could be a front `pdu` in A1 and a rear `pdu` in A2, and then the
+  lesser heat is left out. Should those be two devices?
+- **Once either drawing repeats a name, that name is matched by rack alone.** With `web` in A1 and A2
+  in front, and in A1 and A3 behind, there are three devices, as the ticket has it. If A3 was a slip
+  for A2, that device counts twice, and no disagreement need say so. Should there be a warning?
 
 ## Rules that must always hold
 1. A device that I drew from both sides is counted once in the heat total, and no device is left out.
@@ -17,11 +19,14 @@
 5. I'm told of every machine that blows its hot air toward the cold aisle.
 6. The rear drawing is read as a mirror image: its racks, its shared slots and its arrows.
 7. A drawing that can't be understood is refused with its file and line, and never half reported.
-8. Two bays that each write out a name and a power in one drawing are never counted as one device.
+8. Within one rack of one drawing, two bays that each write out a name and a power are never counted
+   as one device.
 9. A device passes as ducted only if ducts reach its whole intake.
 10. No listed plain panel closes any part of an intake.
 11. If I fit the listed panels and draw them, the next report has no panel and no new collision, and
     every intake that was wholly open passes.
+12. Devices that one drawing shows under one name in different racks never take each other's depth,
+    power or arrow.
 
 ## Other rules
 - Where the drawings disagree, that's reported, and the checks use the deeper device, the shallower
@@ -29,8 +34,9 @@
 - From worst to best, airflow is rear to front, sideways, front to rear, and no fan.
 - A rear drawing whose racks aren't in reverse order is refused, and so is one with other slots.
 - A depth, a power or an arrow that's in neither drawing is refused, and never guessed.
-- A second power beside a name is refused at the later bay, under the name as it's spelled there. If
-  that bay has another mistake, such as a different power or another rack, that's shown instead.
+- A second power beside a name in one rack is refused at the later bay, under the name as it's
+  spelled there. If that bay has another mistake, such as a different power, that's shown instead.
+- The report spells a device's name as its first bay does, in the front drawing if it's there.
 - A ditto mark's whole bay has to be below one device, which may be drawn there in several bays.
 - Any other quotation mark in place of a name, such as `”` or `''`, is refused.
 - Invisible characters, such as a zero-width space, are left out. A control character or a mark of
