@@ -4,7 +4,7 @@ part refit, proofs/audit
 import ./air { AirProblem, find_air_problems, find_holes }
 import ./collisions { Collision, find_collisions, lists_devices, lists_ducts }
 import ./disagreements { find_disagreements }
-import ./drawing { Duct }
+import ./drawing { Duct, Key }
 import ./drawn
 import ./geometry { Area, covers }
 import ./heat
@@ -48,7 +48,7 @@ pub fn Audit.needs_work(self) -> Bool {
 spec fn has_its_devices(found: RackAudit, views: Views, rack: Int) -> Bool {
   is_rack_as_drawn(found.rack, views, rack)
     and (every device in found.devices { is_as_drawn(device, views) })
-    and every key: Text {
+    and every key: Key {
       found.devices.count(device => device.key == key) == Int(drawn.is_in_rack(views, key, rack))
     }
 }
@@ -108,7 +108,7 @@ spec fn suits_its_place(panel: Panel, views: Views, rack: Int) -> Bool {
         if panel.area.has(slot, x) { drawn.is_at(views, key, slot, x) }
       }
   } else {
-    every key: Text, slot: Int, x: Int {
+    every key: Key, slot: Int, x: Int {
       if drawn.has_intake(views, key, rack) and drawn.is_at(views, key, slot, x) {
         not panel.area.has(slot, x)
       }
@@ -118,9 +118,9 @@ spec fn suits_its_place(panel: Panel, views: Views, rack: Int) -> Bool {
 
 // Whatever its depth, no device that the front drawing shows is behind a panel.
 spec fn hides_no_device(found: RackAudit, views: Views, rack: Int) -> Bool {
-  every key: Text, slot: Int, x: Int {
+  every key: Key, slot: Int, x: Int {
     if views.front.sightings.get(key) is some(seen)
-        and seen.rack == rack
+        and key.rack == rack
         and covers(seen.bays, slot, x) {
       found.panels.count(panel => panel.area.has(slot, x)) == 0
     }
@@ -207,7 +207,7 @@ pub fn audit(views: Views, tallest_panel: Height) -> Audit {
 
   // No device is left out: the rack that it's drawn in is one of these.
   claim if succeeds {
-    every key: Text, rack: Size {
+    every key: Key, rack: Size {
       if drawn.is_in_rack(views, key, rack) { rack < result.racks.size }
     }
   }

@@ -25,8 +25,9 @@ fn compare_facts(device: Device, front: Facts, rear: Facts) -> List<Text?> {
 // its outline, and none of its outline can be drawn as empty. A blank can only hide a device that
 // stops short of the rear.
 fn compare_places(views: Views, rack: Rack, device: Device, rear: Sighting) -> Text? {
-  rear_rack = views.rear.racks[rear.rack]
-  stray = rear.bays.first_where(bay => rear.rack != device.rack or not device.area.contains(bay))
+  seen_in = views.across(device.key).rack
+  rear_rack = views.rear.racks[seen_in]
+  stray = rear.bays.first_where(bay => seen_in != device.rack or not device.area.contains(bay))
   if stray is some(bay) {
     return "the rear drawing has {device.name} at {rear_rack.name} {bay.describe()}; using the front's place"
   }
@@ -51,7 +52,7 @@ fn check_unseen(device: Device, rack: Rack) -> Text? {
 fn about_device(views: Views, rack: Rack, device: Device) -> List<Text?> {
   if not device.is_seen_twice { return [check_unseen(device, rack)] }
   front = views.front.sightings[device.key]
-  rear = views.rear.sightings[device.key]
+  rear = views.rear.sightings[views.across(device.key)]
   compare_facts(device, front.facts, rear.facts) + [compare_places(views, rack, device, rear)]
 }
 

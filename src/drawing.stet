@@ -16,11 +16,18 @@ pub data DrawnRack {
   empty_bays: List<Area> = [],
 }
 
+// Within one rack, a name is one device.
+pub data Key {
+  name: Text,  // as `unicode.name_key` gives it
+  rack: Size,  // an index into the drawing's racks
+}
+
+fn key_of(name: Str, rack: Size) -> Key { Key { name: unicode.name_key(name), rack } }
+
 // All that one drawing shows of one device.
 pub data Sighting {
   name: Text,
   source: Source,  // its first line
-  rack: Size,      // an index into the drawing's racks
   bays: List<Area> = [],
   facts: Facts = Facts {},
 }
@@ -33,7 +40,7 @@ pub data Drawing {
   racks: List<DrawnRack>,
   bottom: Number,
   top: Number,
-  sightings: Map<Text, Sighting> = Map(),  // by `unicode.name_key`
+  sightings: Map<Key, Sighting> = Map(),
 }
 
 // `flaw` says why the line can't be read at all. That's only a failure once the line's turn comes,
@@ -116,13 +123,15 @@ fn read_slot(line: Line) -> Number {
   fail line.source.mistake("expected a slot's number before the first `|`")
 }
 
-fn Drawing.add_device(edit self, name: Str, facts: Facts, rack: Size, bay: Area, source: Source) {
-  edit sighting = @sightings.get_or_insert(unicode.name_key(name), Sighting { name, source, rack })
-  if sighting.rack != rack {
-    other = @racks[sighting.rack].name
-    fail source.mistake("{name} is also in rack {other}: give each device in a row its own name")
-  }
-
+fn Drawing.add_device(
+  edit self,
+  take key: Key,
+  name: Str,
+  facts: Facts,
+  bay: Area,
+  source: Source,
+) {
+  edit sighting = @sightings.get_or_insert(key, Sighting { name, source })
   sighting.facts.add(facts, name, source)
   sighting.bays.push(bay)
 }
@@ -136,26 +145,27 @@ fn device_above(above: [Occupied], span: Span) -> Text? {
   if is_one_device and filled == span.right - span.left { name } else { none }
 }
 
-// Whether a bay writes out the name that has this key, and a power.
-spec fn names_with_power(bay: Str, side: Side, source: Source, key: Text) -> Bool {
+// Whether a bay of this rack writes out the name that has this key, and a power.
+spec fn names_with_power(bay: Str, side: Side, source: Source, rack: Int, key: Key) -> Bool {
   read_label(bay, side, source) returns :device(name, facts)
-    and unicode.name_key(name) == key
+    and unicode.name_key(name) == key.name
+    and rack == key.rack
     and facts.watts is not none
 }
 
-spec fn powers_in_cell(cell: Str, side: Side, source: Source, key: Text) -> Int {
-  cell.split(':').remaining().count(bay => names_with_power(bay, side, source, key))
+spec fn powers_in_cell(cell: Str, side: Side, source: Source, rack: Int, key: Key) -> Int {
+  cell.split(':').remaining().count(bay => names_with_power(bay, side, source, rack, key))
 }
 
-spec fn powers_in_line(line: Line, side: Side, key: Text) -> Int {
-  if split_cells(line, side) returns (_, cells) {
-    cells.sum(cell => powers_in_cell(cell, side, line.source, key))
+spec fn powers_in_line(line: Line, side: Side, key: Key) -> Int {
+  if split_cells(line, side) returns (_, cells) and cells.get(key.rack) is some(cell) {
+    powers_in_cell(cell, side, line.source, key.rack, key)
   } else {
     0
   }
 }
 
-spec fn Drawing.has_power(self, key: Text) -> Bool { @sightings.get(key)?.facts.watts is not none }
+spec fn Drawing.has_power(self, key: Key) -> Bool { @sightings.get(key)?.facts.watts is not none }
 
 // Adds one slot of one rack, and returns the bays that hold devices.
 fn Drawing.add_cell(
@@ -171,8 +181,8 @@ fn Drawing.add_cell(
 
   // Only a name that had no power can be written out with one, and then it has one for good.
   claim if succeeds {
-    every key: Text {
-      Int((old self).has_power(key)) + powers_in_cell(cell, @side, source, key)
+    every key: Key {
+      Int((old self).has_power(key)) + powers_in_cell(cell, @side, source, rack, key)
         <= Int(@has_power(key))
     }
   }
@@ -182,9 +192,9 @@ fn Drawing.add_cell(
 
   var occupied = List<Occupied>()
   for index, text in texts {
-    invariant every key: Text {
+    invariant every key: Key {
       Int((old self).has_power(key))
-          + texts[..index].count(it => names_with_power(it, @side, source, key))
+          + texts[..index].count(it => names_with_power(it, @side, source, rack, key))
         <= Int(@has_power(key))
     }
 
@@ -196,8 +206,9 @@ fn Drawing.add_cell(
       :blank => @racks[rack].blanks.push(bay)
       :duct(lengths) => @racks[rack].ducts.push(Duct { area: bay, lengths })
       :device(name, facts) => {
-        had_power = @sightings.get(unicode.name_key(name))?.facts.watts is not none
-        @add_device(name, facts, rack, bay, source)
+        key = key_of(name, rack)
+        had_power = @sightings.get(key)?.facts.watts is not none
+        @add_device(key, name, facts, bay, source)
 
         // This could be another device with the same name, whose heat would be lost. It's checked
         // last, so that a bay with a plainer mistake, such as a different power, is told of that.
@@ -213,7 +224,7 @@ fn Drawing.add_cell(
         name = device_above(above, span)
           else fail source.mistake("a ditto mark has to be right below one device")
 
-        @add_device(name, facts, rack, bay, source)
+        @add_device(key_of(name, rack), name, facts, bay, source)
         occupied.push(Occupied { span, name })
       }
     }
@@ -228,9 +239,9 @@ fn read_drawing(lines: [Line]) -> Drawing {
     any line in lines { line.source == mistake.source }
   }
 
-  // A name is one device, so no two bays that each have a name and a power are taken for one.
+  // No two bays of one rack that each have a name and a power are taken for one device.
   claim if succeeds {
-    every key: Text {
+    every key: Key {
       lines[2..].sum(line => powers_in_line(line, result.side, key)) <= 1
     }
   }
@@ -250,7 +261,7 @@ fn read_drawing(lines: [Line]) -> Drawing {
   var drawing = Drawing { row, side, source, racks, bottom: first, top: first }
   var above = List.filled(racks.size, List<Occupied>())
   for index, line in lines[2..] {
-    invariant every key: Text {
+    invariant every key: Key {
       lines[2..][..index].sum(it => powers_in_line(it, side, key)) <= Int(drawing.has_power(key))
     }
 
@@ -270,9 +281,9 @@ fn read_drawing(lines: [Line]) -> Drawing {
     }
 
     for rack, text in cells {
-      invariant every key: Text {
+      invariant every key: Key {
         lines[2..][..index].sum(it => powers_in_line(it, side, key))
-            + cells[..rack].sum(it => powers_in_cell(it, side, line.source, key))
+            + (if key.rack < rack { powers_in_line(line, side, key) } else { 0 })
           <= Int(drawing.has_power(key))
       }
 

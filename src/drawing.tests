@@ -7,8 +7,8 @@ import ./source { Mistake }
 fn read_one(text: Str) -> Drawing { read_drawings("f", text)[0] }
 
 fn Drawing.places(self) -> List<Text> {
-  @sightings.values().map(seen => {
-    "{seen.name} {@racks[seen.rack].name} {seen.bays.map(bay => bay.describe()).join(", ")}"
+  @sightings.map((key, seen) => {
+    "{seen.name} {@racks[key.rack].name} {seen.bays.map(bay => bay.describe()).join(", ")}"
   })
 }
 
@@ -25,7 +25,7 @@ test "a front drawing is read as it's drawn" {
   expect drawing.racks.map(rack => (rack.name, rack.depth)) == [("A1", 900), ("A2", none)]
   expect drawing.places()
     == ["web A1 U3, U2", "a A2 U3 (left 1/2)", "b A2 U3 (right 1/2), U1 (right 1/2)"]
-  expect drawing.sightings["web"].facts == Facts { depth: 700, watts: 300 }
+  expect drawing.sightings[key_of("web", 0)].facts == Facts { depth: 700, watts: 300 }
   expect drawing.racks[1].blanks.map(bay => bay.describe()) == ["U2"]
   expect drawing.racks[1].empty_bays.map(bay => bay.describe()) == ["U1 (left 1/2)"]
 }
@@ -48,8 +48,8 @@ test "a border that's lined up with tabs is skipped" {
 
 test "a ditto mark may be below several bays of one device" {
   drawing = read_one("ROW A FRONT\n| R |\n2 | a : A : b : b |\n1 | \" : \" |")
-  expect drawing.sightings["a"].bays.last()?.describe() == "U1 (left 1/2)"
-  expect drawing.sightings["b"].bays.last()?.describe() == "U1 (right 1/2)"
+  expect drawing.sightings[key_of("a", 0)].bays.last()?.describe() == "U1 (left 1/2)"
+  expect drawing.sightings[key_of("b", 0)].bays.last()?.describe() == "U1 (right 1/2)"
 }
 
 test "each bay of duct stands alone, and isn't a device" {
@@ -89,7 +89,7 @@ test slots_refusal {
   "1 | a |"                     => "f:3: expected 2 racks, but found 1"
   "3 | | |\n1 | | |"            => "f:4: slot 1 is out of order: draw each slot once, and skip none"
   "1 | | |\n1 | | |"            => "f:4: slot 1 is out of order: draw each slot once, and skip none"
-  "1 | a | A |"                 => "f:3: A is also in rack R: give each device in a row its own name"
+  "1 | a | A |"                 => "accepted"
   "2 | a 1W | |\n1 | \" 2W | |" => "f:4: a is given two powers"
   "2 | a : b | |\n1 | \" | |"   => "f:4: a ditto mark has to be right below one device"
   "2 | a : : a | |\n1 | \" | |" => "f:4: a ditto mark has to be right below one device"
@@ -105,7 +105,13 @@ test "a bay with a second power and another mistake is refused for the other" {
   expect slots_refusal("2 | a 1W | |\n1 | a 2W | |") == "f:4: a is given two powers"
   expect slots_refusal("2 | a 1W 1mm | |\n1 | a 1W 2mm | |") == "f:4: a is given two depths"
   expect slots_refusal("2 | a 1W ^ | |\n1 | a 1W v | |") == "f:4: a is given two arrows"
-  expect slots_refusal("1 | a 1W | a 1W |").starts_with("f:3: a is also in rack R")
+}
+
+test "each rack has its own device of a name, with its own spelling, figures and ditto marks" {
+  drawing = read_one("ROW A FRONT\n| R | S |\n2 | a 1W 5mm | A 2W |\n1 | \" ^ | \" 2W |")
+  expect drawing.places() == ["a R U2, U1", "A S U2, U1"]
+  expect drawing.sightings.values().map(seen => seen.facts)
+    == [Facts { depth: 5, watts: 1, airflow: :front_to_rear }, Facts { watts: 2 }]
 }
 
 test "a second power is refused at its own bay, though the two bays don't touch" {
@@ -166,8 +172,9 @@ test "from either aisle, every rack, bay and arrow is read as seen from the fron
 
     expect drawing.sightings.size == sheet.figures.size
     for id, figures in sheet.figures {
-      seen = drawing.sightings["d{id}"]
-      expect seen.bays == areas_of(sheet, seen.rack, :device(id))
+      rack = sheet.rack_of(id) else panic("a device with figures is drawn")
+      seen = drawing.sightings[key_of("d{id}", rack)]
+      expect seen.bays == areas_of(sheet, rack, :device(id))
       expect (seen.facts.depth, seen.facts.watts) == (figures.depth, figures.watts)
       expect seen.facts.airflow == figures.air.map(air => airflow_for(air))
     }

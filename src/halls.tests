@@ -47,6 +47,10 @@ pub data Sheet {
 
 pub fn Sheet.at(self, cell: Cell) -> Content { @cells.get(cell) else :open }
 
+pub fn Sheet.rack_of(self, id: Int) -> Int? {
+  @cells.keys().first_where(cell => @at(cell) == :device(id))?.rack
+}
+
 // Its racks are called `R0`, `R1` and so on.
 pub data Plan { name: Text, racks: Int, bottom: Int, top: Int, front: Sheet, rear: Sheet }
 

@@ -1,13 +1,13 @@
 // Matches the two views of a row into one inventory. Where they disagree, it keeps the reading that
 // hides no danger: the deeper device, the shallower rack, the higher power and the worse airflow.
-import ./drawing { Duct, Sighting }
+import ./drawing { Duct, Key, Sighting }
 import ./drawn
 import ./geometry { Area, Number, Side, outline }
 import ./labels { Airflow, Depth }
 import ./views { Views }
 
 pub data Device {
-  key: Text,
+  key: Key,
   name: Text,
   rack: Size,   // an index into the row's racks
   rails: Side,  // the side that its depth is measured from
@@ -51,17 +51,17 @@ fn worse(first: Airflow?, second: Airflow?) -> Airflow? {
 }
 
 // `near` is the device as seen from its rails.
-fn merge(views: Views, key: Text, rails: Side, near: Sighting) -> Device {
+fn merge(views: Views, key: Key, rails: Side, near: Sighting) -> Device {
   proved require (rails is :front) == drawn.is_in_front(views, key)
   proved require drawn.placing(views, key) == near
   claim if succeeds { result.key == key and is_as_drawn(result, views) }
 
-  far = if rails is :front { views.rear.sightings.get(key) } else { none }
+  far = if rails is :front { views.rear.sightings.get(views.across(key)) } else { none }
 
   // Nothing can hide a device from the side that it's mounted on, so there it has to be a
   // rectangle.
   area = outline(near.bays) else fail near.source.mistake(
-    "{near.name} isn't one rectangle: give each device in a row its own name"
+    "{near.name} isn't one rectangle: give each device in a rack its own name"
   )
 
   depth = larger(near.facts.depth, far?.facts.depth)
@@ -79,7 +79,7 @@ fn merge(views: Views, key: Text, rails: Side, near: Sighting) -> Device {
   Device {
     key,
     name: near.name,
-    rack: near.rack,
+    rack: key.rack,
     rails,
     is_seen_twice: far is not none,
     area,
@@ -119,9 +119,9 @@ spec fn is_airflow_as_drawn(device: Device, views: Views) -> Bool {
   }
 }
 
-// A name that's in either drawing, or in both, is exactly one device, and there are no others.
+// What's in either drawing, or in both, is exactly one device, and there are no others.
 spec fn are_the_drawn_devices(devices: [Device], views: Views) -> Bool {
-  (every device in devices { is_as_drawn(device, views) }) and every key: Text {
+  (every device in devices { is_as_drawn(device, views) }) and every key: Key {
     devices.count(device => device.key == key) == Int(drawn.is_drawn(views, key))
   }
 }
@@ -136,7 +136,7 @@ fn match_devices(views: Views) -> List<Device> {
   rear = views.rear.sightings
   var devices = List<Device>()
   for key, seen in front {
-    invariant every any_key: Text {
+    invariant every any_key: Key {
       devices.count(device => device.key == any_key)
         == Int(front.has(any_key) and not _rest.has(any_key))
     }
@@ -145,12 +145,14 @@ fn match_devices(views: Views) -> List<Device> {
   }
 
   for key, seen in rear {
-    invariant every any_key: Text {
-      devices.count(device => device.key == any_key)
-        == Int(front.has(any_key) or (rear.has(any_key) and not _rest.has(any_key)))
+    invariant every any_key: Key {
+      devices.count(device => device.key == any_key) == Int(
+        front.has(any_key)
+          or (rear.has(views.across(any_key)) and not _rest.has(views.across(any_key)))
+      )
     }
 
-    if not front.has(key) { devices.push(merge(views, key, :rear, seen)) }
+    if not front.has(views.across(key)) { devices.push(merge(views, key, :rear, seen)) }
   }
 
   devices

@@ -35,10 +35,38 @@ test "the more dangerous reading is kept, whichever drawing has it" {
   expect match_views(sketch("R 800mm / ", "R 900mm / ")).racks[0].depth == 800
 }
 
-test "two devices can't have one name" {
-  message = "a isn't one rectangle: give each device in a row its own name"
+test "two devices in a rack can't have one name" {
+  message = "a isn't one rectangle: give each device in a rack its own name"
   expect listed("R 900mm / a 9mm 0W / / a", "R / / /") == "f:3: {message}"
   expect listed("R 900mm / /", "R / a 9mm 0W : / a") == "f:7: {message}"
+}
+
+test "a name that each drawing has in one rack is one device, though the racks differ" {
+  expect listed("R 900mm | S 900mm / a 9mm 5W |", "S | R / a 7W v |")
+    == "a R U1 front 9mm 7W front to rear"
+}
+
+test "a name that either drawing repeats is matched by rack alone" {
+  racks = "R 900mm | S 900mm | T 900mm"
+  expect listed("{racks} / a 1mm 0W | a 2mm 0W |", "T | S | R / a 3mm 5W v | |")
+    == "a R U1 front 1mm 0W no fan; a S U1 front 2mm 0W no fan; a T U1 rear 3mm 5W front to rear"
+  expect listed("{racks} / a 1mm 0W | |", "T | S | R / a 3mm 5W v | a 2mm 0W |")
+    == "a R U1 front 1mm 0W no fan; a S U1 rear 2mm 0W no fan; a T U1 rear 3mm 5W front to rear"
+  expect listed("{racks} / a 1mm 0W | a 2mm 0W |", "T | S | R / a 3mm 5W v | | a 4mm")
+    == "a R U1 front 4mm 0W no fan; a S U1 front 2mm 0W no fan; a T U1 rear 3mm 5W front to rear"
+}
+
+test "a missing fact isn't taken from another rack's device of that name" {
+  racks = "R 900mm | S 900mm"
+  rear = each("S | R / | a 9mm 5W v", "S | R / a | a 9mm 5W v", "S | R / |")
+  expect listed("{racks} / a 9mm 5W ^ | a 5W ^", rear)
+    == "f:3: neither drawing gives the depth of a, such as 750mm"
+  expect listed("{racks} / a 9mm 5W ^ | a 9mm ^", rear)
+    == "f:3: neither drawing gives the power of a, such as 400W or 0W"
+  expect listed("{racks} / a 9mm 5W ^ | a 9mm 5W", rear)
+    == "f:3: neither drawing gives a an arrow, or `o` for no fan"
+  expect listed("{racks} / a 9mm 5W ^ |", "S | R / a | a")
+    == "f:6: neither drawing gives the depth of a, such as 750mm"
 }
 
 test "a curly ditto mark doesn't become a second device" {

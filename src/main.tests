@@ -1019,3 +1019,242 @@ test "once the panels are fitted and drawn, nothing is open or worse, and open i
     }
   })
 }
+
+fn expect_row(drawings: Str, expected: CommandResult) {
+  with_tool(() => {
+    scenarios.write_file("row.txt", drawings)
+    expect run_command("row.txt") == expected
+  })
+}
+
+test "each rack has its own pdu" with scenarios {
+  drawings = """
+    ROW A FRONT
+      | A1 1000mm | A2 1000mm | A3 1000mm |
+    1 | ###       | ###       | ###       |
+    ROW A REAR
+      | A3              | A2             | A1             |
+    1 | pdu 150mm 12W o | pdu 150mm 5W o | pdu 150mm 5W o |
+    """
+
+  expected = """
+    ROW A
+
+    Inventory
+      Rack  Slots  Device  Rails  Seen   Depth  Heat  Airflow
+      A1    U1     pdu     rear   rear  150 mm   5 W  no fan
+      A2    U1     pdu     rear   rear  150 mm   5 W  no fan
+      A3    U1     pdu     rear   rear  150 mm  12 W  no fan
+
+    Heat
+      A1      5 W  17 BTU/h
+      A2      5 W  17 BTU/h
+      A3     12 W  41 BTU/h
+      Total  22 W  75 BTU/h
+
+    SUMMARY
+
+    3 devices in 3 racks: 22 W, 75 BTU/h
+    Disagreements: 0
+    Collisions: 0
+    Devices that blow hot air into the cold aisle: 0
+    Other airflow problems: 0
+    Blank panels to fit: 0
+
+    """
+
+  expect_row(drawings, CommandResult { exit_code: 0, stdout: expected })
+}
+
+test "each rack's device takes its figures from both drawings, and keeps its own spelling"
+    with scenarios {
+  drawings = """
+    ROW A FRONT
+      | A1 1000mm        | A2 1000mm |
+    2 | web 700mm 400W ^ | WEB ^     |
+    1 | "                | "         |
+    ROW A REAR
+      | A2               | A1    |
+    2 | web 800mm 650W v | web v |
+    1 | "                | "     |
+    """
+
+  expected = """
+    ROW A
+
+    Inventory
+      Rack  Slots  Device  Rails  Seen   Depth   Heat  Airflow
+      A1    U1-2   web     front  both  700 mm  400 W  front to rear
+      A2    U1-2   WEB     front  both  800 mm  650 W  front to rear
+
+    Heat
+      A1       400 W  1,365 BTU/h
+      A2       650 W  2,218 BTU/h
+      Total  1,050 W  3,583 BTU/h
+
+    SUMMARY
+
+    2 devices in 2 racks: 1,050 W, 3,583 BTU/h
+    Disagreements: 0
+    Collisions: 0
+    Devices that blow hot air into the cold aisle: 0
+    Other airflow problems: 0
+    Blank panels to fit: 0
+
+    """
+
+  expect_row(drawings, CommandResult { exit_code: 0, stdout: expected })
+}
+
+test "devices of one name have their own disagreements and collisions" with scenarios {
+  drawings = """
+    ROW A FRONT
+      | A1 1000mm        | A2 1000mm        |
+    2 | web 700mm 400W ^ | web 700mm 400W ^ |
+    1 | db 800mm 900W ^  | db 900mm 900W ^  |
+    ROW A REAR
+      | A2             | A1             |
+    2 | web 450W v     | web 400W v     |
+    1 | pdu 150mm 5W o | pdu 150mm 5W o |
+    """
+
+  expected = """
+    ROW A
+
+    Inventory
+      Rack  Slots  Device  Rails  Seen    Depth   Heat  Airflow
+      A1    U2     web     front  both   700 mm  400 W  front to rear
+      A1    U1     db      front  front  800 mm  900 W  front to rear
+      A1    U1     pdu     rear   rear   150 mm    5 W  no fan
+      A2    U2     web     front  both   700 mm  450 W  front to rear
+      A2    U1     db      front  front  900 mm  900 W  front to rear
+      A2    U1     pdu     rear   rear   150 mm    5 W  no fan
+
+    Heat
+      A1     1,305 W  4,453 BTU/h
+      A2     1,355 W  4,623 BTU/h
+      Total  2,660 W  9,076 BTU/h
+
+    Disagreements between the drawings
+      A2 U2: web's power is 400 W in the front drawing and 450 W in the rear; using 450 W
+
+    Collisions
+      A2 U1: db (900 mm) and pdu (150 mm) need 1050 mm, but the rack has 1000 mm
+
+    SUMMARY
+
+    6 devices in 2 racks: 2,660 W, 9,076 BTU/h
+    Disagreements: 1
+    Collisions: 1
+    Devices that blow hot air into the cold aisle: 0
+    Other airflow problems: 0
+    Blank panels to fit: 0
+
+    """
+
+  expect_row(drawings, CommandResult { exit_code: 1, stdout: expected })
+}
+
+test "devices of one name have their own airflow and ducted panels" with scenarios {
+  drawings = """
+    ROW A FRONT
+      | A1 1070mm | A2 1070mm | A3 1070mm |
+    2 | ~~~ 620mm |           |           |
+    1 | ###       | ###       | ###       |
+    ROW A REAR
+      | A3               | A2               | A1               |
+    2 | tor 450mm 250W ^ | tor 400mm 150W v | tor 450mm 250W v |
+    1 | patch 50mm 0W    | patch 50mm 0W    | patch 50mm 0W    |
+    """
+
+  expected = """
+    ROW A
+
+    Inventory
+      Rack  Slots  Device  Rails  Seen   Depth   Heat  Airflow
+      A1    U2     tor     rear   rear  450 mm  250 W  front to rear
+      A1    U1     patch   rear   rear   50 mm    0 W  no fan
+      A2    U2     tor     rear   rear  400 mm  150 W  front to rear
+      A2    U1     patch   rear   rear   50 mm    0 W  no fan
+      A3    U2     tor     rear   rear  450 mm  250 W  rear to front
+      A3    U1     patch   rear   rear   50 mm    0 W  no fan
+
+    Heat
+      A1     250 W    853 BTU/h
+      A2     150 W    512 BTU/h
+      A3     250 W    853 BTU/h
+      Total  650 W  2,218 BTU/h
+
+    Airflow problems
+      A2 U2: tor draws cold air through an open slot, and needs a duct once that's closed
+      A3 U2: tor blows hot air into the cold aisle through an open slot
+
+    Blank panels to fit, as seen from the front
+      A2  U2  1U  full width  with a 670 mm duct to tor
+      A3  U2  1U  full width
+
+    SUMMARY
+
+    6 devices in 3 racks: 650 W, 2,218 BTU/h
+    Disagreements: 0
+    Collisions: 0
+    Devices that blow hot air into the cold aisle: 1
+    Other airflow problems: 1
+    Blank panels to fit: 2
+      1 x 1U, full width
+      1 x 1U, full width, with a 670 mm duct
+
+    """
+
+  expect_row(drawings, CommandResult { exit_code: 1, stdout: expected })
+}
+
+test "a depth isn't taken from another rack's device" with scenarios {
+  drawings = """
+    ROW A FRONT
+      | A1 1000mm | A2 1000mm |
+    2 | ###       | ###       |
+    1 | ###       | ###       |
+    ROW A REAR
+      | A2             | A1       |
+    2 | pdu 150mm 5W o |          |
+    1 |                | pdu 5W o |
+    """
+
+  expect_row(drawings, refused("row.txt:8: neither drawing gives the depth of pdu, such as 750mm"))
+}
+
+test "a second power is refused within a rack" with scenarios {
+  drawings = """
+    ROW A FRONT
+      | A1 1000mm     | A2 1000mm     |
+    2 | patch 50mm 0W | patch 50mm 0W |
+    1 | ###           | patch 50mm 0W |
+    ROW A REAR
+      | A2 | A1 |
+    2 |    |    |
+    1 |    |    |
+    """
+
+  expect_row(drawings, refused_for_power(4, "patch"))
+}
+
+test "a name that isn't one rectangle is refused within a rack" with scenarios {
+  drawings = """
+    ROW A FRONT
+      | A1 1000mm     | A2 1000mm     |
+    3 | ###           | patch 50mm 0W |
+    2 | patch 50mm 0W | ###           |
+    1 | ###           | patch         |
+    ROW A REAR
+      | A2 | A1 |
+    3 |    |    |
+    2 |    |    |
+    1 |    |    |
+    """
+
+  expect_row(
+    drawings,
+    refused("row.txt:3: patch isn't one rectangle: give each device in a rack its own name"),
+  )
+}

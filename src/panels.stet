@@ -1,4 +1,5 @@
 // Chooses the panels that close the front of a rack.
+import ./drawing { Key }
 import ./drawn
 import ./geometry { Area, Number, Span, covers, openings, whole_span }
 import ./inventory { Device, Rack, Row, is_inventory_of }
@@ -140,7 +141,7 @@ pub proof fn equipment_is_as_drawn(row: Row, views: Views, rack: Size) {
   }
 
   // Whatever its depth, a device in the front drawing is in the way.
-  claim every key: Text, slot: Int, x: Int {
+  claim every key: Key, slot: Int, x: Int {
     if drawn.is_in_front(views, key)
         and drawn.is_in_rack(views, key, rack)
         and drawn.is_at(views, key, slot, x) {
@@ -148,7 +149,7 @@ pub proof fn equipment_is_as_drawn(row: Row, views: Views, rack: Size) {
     }
   }
 
-  prove every key: Text {
+  prove every key: Key {
     if drawn.is_drawn(views, key) {
       any device in row.devices { device.key == key }
     }

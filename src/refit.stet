@@ -16,15 +16,15 @@ spec fn comes_with(panel: Panel, lengths: Lengths) -> Bool {
 
 // Whether `after` has the devices that `before` has, however their slots are divided into bays.
 spec fn has_same_devices(before: Views, after: Views, rack: Int) -> Bool {
-  (every key: Text {
+  (every key: Key {
     drawn.is_in_rack(after, key, rack) == drawn.is_in_rack(before, key, rack)
       and drawn.is_in_front(after, key) == drawn.is_in_front(before, key)
       and drawn.depth(after, key) == drawn.depth(before, key)
   })
-    and (every key: Text, airflow: Airflow {
+    and (every key: Key, airflow: Airflow {
       drawn.has_arrow(after, key, airflow) == drawn.has_arrow(before, key, airflow)
     })
-    and every key: Text, slot: Int, x: Int {
+    and every key: Key, slot: Int, x: Int {
       drawn.is_at(after, key, slot, x) == drawn.is_at(before, key, slot, x)
     }
 }
@@ -48,7 +48,7 @@ spec fn is_refitted(before: Views, after: Views, rack: Int, panels: [Panel]) -> 
 
 // A bay has one label, so this holds of any drawings that were read. That's only tested.
 spec fn has_one_rear_device_at_each_point(views: Views, rack: Int) -> Bool {
-  every a: Text, b: Text, slot: Int, x: Int {
+  every a: Key, b: Key, slot: Int, x: Int {
     if drawn.is_in_rack(views, a, rack)
         and not drawn.is_in_front(views, a)
         and drawn.is_at(views, a, slot, x)
@@ -111,7 +111,7 @@ pub proof fn refit_adds_no_collision(
   require has_duct_of(after, rack, lengths, slot, x),
     not has_duct_of(before, rack, lengths, slot, x)
   claim lengths.least <= drawn.rack_depth(after, rack)
-  claim every key: Text {
+  claim every key: Key {
     if drawn.is_in_rack(after, key, rack) and drawn.is_at(after, key, slot, x) {
       lengths.least + drawn.depth(after, key) <= drawn.rack_depth(after, rack)
     }
@@ -126,7 +126,7 @@ proof fn point_is_fed(
   after: Views,
   rack: Int,
   found: RackAudit,
-  key: Text,
+  key: Key,
   slot: Int,
   x: Int,
 ) {
@@ -153,7 +153,7 @@ pub proof fn refit_feeds_open_intakes(
   after: Views,
   rack: Int,
   found: RackAudit,
-  key: Text,
+  key: Key,
 ) {
   require follows_report(before, after, rack, found),
     has_one_rear_device_at_each_point(before, rack)

@@ -1,9 +1,10 @@
-// Pairs each row's front drawing with its rear drawing.
+// Pairs each row's front drawing with its rear drawing, and each device's two sightings.
 import unicode
-import ./drawing { Drawing }
+import ./drawing { Drawing, Key }
 
-// Two drawings of the same racks and slots. An index means the same rack in both.
-pub type Views { pub readonly front: Drawing, pub readonly rear: Drawing }
+// Two drawings of the same racks and slots. An index means the same rack in both. `strays` leads
+// from each of a stray's two keys to the other.
+pub type Views { pub readonly front: Drawing, pub readonly rear: Drawing, strays: Map<Key, Key> }
   claim @front.side is :front and @rear.side is :rear
   claim unicode.name_key(@front.row) == unicode.name_key(@rear.row)
   claim @front.bottom == @rear.bottom and @front.top == @rear.top
@@ -12,6 +13,36 @@ pub type Views { pub readonly front: Drawing, pub readonly rear: Drawing }
 
 spec fn Views.has(self, drawing: Drawing) -> Bool {
   identical(@front, drawing) or identical(@rear, drawing)
+}
+
+// The key under which the other drawing would have the same device. It's the same key, unless the
+// device is a stray.
+pub fn Views.across(self, key: Key) -> read Key { @strays.get(key) else key }
+
+// Each name's rack, or none if the drawing has it in several.
+fn sole_racks(drawing: Drawing) -> Map<Str, Size?> {
+  var racks = Map<Str, Size?>()
+  for key, _ in drawing.sightings {
+    edit rack = racks.get_or_insert(key.name, key.rack)
+    if rack != key.rack { rack = none }
+  }
+
+  racks
+}
+
+// A stray is a name that each drawing has in just one rack, but not in the same one. That's one
+// device, which one side has in the wrong place.
+fn find_strays(front: Drawing, rear: Drawing) -> Map<Key, Key> {
+  in_rear = sole_racks(rear)
+  var strays = Map<Key, Key>()
+  for name, in_front in sole_racks(front) {
+    if in_front is some(a) and in_rear.get(name) is some(some(b)) and a != b {
+      strays[Key { name, rack: a }] = Key { name, rack: b }
+      strays[Key { name, rack: b }] = Key { name, rack: a }
+    }
+  }
+
+  strays
 }
 
 fn rack_keys(drawing: Drawing) -> List<Text> {
@@ -35,7 +66,8 @@ pub fn Views.new(take front: Drawing, take rear: Drawing) -> Views {
     )
   }
 
-  Views { front, rear }
+  strays = find_strays(front, rear)
+  Views { front, rear, strays }
 }
 
 // The drawings of the row that has this key, with at most one from each side.

@@ -35,7 +35,7 @@ proof fn overlap_is_as_drawn(duct: Duct, device: Device, views: Views) {
 proof fn seal_is_as_drawn(duct: Duct, rack: Rack, devices: [Device], views: Views, index: Int) {
   require is_rack_as_drawn(rack, views, index)
   require every device in devices { is_as_drawn(device, views) }
-  require every key: Text {
+  require every key: Key {
     devices.count(device => device.key == key) == Int(drawn.is_in_rack(views, key, index))
   }
 
@@ -51,7 +51,7 @@ proof fn panel_suits_drawing(panel: Panel, row: Row, views: Views, index: Size) 
   require suits(panel, row.racks[index], intakes_in(row, index, row.racks[index]))
   claim suits_its_place(panel, views, index)
 
-  prove every key: Text {
+  prove every key: Key {
     if drawn.has_intake(views, key, index) {
       any device in intakes_in(row, index, row.racks[index]) { device.key == key }
     }
