@@ -173,7 +173,7 @@ test "from either aisle, every rack, bay and arrow is read as seen from the fron
     expect drawing.sightings.size == sheet.figures.size
     for id, figures in sheet.figures {
       rack = sheet.rack_of(id) else panic("a device with figures is drawn")
-      seen = drawing.sightings[key_of("d{id}", rack)]
+      seen = drawing.sightings[key_of(sheet.name_of(id), rack)]
       expect seen.bays == areas_of(sheet, rack, :device(id))
       expect (seen.facts.depth, seen.facts.watts) == (figures.depth, figures.watts)
       expect seen.facts.airflow == figures.air.map(air => airflow_for(air))

@@ -34,18 +34,24 @@ pub type Content = open | blank | duct(least: Int, greatest: Int) | device(Int)
 
 pub data Bay { place: Patch, content: Content }
 
-// One drawing. The device with the id 3 is called `d3` in the front, and `D3` in the rear.
+// One drawing.
 pub data Sheet {
   is_front: Bool,
   rack_depths: List<Int?> = [],
   cells: Map<Cell, Content> = Map(),
-  figures: Map<Int, Figures> = Map(),  // for each device that shows
-  bays: List<Bay> = [],                // by line, then by rack, and then as they're written
-  labels: List<Text> = [],             // what's written in each of those bays
+  figures: Map<Int, Figures> = Map(),    // for each device that shows
+  shared_names: Map<Int, Text> = Map(),  // for those whose name is in other racks too
+  bays: List<Bay> = [],                  // by line, then by rack, and then as they're written
+  labels: List<Text> = [],               // what's written in each of those bays
   lines: List<Text> = [],
 }
 
 pub fn Sheet.at(self, cell: Cell) -> Content { @cells.get(cell) else :open }
+
+// Unless it shares a name, the device with the id 3 is `d3` in the front, and `D3` in the rear.
+pub fn Sheet.name_of(self, id: Int) -> Text {
+  @shared_names.get(id) else if @is_front { "d{id}" } else { "D{id}" }
+}
 
 pub fn Sheet.rack_of(self, id: Int) -> Int? {
   @cells.keys().first_where(cell => @at(cell) == :device(id))?.rack
@@ -137,6 +143,26 @@ fn Plan.furnish(edit self, edit rng: Rng) {
   for id in 0..first_rear_id + 4 { @give_figures(edit rng, id) }
 }
 
+// Gives one name to a device in each of several racks, each on either rails. They're only separate
+// devices if one drawing shows two of them, and each is in the same rack from both sides.
+fn Plan.share_name(edit self, edit rng: Rng, spellings: [Str]) {
+  var ids = List<Int>()
+  for rack in 0..@racks {
+    choices = (@front.figures.keys() + @rear.figures.keys()).filter(id => {
+      [@front, @rear].all(it => it.rack_of(id) is none or it.rack_of(id) == rack)
+        and not @front.shared_names.has(id)
+    })
+
+    if choices.size > 0 and rng.chance(0.9) { ids.push(pick(edit rng, choices)) }
+  }
+
+  if [@front, @rear].all(sheet => ids.count(id => sheet.figures.has(id)) < 2) { return }
+  for id in ids {
+    @front.shared_names[id] = pick(edit rng, spellings)
+    @rear.shared_names[id] = pick(edit rng, spellings)
+  }
+}
+
 // A duct that's often just long enough for this gap, or out by a millimeter.
 fn random_duct(edit rng: Rng, gap: Int) -> Content {
   ends = List.filled_by(2, _ => max(gap + pick(edit rng, [0, 0, 0, 0, -1, 1, -150, 450]), 1))
@@ -211,7 +237,7 @@ fn Sheet.random_labels(self, edit rng: Rng, step: Int) -> List<Text> {
       :blank => "#".repeat(rng.between(1, 4))
       :duct(least, greatest) => duct_label(edit rng, least, greatest)
       :device(_) if goes_on and rng.chance(0.6) => `"`
-      :device(id) => if @is_front { "d{id}" } else { "D{id}" }
+      :device(id) => @name_of(id)
     })
   }
 
@@ -289,6 +315,10 @@ pub fn random_plan(edit rng: Rng, name: Str) -> Plan {
 
   plan.furnish(edit rng)
   if rng.chance(0.6) { plan.fit_ducts(edit rng) }
+  for spellings in [["pdu", "PDU"], ["tor", "ToR"]] {
+    if rng.chance(0.8) { plan.share_name(edit rng, spellings) }
+  }
+
   plan.front = drawn(edit rng, plan, plan.front)
   plan.rear = drawn(edit rng, plan, plan.rear)
   plan

@@ -413,11 +413,30 @@ test "the random halls have every kind of finding" {
     "at the sides",
     "isn't sealed",
     "mm duct to",
+    "pdu's power is",
+    "and pdu (",
+    "pdu draws",
+    "mm duct to pdu",
     "No devices",
     "middle 1/3",
   ] {
     expect reports.any(lines => lines.any(line => line.contains(words)))
   }
+}
+
+// Whether one drawing has a `pdu` in a rack where the other doesn't.
+fn has_unmatched(sheet: Sheet, other: Sheet) -> Bool {
+  sheet.shared_names.any(
+    (id, name) => name.lower_ascii() == "pdu"
+      and sheet.figures.has(id)
+      and not other.figures.has(id)
+  )
+}
+
+test "the random halls have a shared name that each drawing shows in a rack of its own" {
+  var rng = random.new(1)
+  plans = List.filled_by(100, _ => random_plan(edit rng, "A"))
+  expect plans.any(it => has_unmatched(it.front, it.rear) and has_unmatched(it.rear, it.front))
 }
 
 fn expect_refused(hall: Hall, place: Place, message: Str) {
@@ -978,17 +997,19 @@ fn findings_with(report: Str, words: Str) -> Set<Text> {
   }))
 }
 
-// The names of the devices whose intakes have nothing in front of them.
-fn open_intakes(plan: Plan) -> List<Text> {
-  var names = List<Text>()
+// The racks and names of the devices whose intakes have nothing in front of them.
+fn open_intakes(plan: Plan) -> List<(Int, Text)> {
+  var intakes = List<(Int, Text)>()
   for id, figures in plan.rear.figures {
     if plan.front.figures.has(id) or figures.air != :backward { continue }
     face = plan.rear.cells.keys().filter(cell => plan.rear.at(cell) == :device(id))
     is_short = figures.depth is some(depth) and depth < plan.rack_depth(face[0].rack)
-    if is_short and face.all(cell => plan.front.at(cell) is :open) { names.push("D{id}") }
+    if is_short and face.all(cell => plan.front.at(cell) is :open) {
+      intakes.push((face[0].rack, plan.rear.name_of(id)))
+    }
   }
 
-  names
+  intakes
 }
 
 test "once the panels are fitted and drawn, nothing is open or worse, and open intakes pass" (
@@ -1014,8 +1035,9 @@ test "once the panels are fitted and drawn, nothing is open or worse, and open i
       expect findings_with(after, words) == findings_with(before, words)
     }
 
-    for name in open_intakes(plan) {
-      expect before.contains(": {name} draws ") and not after.contains(": {name} draws ")
+    for (rack, name) in open_intakes(plan) {
+      expect findings_with(before, ": {name} draws ").any(line => line.starts_with("R{rack} "))
+      expect not findings_with(after, ": {name} draws ").any(line => line.starts_with("R{rack} "))
     }
   })
 }

@@ -27,7 +27,7 @@ fn unit_of(plan: Plan, id: Int) -> Unit {
   readings = [plan.front, plan.rear].filter_map(it => it.figures.get(id).map(found => copy found))
   Unit {
     id,
-    name: if on_front { "d{id}" } else { "D{id}" },
+    name: sheet.name_of(id),
     on_front,
     place: around(cells) else panic("a device with figures is drawn"),
     depth: readings.filter_map(it => it.depth).max() else panic("every device has a depth"),
