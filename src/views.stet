@@ -10,6 +10,29 @@ pub type Views { pub readonly front: Drawing, pub readonly rear: Drawing, strays
   claim @front.bottom == @rear.bottom and @front.top == @rear.top
   claim @front.racks.map(rack => unicode.name_key(rack.name))
     == @rear.racks.map(rack => unicode.name_key(rack.name))
+  claim are_strays(@strays, @front, @rear)
+
+// Whether the drawing has this name in this rack, and in no other.
+spec fn has_only(drawing: Drawing, key: Key) -> Bool {
+  drawing.sightings.has(key) and every other: Key {
+    if other.name == key.name and drawing.sightings.has(other) { other == key }
+  }
+}
+
+// A stray is a name that each drawing has in just one rack, but not in the same one. That's one
+// device, which one side has in the wrong place.
+spec fn is_stray(front: Drawing, rear: Drawing, in_front: Key, in_rear: Key) -> Bool {
+  in_front.name == in_rear.name
+    and in_front.rack != in_rear.rack
+    and has_only(front, in_front)
+    and has_only(rear, in_rear)
+}
+
+spec fn are_strays(strays: Map<Key, Key>, front: Drawing, rear: Drawing) -> Bool {
+  every a: Key, b: Key {
+    (strays.get(a) == b) == (is_stray(front, rear, a, b) or is_stray(front, rear, b, a))
+  }
+}
 
 spec fn Views.has(self, drawing: Drawing) -> Bool {
   identical(@front, drawing) or identical(@rear, drawing)
@@ -21,8 +44,28 @@ pub fn Views.across(self, key: Key) -> read Key { @strays.get(key) else key }
 
 // Each name's rack, or none if the drawing has it in several.
 fn sole_racks(drawing: Drawing) -> Map<Str, Size?> {
+  claim every key: Key {
+    (result.get(key.name) is some(some(rack)) and rack == key.rack) == has_only(drawing, key)
+  }
+
   var racks = Map<Str, Size?>()
   for key, _ in drawing.sightings {
+    invariant every done: Key {
+      if drawing.sightings.has(done) and not _rest.has(done) {
+        racks.get(done.name) is some(rack) and (rack is none or rack == done.rack)
+      }
+    }
+
+    invariant every name, rack in racks {
+      if rack is some(sole) {
+        drawing.sightings.has(Key { name, rack: sole })
+      } else {
+        every it: Key {
+          if it.name == name { not has_only(drawing, it) }
+        }
+      }
+    }
+
     edit rack = racks.get_or_insert(key.name, key.rack)
     if rack != key.rack { rack = none }
   }
@@ -30,13 +73,19 @@ fn sole_racks(drawing: Drawing) -> Map<Str, Size?> {
   racks
 }
 
-// A stray is a name that each drawing has in just one rack, but not in the same one. That's one
-// device, which one side has in the wrong place.
 fn find_strays(front: Drawing, rear: Drawing) -> Map<Key, Key> {
-  in_rear = sole_racks(rear)
+  claim are_strays(result, front, rear)
+
+  front_racks = sole_racks(front)
+  rear_racks = sole_racks(rear)
   var strays = Map<Key, Key>()
-  for name, in_front in sole_racks(front) {
-    if in_front is some(a) and in_rear.get(name) is some(some(b)) and a != b {
+  for name, in_front in front_racks {
+    invariant every a: Key, b: Key {
+      (strays.get(a) == b)
+        == (not _rest.has(a.name) and (is_stray(front, rear, a, b) or is_stray(front, rear, b, a)))
+    }
+
+    if in_front is some(a) and rear_racks.get(name) is some(some(b)) and a != b {
       strays[Key { name, rack: a }] = Key { name, rack: b }
       strays[Key { name, rack: b }] = Key { name, rack: a }
     }
