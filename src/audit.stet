@@ -53,6 +53,37 @@ spec fn has_its_devices(found: RackAudit, views: Views, rack: Int) -> Bool {
     }
 }
 
+// The same count, from just the names that each drawing has in each rack.
+spec fn has_its_names(found: RackAudit, views: Views, rack: Int) -> Bool {
+  every key: Key {
+    found.devices.count(device => device.key == key)
+      == Int(key.rack == rack and drawn.is_a_device(views, key))
+  }
+}
+
+// Each of a device's figures is one that a drawing gives its name in this very rack.
+spec fn has_own_figures(device: Device, views: Views) -> Bool {
+  (front, rear) =
+    (views.front.sightings.get(device.key)?.facts, views.rear.sightings.get(device.key)?.facts)
+  (front?.depth == device.depth or rear?.depth == device.depth)
+    and (front?.watts == device.watts or rear?.watts == device.watts)
+    and (front?.airflow == device.airflow
+      or rear?.airflow == device.airflow
+      or (front?.airflow is none
+        and rear?.airflow is none
+        and device.watts == 0
+        and device.airflow is :no_fan))
+}
+
+// Devices that one drawing shows under one name in different racks never take each other's depth,
+// power or arrow.
+spec fn borrows_nothing(found: RackAudit, views: Views, rack: Int) -> Bool {
+  every device in found.devices {
+    device.key.rack == rack
+      and if drawn.is_repeated(views, device.key.name) { has_own_figures(device, views) }
+  }
+}
+
 spec fn has_its_heat(found: RackAudit, views: Views) -> Bool {
   found.watts == found.devices.sum(device => drawn.watts(views, device.key))
 }
@@ -146,6 +177,8 @@ spec fn has_its_holes(found: RackAudit, views: Views, rack: Int) -> Bool {
 
 spec fn is_right(found: RackAudit, views: Views, rack: Int) -> Bool {
   has_its_devices(found, views, rack)
+    and has_its_names(found, views, rack)
+    and borrows_nothing(found, views, rack)
     and has_its_heat(found, views)
     and has_its_collisions(found, views, rack)
     and has_its_duct_collisions(found, views, rack)
@@ -162,6 +195,8 @@ fn audit_rack(views: Views, row: Row, index: Size, watts: Int, tallest_panel: He
   proved require watts
     == row.devices.sum(device => if device.rack == index { Int(device.watts) } else { 0 })
   claim has_its_devices(result, views, index)
+  claim has_its_names(result, views, index)
+  claim borrows_nothing(result, views, index)
   claim has_its_heat(result, views)
   claim has_its_collisions(result, views, index)
   claim has_its_duct_collisions(result, views, index)
@@ -192,6 +227,7 @@ fn audit_rack(views: Views, row: Row, index: Size, watts: Int, tallest_panel: He
   }
 
   prove has_its_devices(found, views, index)
+  proof names_are_as_drawn(found, views, index)
   proof collisions_are_as_drawn(found, views, index)
   proof air_is_as_drawn(found, gaps, views, index)
   proof holes_are_as_drawn(found, views, index)

@@ -19,6 +19,33 @@ pub spec fn is_drawn(views: Views, key: Key) -> Bool {
   is_in_front(views, key) or is_in_rear(views, key)
 }
 
+spec fn has_name(drawing: Drawing, name: Text) -> Bool {
+  any key: Key { key.name == name and drawing.sightings.has(key) }
+}
+
+spec fn repeats(drawing: Drawing, name: Text) -> Bool {
+  any a: Key, b: Key {
+    a.name == name
+      and b.name == name
+      and a.rack != b.rack
+      and drawing.sightings.has(a)
+      and drawing.sightings.has(b)
+  }
+}
+
+// Whether either drawing shows this name in several racks.
+pub spec fn is_repeated(views: Views, name: Text) -> Bool {
+  repeats(views.front, name) or repeats(views.rear, name)
+}
+
+// A repeated name is a device in each rack where either drawing has it. Any other name is one
+// device, even if the rear drawing has it in another rack.
+pub spec fn is_a_device(views: Views, key: Key) -> Bool {
+  views.front.sightings.has(key)
+    or (views.rear.sightings.has(key)
+      and (is_repeated(views, key.name) or not has_name(views.front, key.name)))
+}
+
 // A device is where the front drawing has it, or else where the rear drawing does.
 pub spec fn placing(views: Views, key: Key) -> Sighting? {
   views.front.sightings.get(key) else from_rear(views, key)
@@ -39,6 +66,11 @@ pub spec fn is_at(views: Views, key: Key, slot: Int, x: Int) -> Bool {
 // The greater of a device's two depths.
 pub spec fn depth(views: Views, key: Key) -> Int {
   max(views.front.sightings.get(key)?.facts.depth else 0, from_rear(views, key)?.facts.depth else 0)
+}
+
+pub spec fn has_power(views: Views, key: Key) -> Bool {
+  views.front.sightings.get(key)?.facts.watts is not none
+    or from_rear(views, key)?.facts.watts is not none
 }
 
 // The higher of a device's two powers, and never their sum.

@@ -97,6 +97,7 @@ pub spec fn is_as_drawn(device: Device, views: Views) -> Bool {
     and (device.rails is :front) == drawn.is_in_front(views, key)
     and device.is_seen_twice == (drawn.is_in_front(views, key) and drawn.is_in_rear(views, key))
     and device.depth == drawn.depth(views, key)
+    and drawn.has_power(views, key)
     and device.watts == drawn.watts(views, key)
     and is_airflow_as_drawn(device, views)
     and every slot: Int, x: Int { device.area.has(slot, x) == drawn.is_at(views, key, slot, x) }
@@ -115,7 +116,7 @@ spec fn is_airflow_as_drawn(device: Device, views: Views) -> Bool {
   } else if drawn.has_arrow(views, key, :front_to_rear) {
     device.airflow is :front_to_rear
   } else {
-    device.airflow is :no_fan
+    device.airflow is :no_fan and (drawn.has_arrow(views, key, :no_fan) or device.watts == 0)
   }
 }
 

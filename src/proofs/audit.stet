@@ -69,6 +69,12 @@ proof fn panels_suit_drawing(panels: [Panel], row: Row, views: Views, index: Siz
   }
 }
 
+proof fn names_are_as_drawn(found: RackAudit, views: Views, index: Int) {
+  require has_its_devices(found, views, index)
+  claim has_its_names(found, views, index)
+  claim borrows_nothing(found, views, index)
+}
+
 proof fn collisions_are_as_drawn(found: RackAudit, views: Views, index: Int) {
   require has_its_devices(found, views, index)
   require lists_devices(found.collisions, found.rack, found.devices)
