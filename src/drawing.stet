@@ -2,7 +2,7 @@
 // module, from the order of the racks to the arrows, is as seen from the front.
 import unicode
 import ./geometry { Area, Number, Side, Span, bay_span, max_bays }
-import ./labels { Depth, Facts, Lengths, read_depth, read_label }
+import ./labels { Airflow, Depth, Facts, Lengths, read_depth, read_label }
 import ./source { Source }
 
 // One bay of fitted duct, which runs back from the front rails.
@@ -167,6 +167,36 @@ spec fn powers_in_line(line: Line, side: Side, key: Key) -> Int {
 
 spec fn Drawing.has_power(self, key: Key) -> Bool { @sightings.get(key)?.facts.watts is not none }
 
+type Figure = depth(Depth) | watts(Number) | arrow(Airflow)
+
+spec fn includes(facts: Facts?, figure: Figure) -> Bool {
+  match figure {
+    :depth(depth) => facts?.depth == depth
+    :watts(watts) => facts?.watts == watts
+    :arrow(airflow) => facts?.airflow == airflow
+  }
+}
+
+spec fn Drawing.has_figure(self, key: Key, figure: Figure) -> Bool {
+  includes(@sightings.get(key)?.facts, figure)
+}
+
+// Whether a bay writes this figure, after a name or a ditto mark.
+spec fn is_in_bay(figure: Figure, bay: Str, side: Side, source: Source) -> Bool {
+  (read_label(bay, side, source) returns :device(_, facts) and includes(facts, figure))
+    or (read_label(bay, side, source) returns :ditto(facts) and includes(facts, figure))
+}
+
+spec fn is_in_cell(figure: Figure, cell: Str, side: Side, source: Source) -> Bool {
+  any bay in cell.split(':').remaining() { is_in_bay(figure, bay, side, source) }
+}
+
+spec fn is_in_line(figure: Figure, line: Line, side: Side, rack: Int) -> Bool {
+  split_cells(line, side) returns (_, cells)
+    and cells.get(rack) is some(cell)
+    and is_in_cell(figure, cell, side, line.source)
+}
+
 // Adds one slot of one rack, and returns the bays that hold devices.
 fn Drawing.add_cell(
   edit self,
@@ -187,6 +217,15 @@ fn Drawing.add_cell(
     }
   }
 
+  // A device only gains a figure if it's in this rack, and the figure is written here.
+  claim if succeeds {
+    every key: Key, figure: Figure {
+      if @has_figure(key, figure) and not (old self).has_figure(key, figure) {
+        key.rack == rack and is_in_cell(figure, cell, @side, source)
+      }
+    }
+  }
+
   texts = cell.split(':').list()
   if texts.size > max_bays { fail source.mistake("a slot has at most {max_bays} bays") }
 
@@ -196,6 +235,12 @@ fn Drawing.add_cell(
       Int((old self).has_power(key))
           + texts[..index].count(it => names_with_power(it, @side, source, rack, key))
         <= Int(@has_power(key))
+    }
+
+    invariant every key: Key, figure: Figure {
+      if @has_figure(key, figure) and not (old self).has_figure(key, figure) {
+        key.rack == rack and is_in_cell(figure, cell, @side, source)
+      }
     }
 
     drawn = bay_span(index, texts.size)
@@ -246,6 +291,15 @@ fn read_drawing(lines: [Line]) -> Drawing {
     }
   }
 
+  // No device has a depth, a power or an arrow that isn't written in its own rack.
+  claim if succeeds {
+    every key: Key, figure: Figure {
+      if result.has_figure(key, figure) {
+        any line in lines[2..] { is_in_line(figure, line, result.side, key.rack) }
+      }
+    }
+  }
+
   source = lines[0].source
   (row, side) = read_heading(lines[0])
   if lines.size < 3 {
@@ -263,6 +317,12 @@ fn read_drawing(lines: [Line]) -> Drawing {
   for index, line in lines[2..] {
     invariant every key: Key {
       lines[2..][..index].sum(it => powers_in_line(it, side, key)) <= Int(drawing.has_power(key))
+    }
+
+    invariant every key: Key, figure: Figure {
+      if drawing.has_figure(key, figure) {
+        any it in lines[2..] { is_in_line(figure, it, side, key.rack) }
+      }
     }
 
     slot = read_slot(line)
@@ -285,6 +345,12 @@ fn read_drawing(lines: [Line]) -> Drawing {
         lines[2..][..index].sum(it => powers_in_line(it, side, key))
             + (if key.rack < rack { powers_in_line(line, side, key) } else { 0 })
           <= Int(drawing.has_power(key))
+      }
+
+      invariant every key: Key, figure: Figure {
+        if drawing.has_figure(key, figure) {
+          any it in lines[2..] { is_in_line(figure, it, side, key.rack) }
+        }
       }
 
       above[rack] = drawing.add_cell(text, line.source, rack, slot, above[rack])
