@@ -570,7 +570,10 @@ test "a file that's cut short is refused, unless all that it lost is a whole row
   var hall = random_hall(edit rng)
   file = rng.below(hall.files.size)
   text = hall.files[file].join("\n")
-  kept = if rng.chance(0.5) {
+  kept = if rng.chance(0.2) {
+    heading = pick(edit rng, hall.files[file].filter(line => line.starts_with("ROW")))
+    "{text.cut_text(heading).0}"
+  } else if rng.chance(0.5) {
     "{text.first_bytes(rng.below(text.size))}"
   } else {
     hall.files[file].first_items(rng.below(hall.files[file].size)).join("\n")
