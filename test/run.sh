@@ -44,6 +44,13 @@ code=0
 test "$code" = 1
 tail -n 8 report | diff expected -
 
+# The same hall, with the same names in every rack.
+code=0
+sed -E 's/([ab])[0-9]+-/\1/g' front rear | "$PROGRAM" - > report || code=$?
+test "$code" = 1
+tail -n 8 report | diff expected -
+test "$(grep -c ' a42 ' report)" = 2000
+
 # Draws as large a hall with two half-width switches on the rear rails in every slot. Those in the
 # bottom 24 slots have their ducts, and the others are open.
 draw_switches() {
