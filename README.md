@@ -57,12 +57,18 @@ Here `db` is counted once, it collides with `pdu`, and two panels are needed.
 | `~~~ 620mm`, `~~~ 500-700mm` | a duct that's already fitted, in the front drawing |
 | nothing | an open slot or bay |
 
-- **A name is one device.** Use the same name in both drawings, and no name for two devices
-  in one row of racks. Case doesn't matter. Each depth, power and arrow only has to be in one of the
-  two drawings. Devices are matched by name alone, so **a device with two names counts twice,** and
-  so does its heat.
-- **Write a power beside a name only once in each drawing.** A bay with a name and a power, even
-  `0W`, is refused if an earlier bay of that drawing gave the name a power, since it could be a
+- **Within a rack, a name is one device,** and has to be one rectangle. Use the same name in both
+  drawings. Case doesn't matter. Each depth, power and arrow only has to be in one of the two.
+  Devices are matched by name, so **a device with two names counts twice,** and so does its heat.
+- **Each rack may have its own `pdu`.** If either drawing has a name in several racks of a row, each
+  rack's is a device of its own, with its own depth, power and arrow. A missing one is refused, even
+  if another rack's has it. The report spells the name as its own rack does. Such a name is matched
+  rack by rack, so **if one side has it in the wrong rack, it counts twice.**
+- **A name that each drawing has in just one rack is one device.** If they aren't the same rack,
+  that's reported as a disagreement, and the front's place is used. So for a front `pdu` in A1 and
+  a rear `pdu` in A2, with no others in the row, use two names.
+- **Write a power beside a name only once in each rack of a drawing.** A bay with a name and a
+  power, even `0W`, is refused if an earlier bay there gave the name a power, since it could be a
   second device. A ditto mark may repeat the power, and so may the other drawing. The name again
   with no power goes on with the same device, with or without its depth and arrow.
 - **The front drawing has only what's on the front rails.** The rear drawing has what's on the rear
@@ -131,18 +137,28 @@ Blank panels to fit, as seen from the front
   ducted panels follow the plain ones of their size, shortest duct first, as in
   `2 x 1U, full width, with a 620 mm duct`. The device stays a problem until you draw its duct.
 
+There are two limits:
+- **A few listed panels can't be drawn,** since a slot has at most 24 bays. With fifths in the front
+  and an intake in sevenths behind, the panels are right, but drawing them would take 35.
+- **One telescoping duct may serve two intakes of different depths,** and then both pass, though a
+  real duct is set to one length.
+
 ## What's proved, and what's tested
 
-Most proofs begin with the drawings as they were read, which means the bays and figures of each name,
-and each rack's depth, blanks and ducts. They end with the findings that the report is written from.
-src/drawn.stet says what the drawings mean, and the claims on `audit` compare the findings with that.
+Most proofs begin with the drawings as they were read, which means each rack's depth, blanks and
+ducts, and the bays and figures of each name in it. They end with the findings that the report is
+written from. src/drawn.stet says what the drawings mean, and the claims on `audit` compare the
+findings with that.
 
 Proved, if the drawings are accepted:
-- No two bays of one drawing each write out the same name and a power. Finding a drawing's bays, and
-  reading the words in each, is only tested.
-- Each name in either drawing is exactly one device. It's in the rack and fills just the bays that
-  the front drawing gives it, or else the rear drawing, and it's on that side's rails. It has the
-  greater of its two depths, the higher power and the worse airflow. A rack has its lesser depth.
+- No two bays in one rack of one drawing each write out the same name and a power. Finding a
+  drawing's bays, and reading the words in each, is only tested.
+- A name that either drawing shows in several racks is exactly one device in each rack that has it,
+  from either side. Its depth, its power and any arrow that it has are written in that same rack.
+  Any other name in either drawing is exactly one device.
+- A device is in the rack and fills just the bays that the front drawing gives it, or else the rear
+  drawing, and it's on that side's rails. It has the greater of its two depths, the higher power and
+  the worse airflow. A rack has its lesser depth.
 - The heat of each rack and of each row counts each device once.
 - A pair is listed as a collision, once, if and only if both would fill the same point. A device is
   listed as too deep if and only if it's deeper than its rack.
@@ -183,9 +199,10 @@ input crashes the program. Two such checks are that each device's rack is in its
 intake is in its rack's slots.
 
 The main tests draw random halls (src/halls.tests), with fitted blanks and ducts, ditto marks, every
-arrow, racks of different depths and drawings that disagree. They check that both sides are read back
-as drawn, and compare the whole printed report, apart from its spacing, with a cell-by-cell model
-(src/model.tests), also with repeated figures, invisible characters and every kind of space. They
-draw the listed panels in, and run the command again. Then they add mistakes (src/slips.tests), cut
-files short and make typing errors, and check each refusal's file and line. A script runs the built
-program on 2,000 racks of servers, and on as many with ducts.
+arrow, names in several racks, racks of different depths and drawings that disagree. They check that
+both sides are read back as drawn, and compare the whole printed report, apart from its spacing, with
+a cell-by-cell model (src/model.tests), also with repeated figures, invisible characters and every
+kind of space. They draw the listed panels in, and run the command again. Then they add mistakes
+(src/slips.tests), cut files short and make typing errors, and check each refusal's file and line. A
+script runs the built program on 2,000 racks of servers, on as many that all have the same names, and
+on as many with ducts.
