@@ -80,6 +80,7 @@ proof fn point_is_closed(
   claim not drawn.is_open(after, rack, slot, x)
 
   if drawn.ducts(before, rack).first_where(duct => duct.area.has(slot, x)) is some(duct) {
+    // A duct that was fitted before is still there.
     prove has_duct_of(after, rack, duct.lengths, slot, x)
   } else if found.panels.first_where(panel => panel.area.has(slot, x)) is some(panel) {
     if panel.duct is some(duct) {
@@ -142,6 +143,7 @@ proof fn point_is_fed(
 
   if found.panels.first_where(panel => panel.area.has(slot, x)) is some(panel)
       and panel.duct is some(duct) {
+    // Only one intake is at this point, so the panel serves this one.
     prove duct.device.key == key
     prove has_duct_of(after, rack, Lengths { least: duct.length, greatest: duct.length }, slot, x)
   }
