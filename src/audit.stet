@@ -193,7 +193,7 @@ spec fn is_right(found: RackAudit, views: Views, rack: Int) -> Bool {
 fn audit_rack(views: Views, row: Row, index: Size, watts: Int, tallest_panel: Height) -> RackAudit {
   proved require is_inventory_of(row, views)
   proved require watts
-    == row.devices.sum(device => if device.rack == index { Int(device.watts) } else { 0 })
+    == row.devices.sum(device => if device.key.rack == index { Int(device.watts) } else { 0 })
   claim has_its_devices(result, views, index)
   claim has_its_names(result, views, index)
   claim borrows_nothing(result, views, index)

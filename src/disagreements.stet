@@ -27,7 +27,7 @@ fn compare_facts(device: Device, front: Facts, rear: Facts) -> List<Text?> {
 fn compare_places(views: Views, rack: Rack, device: Device, rear: Sighting) -> Text? {
   seen_in = views.across(device.key).rack
   rear_rack = views.rear.racks[seen_in]
-  stray = rear.bays.first_where(bay => seen_in != device.rack or not device.area.contains(bay))
+  stray = rear.bays.first_where(bay => seen_in != device.key.rack or not device.area.contains(bay))
   if stray is some(bay) {
     return "the rear drawing has {device.name} at {rear_rack.name} {bay.describe()}; using the front's place"
   }

@@ -75,11 +75,11 @@ test "a device's places disagree just when some cell can't be as both sides draw
   cells = plan.front.cells.keys() + plan.rear.cells.keys()
   for id in plan.front.figures.keys().filter(it => plan.rear.figures.has(it)) {
     device = row.devices.first_where(
-      it => it.name == plan.front.name_of(id) and it.rack == plan.front.rack_of(id)
+      it => it.name == plan.front.name_of(id) and it.key.rack == plan.front.rack_of(id)
     ) else panic("it's in the inventory")
 
-    rack = row.racks[device.rack]
-    lines = find_disagreements(views, device.rack, rack, [device])
+    rack = row.racks[device.key.rack]
+    lines = find_disagreements(views, device.key.rack, rack, [device])
     expect lines.any(line => line.contains("; using the front's "))
       == cells.any(cell => not could_be_seen(plan, cell, id, device.depth >= rack.depth))
   }

@@ -4,16 +4,16 @@ import ./inventory { Row }
 pub fn watts_by_rack(row: Row) -> List<Int> {
   claim result.size == row.racks.size
   claim every rack, watts in result {
-    watts == row.devices.sum(device => if device.rack == rack { Int(device.watts) } else { 0 })
+    watts == row.devices.sum(device => if device.key.rack == rack { Int(device.watts) } else { 0 })
   }
 
-  claim every device in row.devices { device.rack < row.racks.size }
+  claim every device in row.devices { device.key.rack < row.racks.size }
 
   // Between them, the racks have every device's heat once.
   claim result.sum() == row.devices.sum(device => Int(device.watts))
 
   var totals = List.filled(row.racks.size, 0)
-  for device in row.devices { totals[device.rack] += device.watts }
+  for device in row.devices { totals[device.key.rack] += device.watts }
   totals
 }
 

@@ -9,7 +9,6 @@ import ./views { Views }
 pub data Device {
   key: Key,
   name: Text,
-  rack: Size,   // an index into the row's racks
   rails: Side,  // the side that its depth is measured from
   is_seen_twice: Bool,
   area: Area,
@@ -79,7 +78,6 @@ fn merge(views: Views, key: Key, rails: Side, near: Sighting) -> Device {
   Device {
     key,
     name: near.name,
-    rack: key.rack,
     rails,
     is_seen_twice: far is not none,
     area,
@@ -93,7 +91,7 @@ fn merge(views: Views, key: Key, rails: Side, near: Sighting) -> Device {
 pub spec fn is_as_drawn(device: Device, views: Views) -> Bool {
   key = device.key
   drawn.is_called(views, key, device.name)
-    and drawn.is_in_rack(views, key, device.rack)
+    and drawn.is_in_rack(views, key, device.key.rack)
     and (device.rails is :front) == drawn.is_in_front(views, key)
     and device.is_seen_twice == (drawn.is_in_front(views, key) and drawn.is_in_rear(views, key))
     and device.depth == drawn.depth(views, key)
@@ -211,13 +209,13 @@ pub fn match_views(views: Views) -> Row {
 
 // A rack's devices from the top down, and then from left to right.
 pub fn Row.devices_in(self, rack: Size) -> List<Device> {
-  claim is_permutation(result, @devices.filter(device => device.rack == rack))
+  claim is_permutation(result, @devices.filter(device => device.key.rack == rack))
 
   // So they have the heat of those devices.
   claim result.sum(device => Int(device.watts))
-    == @devices.sum(device => if device.rack == rack { Int(device.watts) } else { 0 })
+    == @devices.sum(device => if device.key.rack == rack { Int(device.watts) } else { 0 })
 
   @devices
-    .filter(device => device.rack == rack)
+    .filter(device => device.key.rack == rack)
     .sorted_by(device => (-device.area.top, device.area.span.left))
 }

@@ -4,7 +4,7 @@ fn listed(front: Str, rear: Str) -> Text {
   row = match_views(sketch(front, rear)) catch e { return e.describe() }
   row.devices
     .map(it => {
-      place = "{row.racks[it.rack].name} {it.area.describe()} {it.rails.name}"
+      place = "{row.racks[it.key.rack].name} {it.area.describe()} {it.rails.name}"
       "{it.name} {place} {it.depth}mm {it.watts}W {it.airflow.text}"
     })
     .join("; ")

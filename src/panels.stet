@@ -128,7 +128,7 @@ fn choose_panels(
 // deep enough to come through to the front.
 spec fn has_equipment(row: Row, rack: Size, slot: Int, x: Int) -> Bool {
   any device in row.devices {
-    device.rack == rack
+    device.key.rack == rack
       and device.area.has(slot, x)
       and (device.rails is :front or device.depth >= row.racks[rack].depth)
   }
@@ -158,7 +158,7 @@ pub proof fn equipment_is_as_drawn(row: Row, views: Views, rack: Size) {
 
 // The devices that have intakes in `rack`, which is at this index in the row.
 pub fn intakes_in(row: Row, index: Size, rack: Rack) -> List<Device> {
-  row.devices.filter(device => device.rack == index and device.has_intake(rack))
+  row.devices.filter(device => device.key.rack == index and device.has_intake(rack))
 }
 
 // The panels that one rack still needs.
@@ -188,7 +188,7 @@ pub fn close_front(row: Row, rack: Size, tallest: Height) -> List<Panel> {
 
   frame = row.racks[rack]
   equipment = row.devices
-    .filter(device => device.rack == rack and device.reaches(:front, frame))
+    .filter(device => device.key.rack == rack and device.reaches(:front, frame))
     .map(device => device.area)
   closed = frame.front_blanks + frame.ducts.map(duct => duct.area) + equipment
   front = Area { bottom: row.bottom, top: row.top, span: whole_span }

@@ -82,7 +82,7 @@ proof fn collisions_are_as_drawn(found: RackAudit, views: Views, index: Int) {
   claim has_its_collisions(found, views, index)
   claim has_its_duct_collisions(found, views, index)
 
-  prove every device in found.devices { device.rack == index }
+  prove every device in found.devices { device.key.rack == index }
   prove every duct in found.rack.ducts, device in found.devices {
     duct.area.overlaps(device.area) == drawn.is_behind(views, device.key, duct)
   } by {
