@@ -145,25 +145,27 @@ There are two limits:
 
 ## What's proved, and what's tested
 
-Most proofs begin with the drawings as they were read, which means each rack's depth, blanks and
-ducts, and the bays and figures of each name in it. They end with the findings that the report is
-written from. src/drawn.stet says what the drawings mean, and the claims on `audit` compare the
-findings with that.
+The proofs cover the checks that come between reading the drawings and writing the report. Reading
+and writing are mostly only tested. src/drawn.stet says what the drawings mean, and the claims on
+`audit` compare the findings with that.
+
+The proofs tell devices apart by name and rack alone, as the rules above do. So **a slip in a name or
+a rack can still count one machine twice, or two as one, with no warning.**
 
 Proved, if the drawings are accepted:
-- No two bays in one rack of one drawing each write out the same name and a power. Finding a
-  drawing's bays, and reading the words in each, is only tested.
-- A name that either drawing shows in several racks is exactly one device in each rack that has it,
-  from either side. Its depth, its power and any arrow that it has are written in that same rack.
-  Any other name in either drawing is exactly one device.
-- A device is in the rack and fills just the bays that the front drawing gives it, or else the rear
-  drawing, and it's on that side's rails. It has the greater of its two depths, the higher power and
-  the worse airflow. A rack has its lesser depth.
+- In one rack of one drawing, a name has a power written beside it at most once.
+- If either drawing has a name in several racks, every rack that has it, in front or behind, gets
+  one device of that name. Its depth, power and arrow never come from another rack. Any other name
+  is exactly one device.
+- A device in the front drawing is on the front rails, just where that drawing has it. Any other is
+  on the rear rails, just where the rear drawing has it.
+- Where the drawings differ, a device gets the greater depth, the higher power and the worse airflow,
+  and a rack gets the lesser depth.
 - The heat of each rack and of each row counts each device once.
-- A pair is listed as a collision, once, if and only if both would fill the same point. A device is
+- Two devices are listed as a collision, once, if and only if they'd need the same space. A device is
   listed as too deep if and only if it's deeper than its rack.
-- A duct is listed with a device behind it, or by itself, once, if and only if its least length
-  leaves no room.
+- A duct is listed as a collision if and only if, at its shortest, it runs into a device or is longer
+  than the rack is deep. Each such collision is listed once.
 - The panels, plain and ducted, cover each open point of a rack's front exactly once, and none is
   taller than the limit. None covers a fitted blank or duct, a device in the front drawing, or one
   that comes through from the rear.
@@ -177,17 +179,18 @@ Proved, if the drawings are accepted:
 - Once the listed panels are fitted and drawn, nothing is open, no new duct collides, and every
   intake that was wholly open passes (src/refit.stet). The last two assume that the rear drawing has
   at most one device in each place, which is only tested.
-- Every drawing that was read is audited with one from the other side, which has the same row, racks
-  and slots. What's printed is the report of those audits. Once it's written, the exit code is 0
-  just when they found nothing.
+- Every drawing that was read is checked with one from the other side, which has the same row, racks
+  and slots. Only the report of those checks is printed. Once it's written, the exit code is 0 just
+  when they found nothing.
 
-Proved, if they aren't:
+Proved, if the drawings are refused:
 - Nothing goes to standard output, and the exit code is 2.
 - A mistake that's found while a file's lines are read names that file and one of its lines. That
   it's the right line is only tested, and so is the place of a mistake in a row as a whole.
 
 Only tested:
-- Reading and mirroring the drawings, which lines are skipped, and which drawings are refused.
+- Finding a drawing's bays, reading their words and mirroring the rear.
+- Which lines are skipped, and which drawings are refused.
 - Which spellings are the same name, on which counting a device once depends.
 - That the files that are opened are the ones that were named, and that a refusal is printed.
 - The disagreements, which sentence an airflow problem gets, and the length of duct that it names.
