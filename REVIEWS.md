@@ -45,3 +45,62 @@ here is 1000 mm deep, and each device is in U1 unless it says otherwise.
    backticks, `,,` and the ornament `❞`. With no figures, that's refused for its missing depth.
 
 The two limits on ducts behave as README.md says, and the last ticket settled them.
+
+## 2027-01-09, a second review of the same code
+
+**One small bug was found.** Every rack here is 1000 mm deep, and each device is in U1 unless it
+says otherwise.
+
+### Bug: a power that's written twice in one bay is accepted, and counts once
+```
+ROW A FRONT
+  | A1 1000mm            |
+1 | db 700mm 400W 400W ^ |
+ROW A REAR
+  | A1   |
+1 | db v |
+```
+- **The right answer** is a refusal at line 3, with exit code 2. README.md says to write a power
+  beside a name only once in a rack, and calls it proved that in an accepted drawing "a name has a
+  power written beside it at most once". Someone who writes a power for each of two supplies may
+  mean 800 W.
+- **The program** reports 400 W, with no warning and exit code 0. It does refuse `400W 450W` in one
+  bay, and `db 700mm 400W ^ : db 400W` in two.
+- The ticket and NOTES.md's rule 8 speak only of two bays, and they hold. So if the owner wants this
+  input accepted, it's README.md's sentence that's false.
+
+### What I tried
+- 6,000 random rows with fitted ducts and drawings that disagree, against a separate model that isn't
+  committed. The inventory, each collision's place and size, each airflow sentence, the holes, the
+  number of disagreements for each device, each panel's place and duct, the summary and the exit code
+  all matched. So did all 22 given cases.
+- About 55 drawings by hand: equipment behind other equipment, ditto marks under hidden devices,
+  sides that count their slots in opposite ways, comments in odd places, units such as `kW`, wide
+  and right-to-left names, and several mistakes at once.
+- A named pipe, `/dev/stdin`, file names that begin with `-` or aren't UTF-8, a closed standard
+  input or error, the report added to its own input, and 3,000 files with at most 64 open at once.
+- 100 racks of 52 slots with 24 bays in front and 23 behind, full of ducts or of collisions, and one
+  row of 3,000 racks that all need ducted panels. Each took about 2 s or less.
+
+### More gaps for the owner to decide
+The worst is first. The seven above are still open.
+
+8. **A blocked exhaust passes.** `db 950mm 900W ^` in front, with `patch 50mm 0W` right against its
+   back, exits with 0. So does `db 700mm 400W ^` with `###` behind it. A closed intake is reported,
+   and SPEC.md also asks where each device expels air. Should a closed exhaust be a problem?
+9. **A ditto mark with all three figures adds no heat.** `web 700mm 400W ^` in U2 and
+   `" 700mm 400W ^` in U1, with an empty rear, are one 2U device of 400 W, and exit with 0. README.md
+   allows that, but the writer may mean "another of the same".
+10. **One name at two heights of a rack hides a collision.** The front has `patch 50mm 0W` in U2 and
+    `db 980mm 500W ^` in U1, and the rear has a second `patch 50mm 0W` in U1. A disagreement is
+    listed, but not that `db` and that `patch` need 1030 mm. This is gap 3 within one rack.
+11. **The summary can count no hot air into the cold aisle when some gets there,** as README.md
+    warns. A rear `sw 300mm 200W ^` in U2, behind `###` and above an open U1, counts under other
+    problems. So does one behind a front device that blows forward. It's listed, and the exit code
+    is 1.
+
+### Harmless, but not quite as NOTES.md says
+- The mistake that's shown isn't always the first, though it's a real one. In the rear line
+  `1 | x bad | y worse |`, it's `worse`. With a missing depth in row A at line 3, and no rear for
+  row B at line 7, it's line 7.
+- A form feed just before `ROW A REAR` is skipped, though control characters are said to be refused.
