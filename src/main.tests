@@ -1283,3 +1283,152 @@ test "a name that isn't one rectangle is refused within a rack" with scenarios {
     refused("row.txt:3: patch isn't one rectangle: give each device in a rack its own name"),
   )
 }
+
+test "a shelf that the rear has in the wrong rack counts twice, with a warning" with scenarios {
+  drawings = """
+    ROW A FRONT
+      | A1 1000mm         | A2 1000mm         | A3 1000mm |
+    1 | shelf 300mm 40W o | shelf 300mm 40W o | ###       |
+    ROW A REAR
+      | A3                | A2 | A1                |
+    1 | shelf 300mm 40W o |    | shelf 300mm 40W o |
+    """
+
+  expected = """
+    ROW A
+
+    Inventory
+      Rack  Slots  Device  Rails  Seen    Depth  Heat  Airflow
+      A1    U1     shelf   front  both   300 mm  40 W  no fan
+      A2    U1     shelf   front  front  300 mm  40 W  no fan
+      A3    U1     shelf   rear   rear   300 mm  40 W  no fan
+
+    Heat
+      A1      40 W  136 BTU/h
+      A2      40 W  136 BTU/h
+      A3      40 W  136 BTU/h
+      Total  120 W  409 BTU/h
+
+    Disagreements between the drawings
+      A3 U1: shelf is only in the rear drawing here, and only in the front drawing in A2; counting both
+
+    SUMMARY
+
+    3 devices in 3 racks: 120 W, 409 BTU/h
+    Disagreements: 1
+    Collisions: 0
+    Devices that blow hot air into the cold aisle: 0
+    Other airflow problems: 0
+    Blank panels to fit: 0
+
+    """
+
+  expect_row(drawings, CommandResult { exit_code: 1, stdout: expected })
+}
+
+test "that warning names the leftmost rack, and follows the device's other lines" with scenarios {
+  drawings = """
+    ROW A FRONT
+      | A1 1000mm | A2 1000mm        | A3 1000mm        | A4 1000mm |
+    2 | ###       | ###              | ups 700mm 150W o | ###       |
+    1 | ###       | ups 700mm 150W o | ###              | ###       |
+    ROW A REAR
+      | A4               | A3 | A2 | A1                |
+    2 | ups 700mm 150W o |    |    | UPS 1000mm 200W o |
+    1 |                  |    |    |                   |
+    """
+
+  expected = """
+    ROW A
+
+    Inventory
+      Rack  Slots  Device  Rails  Seen     Depth   Heat  Airflow
+      A1    U2     UPS     rear   rear   1000 mm  200 W  no fan
+      A2    U1     ups     front  front   700 mm  150 W  no fan
+      A3    U2     ups     front  front   700 mm  150 W  no fan
+      A4    U2     ups     rear   rear    700 mm  150 W  no fan
+
+    Heat
+      A1     200 W    682 BTU/h
+      A2     150 W    512 BTU/h
+      A3     150 W    512 BTU/h
+      A4     150 W    512 BTU/h
+      Total  650 W  2,218 BTU/h
+
+    Disagreements between the drawings
+      A1 U2: UPS is deep enough to reach the front, but isn't in that drawing
+      A1 U2: UPS is only in the rear drawing here, and only in the front drawing in A2; counting both
+      A4 U2: ups is only in the rear drawing here, and only in the front drawing in A2; counting both
+
+    SUMMARY
+
+    4 devices in 4 racks: 650 W, 2,218 BTU/h
+    Disagreements: 3
+    Collisions: 0
+    Devices that blow hot air into the cold aisle: 0
+    Other airflow problems: 0
+    Blank panels to fit: 0
+
+    """
+
+  expect_row(drawings, CommandResult { exit_code: 1, stdout: expected })
+}
+
+test "there's no such warning unless each drawing of one row has a device to itself"
+    with scenarios {
+  drawings = """
+    ROW A FRONT
+      | A1 1000mm         | A2 1000mm        |
+    2 | shelf 300mm 40W o | ###              |
+    1 | web 700mm 400W ^  | web 700mm 400W ^ |
+    ROW A REAR
+      | A2                | A1      |
+    2 | shelf 300mm 40W o | shelf o |
+    1 | pdu 150mm 5W o    | web v   |
+    ROW B FRONT
+      | B1 1000mm      |
+    1 | pdu 150mm 5W o |
+    ROW B REAR
+      | B1 |
+    1 |    |
+    """
+
+  expected = """
+    ROW A
+
+    Inventory
+      Rack  Slots  Device  Rails  Seen    Depth   Heat  Airflow
+      A1    U2     shelf   front  both   300 mm   40 W  no fan
+      A1    U1     web     front  both   700 mm  400 W  front to rear
+      A2    U2     shelf   rear   rear   300 mm   40 W  no fan
+      A2    U1     web     front  front  700 mm  400 W  front to rear
+      A2    U1     pdu     rear   rear   150 mm    5 W  no fan
+
+    Heat
+      A1     440 W  1,501 BTU/h
+      A2     445 W  1,518 BTU/h
+      Total  885 W  3,020 BTU/h
+
+    ROW B
+
+    Inventory
+      Rack  Slots  Device  Rails  Seen    Depth  Heat  Airflow
+      B1    U1     pdu     front  front  150 mm   5 W  no fan
+
+    Heat
+      B1     5 W  17 BTU/h
+      Total  5 W  17 BTU/h
+
+    SUMMARY
+
+    6 devices in 3 racks: 890 W, 3,037 BTU/h
+    Disagreements: 0
+    Collisions: 0
+    Devices that blow hot air into the cold aisle: 0
+    Other airflow problems: 0
+    Blank panels to fit: 0
+
+    """
+
+  expect_row(drawings, CommandResult { exit_code: 0, stdout: expected })
+}
