@@ -84,6 +84,15 @@ spec fn borrows_nothing(found: RackAudit, views: Views, rack: Int) -> Bool {
   }
 }
 
+// A device that may have been counted twice never goes without a disagreement.
+spec fn warns_of_double_counts(found: RackAudit, views: Views, rack: Int) -> Bool {
+  every in_front: Key, in_rear: Key {
+    if in_rear.rack == rack and drawn.may_be_one_device(views, in_front, in_rear) {
+      not found.disagreements.is_empty()
+    }
+  }
+}
+
 spec fn has_its_heat(found: RackAudit, views: Views) -> Bool {
   found.watts == found.devices.sum(device => drawn.watts(views, device.key))
 }
@@ -179,6 +188,7 @@ spec fn is_right(found: RackAudit, views: Views, rack: Int) -> Bool {
   has_its_devices(found, views, rack)
     and has_its_names(found, views, rack)
     and borrows_nothing(found, views, rack)
+    and warns_of_double_counts(found, views, rack)
     and has_its_heat(found, views)
     and has_its_collisions(found, views, rack)
     and has_its_duct_collisions(found, views, rack)
@@ -197,6 +207,7 @@ fn audit_rack(views: Views, row: Row, index: Size, watts: Int, tallest_panel: He
   claim has_its_devices(result, views, index)
   claim has_its_names(result, views, index)
   claim borrows_nothing(result, views, index)
+  claim warns_of_double_counts(result, views, index)
   claim has_its_heat(result, views)
   claim has_its_collisions(result, views, index)
   claim has_its_duct_collisions(result, views, index)

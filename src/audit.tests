@@ -2,6 +2,7 @@
 // with what a cell-by-cell look at the boxes finds. The model uses nothing of the program's.
 import ./drawing { read_drawings }
 import ./geometry { full_width }
+import ./sketches { sketch }
 import ./views { pair_up }
 
 // The row has two racks, each four slots high, six columns wide and four steps of 250 mm deep.
@@ -153,4 +154,22 @@ test "the audit of two true drawings matches the boxes that they show" (
   tallest: Slot,
 ) {
   check(mountable(wanted), tallest)
+}
+
+// One cell for each of four racks, with a shelf in those whose bit is set.
+fn shelves(bits: Int) -> List<Str> {
+  [1, 2, 4, 8].map(bit => if (bits & bit) == 0 { "" } else { "shelf 300mm 40W o" })
+}
+
+test "with no disagreement, there are only as many devices of a name as one drawing shows" {
+  (front, rear) = (shelves(each(0..16)), shelves(each(0..16)))
+  views = sketch(
+    "P 900mm | Q 900mm | R 900mm | S 900mm / {front.join(" | ")}",
+    "S | R | Q | P / {rear.join(" | ")}",
+  )
+
+  found = audit(views, 4)
+  if found.racks.all(rack => rack.disagreements.is_empty()) {
+    expect found.watts == 40 * max(front.count(it => it != ""), rear.count(it => it != ""))
+  }
 }

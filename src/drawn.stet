@@ -46,6 +46,16 @@ pub spec fn is_a_device(views: Views, key: Key) -> Bool {
       and (is_repeated(views, key.name) or not has_name(views.front, key.name)))
 }
 
+// Whether these are two devices of one name, each in a rack where just one drawing has that name.
+// They'd be one device, if either drawing had it in the wrong rack.
+pub spec fn may_be_one_device(views: Views, in_front: Key, in_rear: Key) -> Bool {
+  in_front.name == in_rear.name
+    and is_a_device(views, in_front)
+    and is_a_device(views, in_rear)
+    and not views.rear.sightings.has(in_front)
+    and not views.front.sightings.has(in_rear)
+}
+
 // A device is where the front drawing has it, or else where the rear drawing does.
 pub spec fn placing(views: Views, key: Key) -> Sighting? {
   views.front.sightings.get(key) else from_rear(views, key)

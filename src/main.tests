@@ -398,6 +398,7 @@ test "the random halls have every kind of finding" {
     "has a blank at",
     "reach the rear, but isn't",
     "reach the front",
+    "counting both",
     " need ",
     " needs 1001 mm",
     ": duct (",

@@ -145,10 +145,25 @@ fn Unit.disagreements(self, plan: Plan, rack: ModelRack) -> List<Text> {
   found
 }
 
+fn Unit.double_count(self, plan: Plan) -> List<Text> {
+  if @on_front { return [] }
+  racks = plan.front.figures.keys()
+    .filter(id => not plan.rear.figures.has(id))
+    .filter(id => plan.front.name_of(id).lower_ascii() == @name.lower_ascii())
+    .filter_map(id => plan.front.rack_of(id))
+  leftmost = racks.min() else return []
+  [
+    "{@name} is only in the rear drawing here, and only in the front drawing in R{leftmost}; "
+      + "counting both",
+  ]
+}
+
 fn ModelRack.disagreements(self, plan: Plan) -> List<Text> {
   (front, rear) = (plan.front.rack_depths[@index], plan.rear.rack_depths[@index])
   differences("{@name}: the rack's depth", mm(front), mm(rear), "{@depth} mm")
-    + @units.flat_map(unit => unit.disagreements(plan, self).map(text => unit.about(text)))
+    + @units.flat_map(unit => {
+      (unit.disagreements(plan, self) + unit.double_count(plan)).map(text => unit.about(text))
+    })
 }
 
 // Where a device begins and ends, in millimeters behind the front rails.
