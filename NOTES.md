@@ -5,9 +5,6 @@
   a disagreement. The ticket only separates names that one drawing repeats, and rule 1 says to count
   a misdrawn device once. But it could be a front `pdu` in A1 and a rear `pdu` in A2, and then the
   lesser heat is left out. Should those be two devices?
-- **Once either drawing repeats a name, that name is matched by rack alone.** With `web` in A1 and A2
-  in front, and in A1 and A3 behind, there are three devices, as the ticket has it. If A3 was a slip
-  for A2, that device counts twice, and no disagreement need say so. Should there be a warning?
 
 ## Rules that must always hold
 1. A device that I drew from both sides is counted once in the heat total, and no device is left out.
@@ -27,6 +24,8 @@
     every intake that was wholly open passes.
 12. Devices that one drawing shows under one name in different racks never take each other's depth,
     power or arrow.
+13. A device that one drawing has in the wrong rack of its row is never counted twice without a
+    disagreement.
 
 ## Other rules
 - Where the drawings disagree, that's reported, and the checks use the deeper device, the shallower

@@ -63,7 +63,11 @@ Here `db` is counted once, it collides with `pdu`, and two panels are needed.
 - **Each rack may have its own `pdu`.** If either drawing has a name in several racks of a row, each
   rack's is a device of its own, with its own depth, power and arrow. A missing one is refused, even
   if another rack's has it. The report spells the name as its own rack does. Such a name is matched
-  rack by rack, so **if one side has it in the wrong rack, it counts twice.**
+  rack by rack, so **if one side has it in the wrong rack, it counts twice, and you're warned.** A
+  device that's only in the rear drawing is a disagreement if another rack of its row has one of
+  that name that's only in the front drawing, in any slot. The line names the leftmost such rack,
+  and follows the device's other disagreements. If they really are two devices, **different names
+  clear it.**
 - **A name that each drawing has in just one rack is one device.** If they aren't the same rack,
   that's reported as a disagreement, and the front's place is used. So for a front `pdu` in A1 and
   a rear `pdu` in A2, with no others in the row, use two names.
@@ -149,14 +153,17 @@ The proofs cover the checks that come between reading the drawings and writing t
 and writing are mostly only tested. src/drawn.stet says what the drawings mean, and the claims on
 `audit` compare the findings with that.
 
-The proofs tell devices apart by name and rack alone, as the rules above do. So **a slip in a name or
-a rack can still count one machine twice, or two as one, with no warning.**
+The proofs tell devices apart by name and rack alone, as the rules above do. So **a slip in a name
+can still count one machine twice, or two as one, with no warning.** A machine that's drawn in its
+own rack and again in another counts twice too.
 
 Proved, if the drawings are accepted:
 - In one rack of one drawing, a name has a power written beside it at most once.
 - If either drawing has a name in several racks, every rack that has it, in front or behind, gets
   one device of that name. Its depth, power and arrow never come from another rack. Any other name
   is exactly one device.
+- If a name is counted in one rack that only has it in front, and again in one that only has it
+  behind, the second rack has a disagreement. Its words are only tested.
 - A device in the front drawing is on the front rails, just where that drawing has it. Any other is
   on the rear rails, just where the rear drawing has it.
 - Where the drawings differ, a device gets the greater depth, the higher power and the worse airflow,
@@ -193,7 +200,7 @@ Only tested:
 - Which lines are skipped, and which drawings are refused.
 - Which spellings are the same name, on which counting a device once depends.
 - That the files that are opened are the ones that were named, and that a refusal is printed.
-- The disagreements, which sentence an airflow problem gets, and the length of duct that it names.
+- The other disagreements, which sentence an airflow problem gets, and the length of duct that it names.
 - How an opening is divided into panels, and the order of the report's lines.
 - Turning the findings into the report's text, with its BTU figures and its summary.
 

@@ -49,8 +49,20 @@ fn check_unseen(device: Device, rack: Rack) -> Text? {
   "{device.name} is deep enough to reach the {far}, but isn't in that drawing"
 }
 
+// A device on the rear rails may really be one from the front, which a drawing has in the wrong
+// rack.
+fn check_double_count(views: Views, device: Device) -> Text? {
+  if device.rails is :front { return none }
+  other = views.front.racks[try views.front_only.get(device.key.name)]
+  "{device.name} is only in the rear drawing here, "
+    + "and only in the front drawing in {other.name}; counting both"
+}
+
 fn about_device(views: Views, rack: Rack, device: Device) -> List<Text?> {
-  if not device.is_seen_twice { return [check_unseen(device, rack)] }
+  if not device.is_seen_twice {
+    return [check_unseen(device, rack), check_double_count(views, device)]
+  }
+
   front = views.front.sightings[device.key]
   rear = views.rear.sightings[views.across(device.key)]
   compare_facts(device, front.facts, rear.facts) + [compare_places(views, rack, device, rear)]
@@ -58,6 +70,14 @@ fn about_device(views: Views, rack: Rack, device: Device) -> List<Text?> {
 
 // `index` is the rack's position in the row, and `devices` are those in it.
 pub fn find_disagreements(views: Views, index: Size, rack: Rack, devices: [Device]) -> List<Text> {
+  claim every device in devices {
+    if device.rails is :rear
+        and not device.is_seen_twice
+        and views.front_only.has(device.key.name) {
+      not result.is_empty()
+    }
+  }
+
   var found = List<Text>()
   (front, rear) = (views.front.racks[index].depth, views.rear.racks[index].depth)
   if compare("the rack's depth", front, rear, rack.depth, it => "{it} mm") is some(text) {

@@ -55,6 +55,13 @@ test "a device that fills the rack's depth has to be in both drawings" {
   ]
 }
 
+test "a possible double count names the leftmost rack, and not the first that's drawn" {
+  front = "R 900mm | S 900mm | T 900mm / | | a 9mm 0W / | a 9mm 0W |"
+  expect found(front, "t | s | r / | | A 9mm 0W / | |") == [
+    "R U2: A is only in the rear drawing here, and only in the front drawing in S; counting both",
+  ]
+}
+
 // Whether the rear drawing could be right about a cell, if the device `id` is where the front
 // drawing has it. Another device in its way is a matter for the collisions.
 fn could_be_seen(plan: Plan, cell: Cell, id: Int, reaches_rear: Bool) -> Bool {

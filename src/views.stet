@@ -4,13 +4,19 @@ import ./drawing { Drawing, Key }
 
 // Two drawings of the same racks and slots. An index means the same rack in both. `strays` leads
 // from each of a stray's two keys to the other.
-pub type Views { pub readonly front: Drawing, pub readonly rear: Drawing, strays: Map<Key, Key> }
+pub type Views {
+  pub readonly front: Drawing,
+  pub readonly rear: Drawing,
+  strays: Map<Key, Key>,
+  pub readonly front_only: Map<Text, Size>,  // the leftmost rack where just the front has a name
+}
   claim @front.side is :front and @rear.side is :rear
   claim unicode.name_key(@front.row) == unicode.name_key(@rear.row)
   claim @front.bottom == @rear.bottom and @front.top == @rear.top
   claim @front.racks.map(rack => unicode.name_key(rack.name))
     == @rear.racks.map(rack => unicode.name_key(rack.name))
   claim are_strays(@strays, @front, @rear)
+  claim has_front_only_names(@front_only, @front, @rear)
 
 // Whether the drawing has this name in this rack, and in no other.
 spec fn has_only(drawing: Drawing, key: Key) -> Bool {
@@ -31,6 +37,12 @@ spec fn is_stray(front: Drawing, rear: Drawing, in_front: Key, in_rear: Key) -> 
 spec fn are_strays(strays: Map<Key, Key>, front: Drawing, rear: Drawing) -> Bool {
   every a: Key, b: Key {
     (strays.get(a) == b) == (is_stray(front, rear, a, b) or is_stray(front, rear, b, a))
+  }
+}
+
+spec fn has_front_only_names(racks: Map<Text, Size>, front: Drawing, rear: Drawing) -> Bool {
+  every key: Key {
+    if front.sightings.has(key) and not rear.sightings.has(key) { racks.has(key.name) }
   }
 }
 
@@ -94,6 +106,25 @@ fn find_strays(front: Drawing, rear: Drawing) -> Map<Key, Key> {
   strays
 }
 
+fn find_front_only(front: Drawing, rear: Drawing) -> Map<Text, Size> {
+  claim has_front_only_names(result, front, rear)
+
+  var racks = Map<Text, Size>()
+  for key, _ in front.sightings {
+    invariant every done: Key {
+      if front.sightings.has(done) and not _rest.has(done) and not rear.sightings.has(done) {
+        racks.has(done.name)
+      }
+    }
+
+    if rear.sightings.has(key) { continue }
+    edit rack = racks.get_or_insert(key.name, key.rack)
+    rack = min(rack, key.rack)
+  }
+
+  racks
+}
+
 fn rack_keys(drawing: Drawing) -> List<Text> {
   drawing.racks.map(rack => unicode.name_key(rack.name))
 }
@@ -116,7 +147,8 @@ pub fn Views.new(take front: Drawing, take rear: Drawing) -> Views {
   }
 
   strays = find_strays(front, rear)
-  Views { front, rear, strays }
+  front_only = find_front_only(front, rear)
+  Views { front, rear, strays, front_only }
 }
 
 // The drawings of the row that has this key, with at most one from each side.
