@@ -1433,3 +1433,105 @@ test "there's no such warning unless each drawing of one row has a device to its
 
   expect_row(drawings, CommandResult { exit_code: 0, stdout: expected })
 }
+
+test "a device whose whole back is closed is an airflow problem" with scenarios {
+  drawings = """
+    ROW A FRONT
+      | A1 1000mm        |
+    5 | fw 300mm 90W >   |
+    4 | db 700mm 400W ^  |
+    3 | app 950mm 900W ^ |
+    2 | nas 900mm 300W ^ |
+    1 | "                |
+    ROW A REAR
+      | A1                   |
+    5 | ###                  |
+    4 | ###                  |
+    3 | patch 50mm 0W        |
+    2 | ### : pdu 100mm 5W o |
+    1 | ###                  |
+    """
+
+  expected = """
+    ROW A
+
+    Inventory
+      Rack  Slots          Device  Rails  Seen    Depth   Heat  Airflow
+      A1    U5             fw      front  front  300 mm   90 W  left to right
+      A1    U4             db      front  front  700 mm  400 W  front to rear
+      A1    U3             app     front  front  950 mm  900 W  front to rear
+      A1    U3             patch   rear   rear    50 mm    0 W  no fan
+      A1    U1-2           nas     front  front  900 mm  300 W  front to rear
+      A1    U2 (left 1/2)  pdu     rear   rear   100 mm    5 W  no fan
+
+    Heat
+      A1     1,695 W  5,784 BTU/h
+      Total  1,695 W  5,784 BTU/h
+
+    Airflow problems
+      A1 U5: fw draws and expels air at the sides of the rack, and not in the aisles
+      A1 U4: db expels air inside the rack, since the rear is closed
+      A1 U3: app expels air inside the rack, since the rear is closed
+      A1 U1-2: nas expels air inside the rack, since the rear is closed
+
+    SUMMARY
+
+    6 devices in 1 rack: 1,695 W, 5,784 BTU/h
+    Disagreements: 0
+    Collisions: 0
+    Devices that blow hot air into the cold aisle: 0
+    Other airflow problems: 4
+    Blank panels to fit: 0
+
+    """
+
+  expect_row(drawings, CommandResult { exit_code: 1, stdout: expected })
+}
+
+test "a back that's partly open passes, and so does one with room behind it" with scenarios {
+  drawings = """
+    ROW A FRONT
+      | A1 1000mm                       |
+    5 | app 949mm 900W ^                |
+    4 | db 700mm 700mm 400W ^ ^         |
+    3 | "                               |
+    2 | #1 200mm 40W ^ : ибп 200mm 5W o |
+    1 | 42 700mm 400W ^                 |
+    ROW A REAR
+      | A1            |
+    5 | patch 50mm 0W |
+    4 | ###           |
+    3 |               |
+    2 | ### :         |
+    1 |     : ###     |
+    """
+
+  expected = """
+    ROW A
+
+    Inventory
+      Rack  Slots           Device  Rails  Seen    Depth   Heat  Airflow
+      A1    U5              app     front  front  949 mm  900 W  front to rear
+      A1    U5              patch   rear   rear    50 mm    0 W  no fan
+      A1    U3-4            db      front  front  700 mm  400 W  front to rear
+      A1    U2 (left 1/2)   #1      front  front  200 mm   40 W  front to rear
+      A1    U2 (right 1/2)  ибп     front  front  200 mm    5 W  no fan
+      A1    U1              42      front  front  700 mm  400 W  front to rear
+
+    Heat
+      A1     1,745 W  5,954 BTU/h
+      Total  1,745 W  5,954 BTU/h
+
+    SUMMARY
+
+    6 devices in 1 rack: 1,745 W, 5,954 BTU/h
+    Disagreements: 0
+    Collisions: 0
+    Devices that blow hot air into the cold aisle: 0
+    Other airflow problems: 0
+    Blank panels to fit: 0
+
+    """
+
+  expect_row(drawings, CommandResult { exit_code: 0, stdout: expected })
+}
