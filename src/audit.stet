@@ -167,10 +167,10 @@ spec fn hides_no_device(found: RackAudit, views: Views, rack: Int) -> Bool {
   }
 }
 
-// Each device with a wrong fan is listed once, and no other is.
+// Each device with a wrong fan or a blocked exhaust is listed once, and no other is.
 spec fn has_its_air_problems(found: RackAudit, views: Views, rack: Int) -> Bool {
   found.air_problems.map(problem => problem.device)
-    == found.devices.filter(device => drawn.has_wrong_fan(views, device.key, rack))
+    == found.devices.filter(device => drawn.is_air_problem(views, device.key, rack))
 }
 
 spec fn has_its_hot_air(found: RackAudit, views: Views, rack: Int) -> Bool {

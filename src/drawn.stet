@@ -204,6 +204,27 @@ pub spec fn has_wrong_fan(views: Views, key: Key, rack: Int) -> Bool {
       and not is_ducted(views, key, rack))
 }
 
+// Whether a point of a device's back has a rear blank behind it, or a rear device right against it.
+pub spec fn is_closed_behind(views: Views, key: Key, rack: Int, slot: Int, x: Int) -> Bool {
+  (views.rear.racks.get(rack) is some(seen) and covers(seen.blanks, slot, x)) or any other: Key {
+    is_in_rack(views, other, rack)
+      and not is_in_front(views, other)
+      and is_at(views, other, slot, x)
+      and depth(views, key) + depth(views, other) == rack_depth(views, rack)
+  }
+}
+
+// Whether a device on the front rails blows front to rear, and every point of its back is closed.
+pub spec fn has_blocked_exhaust(views: Views, key: Key, rack: Int) -> Bool {
+  is_in_front(views, key) and has_arrow(views, key, :front_to_rear) and every slot: Int, x: Int {
+    if is_at(views, key, slot, x) { is_closed_behind(views, key, rack, slot, x) }
+  }
+}
+
+pub spec fn is_air_problem(views: Views, key: Key, rack: Int) -> Bool {
+  has_wrong_fan(views, key, rack) or has_blocked_exhaust(views, key, rack)
+}
+
 pub spec fn is_behind_opening(views: Views, key: Key, rack: Int) -> Bool {
   any slot: Int, x: Int { is_at(views, key, slot, x) and is_open(views, rack, slot, x) }
 }

@@ -143,6 +143,35 @@ fn Plan.furnish(edit self, edit rng: Rng) {
   for id in 0..first_rear_id + 4 { @give_figures(edit rng, id) }
 }
 
+// Nothing, a blank, or a new device that often fills this room exactly, or is out by a millimeter.
+fn Sheet.random_cover(edit self, edit rng: Rng, room: Int) -> Content {
+  if rng.chance(0.3) {
+    return if rng.chance(0.5) { :open } else { :blank }
+  }
+
+  id = first_rear_id + 4 + @figures.size
+  @figures[id] = Figures { depth: max(room + pick(edit rng, [0, 0, 0, 0, -1, 1]), 1), watts: 0 }
+  :device(id)
+}
+
+// Closes all or part of the backs of some devices that the rear drawing doesn't show.
+fn Plan.close_backs(edit self, edit rng: Rng) {
+  for id in 0..first_rear_id {
+    if not @front.figures.has(id) or @rear.figures.has(id) { continue }
+    back = @front.cells.keys().filter(cell => @front.at(cell) == :device(id))
+    if back.any(cell => @rear.at(cell) is :device(_)) { continue }
+    edit figures = @front.figures[id]
+    if rng.chance(0.7) { figures.air = :backward }
+    depth = figures.depth else panic("its only drawing gives its depth")
+    room = @rack_depth(back[0].rack) - depth
+    var content = Content.blank
+    for column in Set.of(back.map(cell => cell.column).sorted()) {
+      if rng.chance(0.3) { content = @rear.random_cover(edit rng, room) }
+      for cell in back.filter(it => it.column == column) { @rear.cells[cell] = content }
+    }
+  }
+}
+
 // Gives one name to a device in each of several racks, each on either rails. They're only separate
 // devices if one drawing shows two of them, and each is in the same rack from both sides.
 fn Plan.share_name(edit self, edit rng: Rng, spellings: [Str]) {
@@ -315,6 +344,7 @@ pub fn random_plan(edit rng: Rng, name: Str) -> Plan {
 
   plan.furnish(edit rng)
   if rng.chance(0.6) { plan.fit_ducts(edit rng) }
+  if rng.chance(0.6) { plan.close_backs(edit rng) }
   for spellings in [["pdu", "PDU"], ["tor", "ToR"]] {
     if rng.chance(0.8) { plan.share_name(edit rng, spellings) }
   }

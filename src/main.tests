@@ -410,6 +410,7 @@ test "the random halls have every kind of finding" {
     "hot air behind",
     "needs a duct",
     "from inside the rack, since",
+    "since the rear is closed",
     "across its whole face",
     "at the sides",
     "isn't sealed",

@@ -275,11 +275,21 @@ fn ModelRack.feeds(self, duct: ModelDuct, unit: Unit, cell: Cell) -> Bool {
     and duct.greatest >= @extent(unit).0
 }
 
+// Whether this cell has a blank in the rear drawing, or a rear device that begins where `unit`
+// ends.
+fn ModelRack.is_closed_behind(self, plan: Plan, unit: Unit, cell: Cell) -> Bool {
+  plan.rear.at(cell) is :blank
+    or @units.any(
+      it => not it.on_front and it.place.cells().has(cell) and @extent(it).0 == @extent(unit).1
+    )
+}
+
 fn ModelRack.air_problem(self, plan: Plan, unit: Unit) -> Text? {
   is_at_front = @extent(unit).0 <= 0
   is_behind_gap = unit.place.cells().any(cell => @is_open(plan, cell))
   is_behind_duct = unit.place.cells().any(cell => plan.front.at(cell) is :duct(_, _))
   is_ducted = unit.place.cells().all(cell => @ducts.any(duct => @feeds(duct, unit, cell)))
+  is_blocked = unit.on_front and unit.place.cells().all(cell => @is_closed_behind(plan, unit, cell))
   heater = @units.first_where(it => {
     it.on_front
       and it.watts > 0
@@ -294,6 +304,7 @@ fn ModelRack.air_problem(self, plan: Plan, unit: Unit) -> Text? {
     :forward if is_behind_gap => "blows hot air into the cold aisle through an open slot"
     :forward if is_behind_duct => "blows hot air into the cold aisle through a duct"
     :forward => "blows hot air toward the cold aisle, from behind a closed part of the front"
+    :backward if is_blocked => "expels air inside the rack, since the rear is closed"
     :backward if is_at_front or is_ducted => return none
     :backward if heater is some(it) => "draws in the hot air behind {it.name}"
     :backward if is_behind_gap =>

@@ -164,7 +164,7 @@ pub proof fn refit_feeds_open_intakes(
     if drawn.is_at(before, key, slot, x) { drawn.is_open(before, rack, slot, x) }
   }
 
-  claim not drawn.has_wrong_fan(after, key, rack)
+  claim not drawn.is_air_problem(after, key, rack)
 
   prove every slot: Int, x: Int {
     if drawn.is_at(after, key, slot, x) {
