@@ -26,6 +26,7 @@
     power or arrow.
 13. A device that one drawing has in the wrong rack of its row is never counted twice without a
     disagreement.
+14. I'm told of every front-to-rear device on the front rails whose whole back is closed.
 
 ## Other rules
 - Where the drawings disagree, that's reported, and the checks use the deeper device, the shallower
@@ -51,6 +52,7 @@
 - A slot with only a short device on the rear rails is open at the front, and gets a panel. If that
   device draws its air from there, the panel is ducted, and the report says that it will need a duct.
 - A fan that doesn't draw from the cold aisle, straight or through ducts, is an airflow problem.
+- A rear device closes the back that it touches even if it has a fan of its own.
 - A bay is a duct if its first word is all tildes, so no device has such a name. Its length is one
   more word. A range's ends may be equal, and neither may be 0.
 - A duct that collides with a device still reaches it.

@@ -19,6 +19,13 @@ Air isn't followed around a rack. A device that blows hot air toward the cold ai
 closed part of the front counts under the summary's other airflow problems. **That air may still
 reach the cold aisle by another way,** such as an open slot nearby.
 
+A device on the front rails that blows front to rear counts under other airflow problems if every
+point of its back is closed, as in `db expels air inside the rack, since the rear is closed`. A point
+is closed by a blank in the rear drawing, or by a device on the rear rails whose depth and its own add
+up to exactly the rack's depth. More than that is just a collision. Several of these may share the
+closing. **A back that's only partly closed passes, and so does one with any room before the device
+behind it,** even a millimeter.
+
 ## The drawings
 
 Draw each side as you see it from its aisle. Every row's front faces the cold aisle.
@@ -179,9 +186,9 @@ Proved, if the drawings are accepted:
 - No plain panel closes any part of an intake. Each ducted one is wholly in front of the intake that
   it serves, and its length is the rack's depth less that device's.
 - A device is an airflow problem, once, if and only if either drawing gives it a fan that doesn't
-  draw from the cold aisle, either straight or through ducts that reach its whole intake. It counts
-  as heating that aisle just when it blows forward, and reaches the front or is behind an opening or
-  a duct.
+  draw from the cold aisle, either straight or through ducts that reach its whole intake, or it's on
+  the front rails and blows at a back that's wholly closed. It counts as heating that aisle just when
+  it blows forward, and reaches the front or is behind an opening or a duct.
 - A duct is listed as a hole, once, if and only if some point of it reaches no intake.
 - Once the listed panels are fitted and drawn, nothing is open, no new duct collides, and every
   intake that was wholly open passes (src/refit.stet). The last two assume that the rear drawing has

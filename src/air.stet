@@ -1,6 +1,6 @@
 // Checks where each device draws and expels air. The front faces the cold aisle.
 import ./drawing { Duct }
-import ./geometry { Area }
+import ./geometry { Area, covers }
 import ./inventory { Device, Rack }
 
 pub type Fault =
@@ -13,6 +13,7 @@ pub type Fault =
   | draws_from_inside
   | needs_duct(length: Int)  // the ducts in front of it are too short, or leave part of it out
   | blows_sideways
+  | blows_at_closed_rear
 
 pub data AirProblem { device: Device, fault: Fault }
 
@@ -32,6 +33,7 @@ fn Fault.describe(self) -> Text {
     :needs_duct(length) =>
       "draws air from inside the rack, and needs a {length} mm duct across its whole face"
     :blows_sideways => "draws and expels air at the sides of the rack, and not in the aisles"
+    :blows_at_closed_rear => "expels air inside the rack, since the rear is closed"
   }
 }
 
@@ -62,13 +64,42 @@ fn is_ducted(device: Device, rack: Rack) -> Bool {
   )
 }
 
+pub spec fn is_closed_all_over(device: Device, rack: Rack, devices: [Device]) -> Bool {
+  every slot: Int, x: Int {
+    if device.area.has(slot, x) {
+      covers(rack.rear_blanks, slot, x) or any other in devices {
+        other.area.has(slot, x)
+          and other.rails is :rear
+          and device.depth + other.depth == rack.depth
+      }
+    }
+  }
+}
+
+// Whether rear blanks, and rear devices right against it, close all of a front device's back.
+fn has_closed_back(device: Device, rack: Rack, devices: [Device]) -> Bool {
+  claim result == is_closed_all_over(device, rack, devices)
+
+  blanks = rack.rear_blanks.filter(blank => blank.overlaps(device.area))
+  touching = devices
+    .filter(
+      other => other.rails is :rear
+        and device.depth + other.depth == rack.depth
+        and other.area.overlaps(device.area)
+    )
+    .map(other => other.area)
+  device.area.is_covered_by(blanks + touching)
+}
+
 // `devices` are all of those in the rack, and `gaps` are the open parts of its front.
 fn fault_of(device: Device, rack: Rack, devices: [Device], gaps: [Area]) -> Fault? {
-  // A fan is only right if it draws from the cold aisle, straight or through ducts.
+  // A fan is only right if it draws from the cold aisle, straight or through ducts, and its air can
+  // get out.
   claim (result is none)
     == (device.airflow is :no_fan
       or (device.airflow is :front_to_rear
-        and (device.reaches(:front, rack) or has_ducts_all_over(device, rack))))
+        and (device.reaches(:front, rack) or has_ducts_all_over(device, rack))
+        and not has_blocked_exhaust(device, rack, devices)))
 
   is_at_front = device.reaches(:front, rack)
   is_behind_gap = gaps.any(gap => gap.overlaps(device.area))
@@ -80,6 +111,8 @@ fn fault_of(device: Device, rack: Rack, devices: [Device], gaps: [Area]) -> Faul
     :rear_to_front if is_behind_gap => :heats_cold_aisle_through_gap
     :rear_to_front if is_behind_duct => :heats_cold_aisle_through_duct
     :rear_to_front => :blows_forward
+    :front_to_rear if device.rails is :front and has_closed_back(device, rack, devices) =>
+      :blows_at_closed_rear
     :front_to_rear if is_at_front or is_ducted(device, rack) => none
     :front_to_rear => {
       ahead =
@@ -105,6 +138,16 @@ pub spec fn has_wrong_fan(device: Device, rack: Rack) -> Bool {
   }
 }
 
+pub spec fn has_blocked_exhaust(device: Device, rack: Rack, devices: [Device]) -> Bool {
+  device.rails is :front
+    and device.airflow is :front_to_rear
+    and is_closed_all_over(device, rack, devices)
+}
+
+pub spec fn is_problem(device: Device, rack: Rack, devices: [Device]) -> Bool {
+  has_wrong_fan(device, rack) or has_blocked_exhaust(device, rack, devices)
+}
+
 pub spec fn is_exposed(device: Device, rack: Rack, gaps: [Area]) -> Bool {
   device.rails is :front
     or device.depth >= rack.depth
@@ -118,9 +161,9 @@ pub fn find_air_problems(rack: Rack, devices: [Device], gaps: [Area]) -> List<Ai
     if device.airflow is :rear_to_front { result.any(problem => problem.device == device) }
   }
 
-  // So is any other fan that doesn't draw from there, each once, and nothing else.
+  // So is any other fan that doesn't draw from there or is blocked, each once, and nothing else.
   claim result.map(problem => problem.device)
-    == devices.filter(device => has_wrong_fan(device, rack))
+    == devices.filter(device => is_problem(device, rack, devices))
 
   // A device is said to heat the cold aisle just when it blows forward with nothing in the way.
   claim every problem in result {

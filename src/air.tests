@@ -18,6 +18,25 @@ test "a device on the front rails is judged by its arrow, in either drawing" {
   expect fault("x 500mm 9W {each("<", ">")}", "") == :blows_sideways
 }
 
+test "a front device's back is closed by blanks, and by devices that just touch it" {
+  closed = each("##", "a 400mm 0W", "a 400mm 9W v", "## : a 400mm 0W : b 400mm 0W")
+  expect fault("x 500mm 9W ^", closed) == :blows_at_closed_rear
+  expect fault("x {each(900, 901)}mm 9W ^", "##") == :blows_at_closed_rear
+  expect fault("x 500mm 9W ^ :", ": ##") == :blows_at_closed_rear
+}
+
+test "an opening, any room or a collision leaves it unclosed" {
+  rear = each("## :", "## : x", "a 399mm 0W", "a 401mm 0W", "## : a 401mm 0W")
+  expect fault("x 500mm 9W ^", rear) == none
+  expect fault("x 500mm 9W ^ :", "## :") == none
+}
+
+test "a closed back only matters to a device that blows toward it" {
+  expect fault("x 500mm 9W o", "##") == none
+  expect fault("x 500mm 9W v", "##") == :heats_cold_aisle
+  expect fault("x 500mm 9W >", "##") == :blows_sideways
+}
+
 test "hot air from the rear rails reaches the cold aisle unless the front is closed" {
   expect fault("", "x 900mm 9W ^") == :heats_cold_aisle
   expect fault("", "x 300mm 9W ^") == :heats_cold_aisle_through_gap

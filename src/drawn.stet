@@ -195,7 +195,7 @@ pub spec fn is_sealed(views: Views, duct: Duct, rack: Int) -> Bool {
 
 // Whether either drawing gives a device a fan that doesn't draw from the cold aisle, straight or
 // through ducts.
-pub spec fn has_wrong_fan(views: Views, key: Key, rack: Int) -> Bool {
+spec fn has_wrong_fan(views: Views, key: Key, rack: Int) -> Bool {
   has_arrow(views, key, :rear_to_front)
     or has_arrow(views, key, :left_to_right)
     or has_arrow(views, key, :right_to_left)
@@ -205,7 +205,7 @@ pub spec fn has_wrong_fan(views: Views, key: Key, rack: Int) -> Bool {
 }
 
 // Whether a point of a device's back has a rear blank behind it, or a rear device right against it.
-pub spec fn is_closed_behind(views: Views, key: Key, rack: Int, slot: Int, x: Int) -> Bool {
+spec fn is_closed_behind(views: Views, key: Key, rack: Int, slot: Int, x: Int) -> Bool {
   (views.rear.racks.get(rack) is some(seen) and covers(seen.blanks, slot, x)) or any other: Key {
     is_in_rack(views, other, rack)
       and not is_in_front(views, other)
@@ -214,11 +214,17 @@ pub spec fn is_closed_behind(views: Views, key: Key, rack: Int, slot: Int, x: In
   }
 }
 
-// Whether a device on the front rails blows front to rear, and every point of its back is closed.
-pub spec fn has_blocked_exhaust(views: Views, key: Key, rack: Int) -> Bool {
-  is_in_front(views, key) and has_arrow(views, key, :front_to_rear) and every slot: Int, x: Int {
+pub spec fn has_closed_back(views: Views, key: Key, rack: Int) -> Bool {
+  every slot: Int, x: Int {
     if is_at(views, key, slot, x) { is_closed_behind(views, key, rack, slot, x) }
   }
+}
+
+// Whether a device on the front rails blows front to rear, and every point of its back is closed.
+spec fn has_blocked_exhaust(views: Views, key: Key, rack: Int) -> Bool {
+  is_in_front(views, key)
+    and has_arrow(views, key, :front_to_rear)
+    and has_closed_back(views, key, rack)
 }
 
 pub spec fn is_air_problem(views: Views, key: Key, rack: Int) -> Bool {

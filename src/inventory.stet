@@ -30,7 +30,13 @@ pub fn Device.has_intake(self, rack: Rack) -> Bool {
 // The length of duct that would just reach a device on the rear rails.
 pub fn Device.duct_length(self, rack: Rack) -> Int { rack.depth - @depth }
 
-pub data Rack { name: Text, depth: Depth, front_blanks: List<Area>, ducts: List<Duct> }
+pub data Rack {
+  name: Text,
+  depth: Depth,
+  front_blanks: List<Area>,
+  rear_blanks: List<Area>,
+  ducts: List<Duct>,
+}
 
 pub data Row { name: Text, bottom: Number, top: Number, racks: List<Rack>, devices: List<Device> }
 
@@ -161,6 +167,7 @@ pub spec fn is_rack_as_drawn(rack: Rack, views: Views, index: Int) -> Bool {
   views.front.racks.get(index) is some(seen)
     and rack.name == seen.name
     and rack.front_blanks == seen.blanks
+    and views.rear.racks.get(index)?.blanks == rack.rear_blanks
     and rack.ducts == seen.ducts
     and rack.depth == drawn.rack_depth(views, index)
 }
@@ -180,6 +187,7 @@ fn match_rack(views: Views, index: Size) -> Rack {
     name: front.name,
     depth: min(depth, rear.depth else depth),
     front_blanks: front.blanks,
+    rear_blanks: rear.blanks,
     ducts: front.ducts,
   }
 }

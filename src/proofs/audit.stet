@@ -46,6 +46,18 @@ proof fn seal_is_as_drawn(duct: Duct, rack: Rack, devices: [Device], views: View
   }
 }
 
+proof fn back_is_as_drawn(device: Device, found: RackAudit, views: Views, index: Int) {
+  require has_its_devices(found, views, index), is_as_drawn(device, views)
+  claim air.is_closed_all_over(device, found.rack, found.devices)
+    == drawn.has_closed_back(views, device.key, index)
+
+  prove every key: Key {
+    if drawn.is_in_rack(views, key, index) {
+      any other in found.devices { other.key == key }
+    }
+  }
+}
+
 proof fn panel_suits_drawing(panel: Panel, row: Row, views: Views, index: Size) {
   require is_inventory_of(row, views), index < row.racks.size
   require suits(panel, row.racks[index], intakes_in(row, index, row.racks[index]))
@@ -94,7 +106,7 @@ proof fn air_is_as_drawn(found: RackAudit, gaps: [Area], views: Views, index: In
   require has_its_devices(found, views, index), has_its_panels(found, views, index)
   require gaps == found.panels.map(panel => panel.area)
   require found.air_problems.map(problem => problem.device)
-    == found.devices.filter(device => air.has_wrong_fan(device, found.rack))
+    == found.devices.filter(device => air.is_problem(device, found.rack, found.devices))
   require every problem in found.air_problems {
     problem.fault.reaches_cold_aisle()
       == (problem.device.airflow is :rear_to_front
@@ -115,6 +127,13 @@ proof fn air_is_as_drawn(found: RackAudit, gaps: [Area], views: Views, index: In
     air.has_ducts_all_over(device, found.rack) == drawn.is_ducted(views, device.key, index)
   } by {
     ducting_is_as_drawn(device, found.rack, views, index)
+  }
+
+  prove every device in found.devices {
+    air.is_closed_all_over(device, found.rack, found.devices)
+      == drawn.has_closed_back(views, device.key, index)
+  } by {
+    back_is_as_drawn(device, found, views, index)
   }
 
   prove every duct in found.rack.ducts, device in found.devices {
