@@ -566,34 +566,36 @@ fn expect_some_refusal(hall: Hall, result: CommandResult) {
   expect places_where(lines, _ => true).any(it => result.stderr.starts_with("racks: {it.text()}: "))
 }
 
-test "a file that's cut short is refused, unless all that it lost is a whole row" (seed: u64)
-    with scenarios {
-  var rng = random.new(seed)
-  var hall = random_hall(edit rng)
-  file = rng.below(hall.files.size)
+// Cuts one of the hall's files short, so that it only has `kept`.
+fn check_cut(take hall: Hall, file: Int, kept: Str) {
   text = hall.files[file].join("\n")
-  kept = if rng.chance(0.2) {
-    heading = pick(edit rng, hall.files[file].filter(line => line.starts_with("ROW")))
-    "{text.cut_text(heading).0}"
-  } else if rng.chance(0.5) {
-    "{text.first_bytes(rng.below(text.size))}"
-  } else {
-    hall.files[file].first_items(rng.below(hall.files[file].size)).join("\n")
-  }
-
   lost = text[kept.size..]
   whole_rows = hall.plans.filter(plan => {
     not (lost.contains(plan.front.lines[0]) and lost.contains(plan.rear.lines[0]))
   })
 
   hall.files[file] = [kept]
+  result = run_on(hall.files)
+  if result.exit_code == 2 {
+    expect_some_refusal(hall, result)
+  } else {
+    expect whole_rows.size < hall.plans.size
+    expect unaligned(result.stdout) == expected_report(whole_rows, 4).lines
+  }
+}
+
+test "a file that's cut short is refused, unless all that it lost is a whole row" (seed: u64)
+    with scenarios {
+  var rng = random.new(seed)
+  hall = random_hall(edit rng)
+  file = rng.below(hall.files.size)
+  lines = hall.files[file]
+  text = lines.join("\n")
   with_tool(() => {
-    result = run_on(hall.files)
-    if result.exit_code == 2 {
-      expect_some_refusal(hall, result)
-    } else {
-      expect whole_rows.size < hall.plans.size
-      expect unaligned(result.stdout) == expected_report(whole_rows, 4).lines
+    check_cut(hall, file, text.first_bytes(rng.below(text.size)))
+    check_cut(hall, file, lines.first_items(rng.below(lines.size)).join("\n"))
+    for heading in lines.filter(line => line.starts_with("ROW")) {
+      check_cut(hall, file, text.cut_text(heading).0)
     }
   })
 }
