@@ -103,6 +103,9 @@ test slots_refusal {
 
 test "a bay with a second power and another mistake is refused for the other" {
   expect slots_refusal("2 | a 1W | |\n1 | a 2W | |") == "f:4: a is given two powers"
+  expect slots_refusal("2 | a 1W | |\n1 | {each("a", `"`)} 2W 2W | |")
+    == "f:4: a is given two powers"
+  expect slots_refusal("1 | a 1W 1W 2W | |") == "f:3: a is given two powers"
   expect slots_refusal("2 | a 1W 1mm | |\n1 | a 1W 2mm | |") == "f:4: a is given two depths"
   expect slots_refusal("2 | a 1W ^ | |\n1 | a 1W v | |") == "f:4: a is given two arrows"
 }

@@ -143,6 +143,15 @@ test "neighbors that each have one name and a power are refused" with scenarios 
   })
 }
 
+test "two powers in one bay are refused, after a name or a ditto mark" with scenarios {
+  with_tool(() => {
+    expect run_rack("1 | db 700mm 400W 400W ^ |", "1 | db v |") == refused_for_power(3, "db")
+    expect run_rack("1 | db 700mm ^ |", "1 | db 0W v 00w |") == refused_for_power(6, "db")
+    expect run_rack("2 | db 700mm ^ |\n1 | \" 400W 400W |", "2 | |\n1 | |")
+      == refused_for_power(4, "db")
+  })
+}
+
 test "a duct with a backward range, or in a rear drawing, is refused" with scenarios {
   with_tool(() => {
     expect run_rack("2 | ~~~ 550mm |\n1 | ~~~ 700-500mm |", "2 | sw 450mm 250W v |\n1 | \" |")
