@@ -2,7 +2,7 @@
 // module, from the order of the racks to the arrows, is as seen from the front.
 import unicode
 import ./geometry { Area, Number, Side, Span, bay_span, max_bays }
-import ./labels { Airflow, Depth, Facts, Lengths, read_depth, read_label }
+import ./labels { Airflow, Depth, Facts, Lengths, powers_in_bay, read_depth, read_label }
 import ./source { Source }
 
 // One bay of fitted duct, which runs back from the front rails.
@@ -165,6 +165,15 @@ spec fn powers_in_line(line: Line, side: Side, key: Key) -> Int {
   }
 }
 
+spec fn has_one_power_per_bay(cell: Str, source: Source) -> Bool {
+  every bay in cell.split(':').remaining() { powers_in_bay(bay, source) <= 1 }
+}
+
+spec fn line_has_one_power_per_bay(line: Line, side: Side) -> Bool {
+  split_cells(line, side) returns (_, cells)
+    and every cell in cells { has_one_power_per_bay(cell, line.source) }
+}
+
 spec fn Drawing.has_power(self, key: Key) -> Bool { @sightings.get(key)?.facts.watts is not none }
 
 type Figure = depth(Depth) | watts(Number) | arrow(Airflow)
@@ -208,6 +217,7 @@ fn Drawing.add_cell(
 ) -> List<Occupied> {
   claim if fails mistake { mistake.source == source }
   claim @side == old @side
+  claim if succeeds { has_one_power_per_bay(cell, source) }
 
   // Only a name that had no power can be written out with one, and then it has one for good.
   claim if succeeds {
@@ -289,6 +299,11 @@ fn read_drawing(lines: [Line]) -> Drawing {
     every key: Key {
       lines[2..].sum(line => powers_in_line(line, result.side, key)) <= 1
     }
+  }
+
+  // No bay has two powers.
+  claim if succeeds {
+    every line in lines[2..] { line_has_one_power_per_bay(line, result.side) }
   }
 
   // No device has a depth, a power or an arrow that isn't written in its own rack.

@@ -113,6 +113,11 @@ fn read_duct(words: [Str], side: Side, source: Source) -> Lengths {
   )
 }
 
+// How many of a bay's words are powers.
+pub spec fn powers_in_bay(text: Str, source: Source) -> Int {
+  unicode.words(text).count(word => measurement(word, "w", source) returns some(_))
+}
+
 pub fn read_label(text: Str, side: Side, source: Source) -> Label {
   words = unicode.words(text)
   if words.is_empty() { return :empty }

@@ -480,11 +480,13 @@ fn Sheet.repeat_figures(edit self, edit rng: random.Rng) {
   }
 }
 
-// The first bay that writes out a name and a power, after an earlier one gave that name a power.
+// The first bay that has two powers, or that writes out a name and a power after an earlier one
+// gave that name a power.
 fn Sheet.second_power(self) -> Int? {
   var powered = List<Content>()
   for at, label in @labels {
     if not label.has('W') { continue }
+    if label.count("W") > 1 { return at }
     if not label.starts_with(`"`) and powered.has(@bays[at].content) { return at }
     powered.push(@bays[at].content)
   }
@@ -492,8 +494,9 @@ fn Sheet.second_power(self) -> Int? {
   none
 }
 
-test "repeated figures change nothing, but a second power beside a name is refused" (seed: u64)
-    with scenarios {
+test "repeated figures change nothing, but a second power in a bay or by a name is refused" (
+  seed: u64,
+) with scenarios {
   var rng = random.new(seed)
   plan = random_plan(edit rng, "A")
   var sheets = [plan.front, plan.rear]
@@ -508,7 +511,8 @@ test "repeated figures change nothing, but a second power beside a name is refus
     for file, sheet in sheets {
       at = sheet.second_power() else continue
       line = 2 + (sheet.bays[at].place.top - sheet.bays[0].place.top).abs()
-      name = sheet.labels[at].cut(' ').0
+      :device(id) = sheet.bays[at].content else panic("only a device has a power")
+      name = sheet.name_of(id)
       return expect_refused(hall, Place { file, line }, ": {name} is given a power twice: ")
     }
 
