@@ -27,6 +27,7 @@
 13. A device that one drawing has in the wrong rack of its row is never counted twice without a
     disagreement.
 14. I'm told of every front-to-rear device on the front rails whose whole back is closed.
+15. No accepted bay has two powers.
 
 ## Other rules
 - Where the drawings disagree, that's reported, and the checks use the deeper device, the shallower
@@ -36,6 +37,7 @@
 - A depth, a power or an arrow that's in neither drawing is refused, and never guessed.
 - A second power beside a name in one rack is refused at the later bay, under the name as it's
   spelled there. If that bay has another mistake, such as a different power, that's shown instead.
+  The same goes for two powers in one bay. A ditto mark's are refused under its device's name.
 - The report spells a device's name as its first bay does, in the front drawing if it's there.
 - A ditto mark's whole bay has to be below one device, which may be drawn there in several bays.
 - Any other quotation mark in place of a name, such as `”` or `''`, is refused.

@@ -82,6 +82,8 @@ Here `db` is counted once, it collides with `pdu`, and two panels are needed.
   power, even `0W`, is refused if an earlier bay there gave the name a power, since it could be a
   second device. A ditto mark may repeat the power, and so may the other drawing. The name again
   with no power goes on with the same device, with or without its depth and arrow.
+- **A bay has at most one power,** after a name or a ditto mark. `db 400W 400W` is refused, so for
+  two supplies write their total. A depth or an arrow may be repeated.
 - **The front drawing has only what's on the front rails.** The rear drawing has what's on the rear
   rails, and whatever you can see of the rest. Don't draw a rear device that shows through an open
   front slot: it would be taken to be on the front rails, and **that slot would get no panel.**
@@ -165,7 +167,8 @@ can still count one machine twice, or two as one, with no warning.** A machine t
 own rack and again in another counts twice too.
 
 Proved, if the drawings are accepted:
-- In one rack of one drawing, a name has a power written beside it at most once.
+- No bay has two powers. In one rack of one drawing, a name has a power written beside it at most
+  once.
 - If either drawing has a name in several racks, every rack that has it, in front or behind, gets
   one device of that name. Its depth, power and arrow never come from another rack. Any other name
   is exactly one device.

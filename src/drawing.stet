@@ -3,7 +3,7 @@
 import unicode
 import ./geometry { Area, Number, Side, Span, bay_span, max_bays }
 import ./labels { Airflow, Depth, Facts, Lengths, powers_in_bay, read_depth, read_label }
-import ./source { Source }
+import ./source { Mistake, Source }
 
 // One bay of fitted duct, which runs back from the front rails.
 pub data Duct { area: Area, lengths: Lengths }
@@ -145,9 +145,15 @@ fn device_above(above: [Occupied], span: Span) -> Text? {
   if is_one_device and filled == span.right - span.left { name } else { none }
 }
 
+fn power_twice(name: Str, source: Source) -> Mistake {
+  source.mistake(
+    "{name} is given a power twice: give each device its own name, or write the power once"
+  )
+}
+
 // Whether a bay of this rack writes out the name that has this key, and a power.
 spec fn names_with_power(bay: Str, side: Side, source: Source, rack: Int, key: Key) -> Bool {
-  read_label(bay, side, source) returns :device(name, facts)
+  read_label(bay, side, source) returns :device(name, facts, _)
     and unicode.name_key(name) == key.name
     and rack == key.rack
     and facts.watts is not none
@@ -192,8 +198,8 @@ spec fn Drawing.has_figure(self, key: Key, figure: Figure) -> Bool {
 
 // Whether a bay writes this figure, after a name or a ditto mark.
 spec fn is_in_bay(figure: Figure, bay: Str, side: Side, source: Source) -> Bool {
-  (read_label(bay, side, source) returns :device(_, facts) and includes(facts, figure))
-    or (read_label(bay, side, source) returns :ditto(facts) and includes(facts, figure))
+  (read_label(bay, side, source) returns :device(_, facts, _) and includes(facts, figure))
+    or (read_label(bay, side, source) returns :ditto(facts, _) and includes(facts, figure))
 }
 
 spec fn is_in_cell(figure: Figure, cell: Str, side: Side, source: Source) -> Bool {
@@ -260,26 +266,23 @@ fn Drawing.add_cell(
       :empty => @racks[rack].empty_bays.push(bay)
       :blank => @racks[rack].blanks.push(bay)
       :duct(lengths) => @racks[rack].ducts.push(Duct { area: bay, lengths })
-      :device(name, facts) => {
+      :device(name, facts, powers) => {
         key = key_of(name, rack)
         had_power = @sightings.get(key)?.facts.watts is not none
         @add_device(key, name, facts, bay, source)
 
-        // This could be another device with the same name, whose heat would be lost. It's checked
-        // last, so that a bay with a plainer mistake, such as a different power, is told of that.
-        if had_power and facts.watts is not none {
-          fail source.mistake(
-            "{name} is given a power twice: give each device its own name, or write the power once"
-          )
-        }
-
+        // A second power could be another supply, or another device with the same name, whose heat
+        // would be lost. It's checked last, so that a bay with a plainer mistake, such as a
+        // different power, is told of that.
+        if powers > 1 or (had_power and facts.watts is not none) { fail power_twice(name, source) }
         occupied.push(Occupied { span, name })
       }
-      :ditto(facts) => {
+      :ditto(facts, powers) => {
         name = device_above(above, span)
           else fail source.mistake("a ditto mark has to be right below one device")
 
         @add_device(key_of(name, rack), name, facts, bay, source)
+        if powers > 1 { fail power_twice(name, source) }
         occupied.push(Occupied { span, name })
       }
     }
@@ -340,6 +343,8 @@ fn read_drawing(lines: [Line]) -> Drawing {
       }
     }
 
+    invariant every it in lines[2..][..index] { line_has_one_power_per_bay(it, side) }
+
     slot = read_slot(line)
     if index == 1 and slot > first { step = 1 }
     if slot != first + index * step {
@@ -367,6 +372,8 @@ fn read_drawing(lines: [Line]) -> Drawing {
           any it in lines[2..] { is_in_line(figure, it, side, key.rack) }
         }
       }
+
+      invariant every cell in cells[..rack] { has_one_power_per_bay(cell, line.source) }
 
       above[rack] = drawing.add_cell(text, line.source, rack, slot, above[rack])
     }

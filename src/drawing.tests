@@ -2,7 +2,6 @@ import random
 import ./geometry { full_width }
 import ./halls { Air, Content, Sheet, columns, random_plan }
 import ./labels { Airflow }
-import ./source { Mistake }
 
 fn read_one(text: Str) -> Drawing { read_drawings("f", text)[0] }
 

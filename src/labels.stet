@@ -20,12 +20,13 @@ pub data Facts { depth: Depth? = none, watts: Number? = none, airflow: Airflow? 
 // The lengths that a duct telescopes between. They're equal if it's rigid.
 pub data Lengths { least: Depth, greatest: Depth } where least <= greatest
 
+// `powers` is how many times the bay writes its power.
 pub type Label =
   | empty
   | blank  // a blank panel that's already fitted
   | duct(Lengths)
-  | device(name: Text, Facts)
-  | ditto(Facts)  // the device on the line above
+  | device(name: Text, Facts, powers: Int)
+  | ditto(Facts, powers: Int)  // the device on the line above
 
 // An arrow is drawn as its viewer sees it, so each one means the opposite in a rear drawing.
 table airflow_of(arrow: Str, side: Side) -> Airflow? {
@@ -119,6 +120,15 @@ pub spec fn powers_in_bay(text: Str, source: Source) -> Int {
 }
 
 pub fn read_label(text: Str, side: Side, source: Source) -> Label {
+  claim if fails mistake { mistake.source == source }
+  claim if succeeds {
+    match result {
+      :device(_, facts, powers) | :ditto(facts, powers) =>
+        powers_in_bay(text, source) == powers and (facts.watts is none) == (powers == 0)
+      :empty | :blank | :duct(_) => powers_in_bay(text, source) <= 1
+    }
+  }
+
   words = unicode.words(text)
   if words.is_empty() { return :empty }
   if words.all(word => word.bytes.all(byte => byte == '#')) { return :blank }
@@ -133,14 +143,15 @@ pub fn read_label(text: Str, side: Side, source: Source) -> Label {
     fail source.mistake("`{name}` isn't a name: write a ditto mark as one straight `\"`")
   }
 
-  var facts = Facts {}
+  var facts = Facts {}, powers = 0
   for word in words[1..] {
     fact = read_fact(word, side, source) else fail source.mistake(
       "`{word}` isn't a depth (750mm), a power (400W) or an arrow (^ v < > o)"
     )
 
     facts.add(fact, name, source)
+    if fact.watts is not none { powers += 1 }
   }
 
-  if name == `"` { :ditto(facts) } else { :device(name, facts) }
+  if name == `"` { :ditto(facts, powers) } else { :device(name, facts, powers) }
 }

@@ -13,13 +13,14 @@ fn refusal(text: Str) -> Text {
 test "a bay is empty, blanked, or holds a device" {
   expect label(" \t\u{a0}") == :empty
   expect label(" ### ## ") == :blank
-  expect label("web1") == :device("web1", Facts {})
-  expect label(` " 20W`) == :ditto(Facts { watts: 20 })
+  expect label("web1") == :device("web1", Facts {}, 0)
+  expect label(` " 20W`) == :ditto(Facts { watts: 20 }, 1)
 }
 
 test "facts come in any order, and units in either case" {
   text = each("web1 750mm 400W ^", "web1 ↑ 400w 750MM", "web1 750mm 400W ^ 750mm")
-  expect label(text) == :device("web1", Facts { depth: 750, watts: 400, airflow: :front_to_rear })
+  expect label(text)
+    == :device("web1", Facts { depth: 750, watts: 400, airflow: :front_to_rear }, 1)
 }
 
 test "one airflow is drawn with opposite arrows on the two sides" {
@@ -33,7 +34,7 @@ test "a duct has any number of tildes, and a length or a range" {
   expect label("{tildes} 620mm") == :duct(Lengths { least: 620, greatest: 620 })
   expect label("{tildes} 500-700MM") == :duct(Lengths { least: 500, greatest: 700 })
   expect label("{tildes} 1-1mm") == :duct(Lengths { least: 1, greatest: 1 })
-  expect label("{tildes}a 620mm") == :device("{tildes}a", Facts { depth: 620 })
+  expect label("{tildes}a 620mm") == :device("{tildes}a", Facts { depth: 620 }, 0)
 }
 
 test "a duct with anything but one length is refused" {
@@ -64,12 +65,12 @@ test "nothing that could be meant as a ditto mark is a device's name" {
   mark = each(quotation_marks() + "\u{2032}\u{2033}\u{3003}".char_list())
   word = "{mark}".repeat(each(1, 2))
   if word == `"` {
-    expect label("{word} 9mm") == :ditto(Facts { depth: 9 })
+    expect label("{word} 9mm") == :ditto(Facts { depth: 9 }, 0)
   } else {
     expect refusal("{word} 9mm").contains("write a ditto mark as")
   }
 
-  expect label("19{word}") == :device("19{word}", Facts {})
+  expect label("19{word}") == :device("19{word}", Facts {}, 0)
 }
 
 test refusal {
