@@ -152,6 +152,15 @@ test "two powers in one bay are refused, after a name or a ditto mark" with scen
   })
 }
 
+test "a stand-in for a ditto mark is refused, and isn't a second device" with scenarios {
+  mark = each(`-"-`, ",,", "`", "``", "\u{275e}")
+  with_tool(() => {
+    result = run_rack("2 | db 700mm 400W ^ |\n1 | {mark} 700mm 400W ^ |", "2 | |\n1 | |")
+    expect (result.exit_code, result.stdout) == (2, "")
+    expect result.stderr.starts_with("racks: row.txt:4: `{mark}` isn't a name")
+  })
+}
+
 test "a duct with a backward range, or in a rear drawing, is refused" with scenarios {
   with_tool(() => {
     expect run_rack("2 | ~~~ 550mm |\n1 | ~~~ 700-500mm |", "2 | sw 450mm 250W v |\n1 | \" |")
