@@ -40,7 +40,9 @@
   The same goes for two powers in one bay. A ditto mark's are refused under its device's name.
 - The report spells a device's name as its first bay does, in the front drawing if it's there.
 - A ditto mark's whole bay has to be below one device, which may be drawn there in several bays.
-- Any other quotation mark in place of a name, such as `”` or `''`, is refused.
+- A name's letter or digit is one of Unicode's letters or decimal digits. So `²` and `Ⅳ` aren't names,
+  but `々` and `ʺ` are, though they can stand for a ditto mark.
+- A bay that begins with an arrow, such as `^`, is told that a name has to come first.
 - Invisible characters, such as a zero-width space, are left out. A control character or a mark of
   text direction in a drawing is refused.
 - Lines end with LF or CR LF. Any other line end between two lines is refused, even after a comment.

@@ -67,6 +67,8 @@ Here `db` is counted once, it collides with `pdu`, and two panels are needed.
 - **Within a rack, a name is one device,** and has to be one rectangle. Use the same name in both
   drawings. Case doesn't matter. Each depth, power and arrow only has to be in one of the two.
   Devices are matched by name, so **a device with two names counts twice,** and so does its heat.
+- **A device's name needs a letter or a digit,** in any script. So a stand-in for the straight ditto
+  mark, such as `-"-`, `,,` or `”`, is refused. Racks and rows don't need one.
 - **Each rack may have its own `pdu`.** If either drawing has a name in several racks of a row, each
   rack's is a device of its own, with its own depth, power and arrow. A missing one is refused, even
   if another rack's has it. The report spells the name as its own rack does. Such a name is matched

@@ -71,7 +71,8 @@ test "a missing fact isn't taken from another rack's device of that name" {
 
 test "a curly ditto mark doesn't become a second device" {
   expect listed("R 900mm / a 400mm 100W ^ / ” 400mm 100W ^", "R / a / ”")
-    == "f:4: `”` isn't a name: write a ditto mark as one straight `\"`"
+    == "f:4: `”` isn't a name: write a ditto mark as one straight `\"`, "
+      + "or a name with a letter or a digit"
 }
 
 test "a missing fact is never guessed" {

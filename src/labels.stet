@@ -78,17 +78,6 @@ pub fn Facts.add(edit self, more: Facts, name: Str, source: Source) {
   @airflow = @airflow else more.airflow
 }
 
-// Every quotation mark, the two primes and Unicode's own ditto mark.
-fn looks_like_ditto(c: Char) -> Bool {
-  match c {
-    '"' | '\'' | '«' | '»' | '\u{2018}'..='\u{201f}' | '\u{2039}' | '\u{203a}' | '\u{2e42}' => true
-    '\u{300c}'..='\u{300f}' | '\u{301d}'..='\u{301f}' | '\u{fe41}'..='\u{fe44}' => true
-    '\u{ff02}' | '\u{ff07}' | '\u{ff62}' | '\u{ff63}' => true
-    '\u{2032}' | '\u{2033}' | '\u{3003}' => true
-    else => false
-  }
-}
-
 // Reads a word such as `620mm` or `500-700mm`. Returns none if it's neither.
 fn read_lengths(word: Str, source: Source) -> Lengths? {
   (start, end) = word.cut('-')
@@ -139,8 +128,12 @@ pub fn read_label(text: Str, side: Side, source: Source) -> Label {
     fail source.mistake("a device's name has to come before `{name}`")
   }
 
-  if name != `"` and name.chars.all(c => looks_like_ditto(c)) {
-    fail source.mistake("`{name}` isn't a name: write a ditto mark as one straight `\"`")
+  // A word of signs may be meant as a ditto mark, and as a device it would add heat.
+  if name != `"` and not name.chars.any(c => unicode.is_letter(c) or unicode.is_digit(c)) {
+    fail source.mistake(
+      "`{name}` isn't a name: write a ditto mark as one straight `\"`, "
+        + "or a name with a letter or a digit"
+    )
   }
 
   var facts = Facts {}, powers = 0
