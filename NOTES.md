@@ -1,10 +1,7 @@
 # Notes
 
 ## Open questions
-- **A name that each drawing has in just one rack, but not the same rack, is still one device,** and
-  a disagreement. The ticket only separates names that one drawing repeats, and rule 1 says to count
-  a misdrawn device once. But it could be a front `pdu` in A1 and a rear `pdu` in A2, and then the
-  lesser heat is left out. Should those be two devices?
+None.
 
 ## Rules that must always hold
 1. A device that I drew from both sides is counted once in the heat total, and no device is left out.

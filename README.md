@@ -78,8 +78,7 @@ Here `db` is counted once, it collides with `pdu`, and two panels are needed.
   and follows the device's other disagreements. If they really are two devices, **different names
   clear it.**
 - **A name that each drawing has in just one rack is one device.** If they aren't the same rack,
-  that's reported as a disagreement, and the front's place is used. So for a front `pdu` in A1 and
-  a rear `pdu` in A2, with no others in the row, use two names.
+  that's reported as a disagreement, and the front's place is used.
 - **Write a power beside a name only once in each rack of a drawing.** A bay with a name and a
   power, even `0W`, is refused if an earlier bay there gave the name a power, since it could be a
   second device. A ditto mark may repeat the power, and so may the other drawing. The name again
@@ -91,6 +90,14 @@ Here `db` is counted once, it collides with `pdu`, and two panels are needed.
   front slot: it would be taken to be on the front rails, and **that slot would get no panel.**
 - Numbers are whole, with at most nine digits. The bars needn't line up. Empty lines, border lines
   and lines that begin with `//` are skipped.
+
+The drawings can't tell one device that's seen twice from two with one name. That leaves two limits,
+and different names avoid both:
+- **Two devices of one name that are back to back count as one, with no warning.** A front
+  `sw 600mm 200W ^` and another `sw 600mm 200W v` behind it give 200 W and no collision.
+- **A front device and a rear one of the same name elsewhere can count as one.** A front `pdu` in A1
+  and a rear `pdu` in A2, with no others in the row, give a disagreement, but **the lesser heat and
+  the rear one's collisions are lost.** The same goes for one name at two heights of a rack.
 
 ## Ducts
 

@@ -1560,3 +1560,60 @@ test "a back that's partly open passes, and so does one with room behind it" wit
 
   expect_row(drawings, CommandResult { exit_code: 0, stdout: expected })
 }
+
+test "a front pdu and a rear pdu in the next rack are taken for one, and a disagreement"
+    with scenarios {
+  drawings = """
+    ROW A FRONT
+      | A1 1000mm      | A2 1000mm       |
+    1 | pdu 150mm 5W o | db 900mm 900W ^ |
+    ROW A REAR
+      | A2              | A1 |
+    1 | pdu 150mm 12W o |    |
+    """
+
+  expected = """
+    ROW A
+
+    Inventory
+      Rack  Slots  Device  Rails  Seen    Depth   Heat  Airflow
+      A1    U1     pdu     front  both   150 mm   12 W  no fan
+      A2    U1     db      front  front  900 mm  900 W  front to rear
+
+    Heat
+      A1      12 W     41 BTU/h
+      A2     900 W  3,071 BTU/h
+      Total  912 W  3,112 BTU/h
+
+    Disagreements between the drawings
+      A1 U1: pdu's power is 5 W in the front drawing and 12 W in the rear; using 12 W
+      A1 U1: the rear drawing has pdu at A2 U1; using the front's place
+
+    SUMMARY
+
+    2 devices in 2 racks: 912 W, 3,112 BTU/h
+    Disagreements: 2
+    Collisions: 0
+    Devices that blow hot air into the cold aisle: 0
+    Other airflow problems: 0
+    Blank panels to fit: 0
+
+    """
+
+  expect_row(drawings, CommandResult { exit_code: 1, stdout: expected })
+}
+
+test "so are two devices of one name at two heights of a rack" with scenarios {
+  with_tool(() => {
+    result = run_rack("2 | pdu 50mm 5W o |\n1 | db 980mm 500W ^ |", "2 | |\n1 | pdu 50mm 9W o |")
+    expect result.stdout.contains("\n  A1 U2: the rear drawing has pdu at A1 U1; using the front's")
+    expect result.stdout.contains(": 509 W, 1,737 BTU/h\nDisagreements: 2\nCollisions: 0\n")
+  })
+}
+
+test "two devices of one name that are back to back are taken for one" with scenarios {
+  with_tool(() => {
+    result = run_rack("1 | sw 600mm 200W ^ |", "1 | sw 600mm 200W v |")
+    expect result.exit_code == 0 and result.stdout.contains("\n1 device in 1 rack: 200 W")
+  })
+}
