@@ -228,10 +228,11 @@ input crashes the program. Two such checks are that each device's rack is in its
 intake is in its rack's slots.
 
 The main tests draw random halls (src/halls.tests), with fitted blanks and ducts, ditto marks, every
-arrow, names in several racks, racks of different depths and drawings that disagree. They check that
-both sides are read back as drawn, and compare the whole printed report, apart from its spacing, with
-a cell-by-cell model (src/model.tests), also with repeated figures, invisible characters and every
-kind of space. They draw the listed panels in, and run the command again. Then they add mistakes
-(src/slips.tests), cut files short and make typing errors, and check each refusal's file and line. A
-script runs the built program on 2,000 racks of servers, on as many that all have the same names, and
-on as many with ducts.
+arrow, names in several racks, closed backs, racks of different depths and drawings that disagree.
+They check that both sides are read back as drawn, and compare the whole printed report, apart from
+its spacing, with a cell-by-cell model (src/model.tests), also with repeated figures, invisible
+characters and every kind of space. They draw the listed panels in, and run the command again. Then
+they add mistakes (src/slips.tests), cut files short and make typing errors, and check each
+refusal's file and line. A script runs the built program on 2,000 racks of servers, on as many that
+all have the same names, on as many with ducts, and on as many with closed backs and names in the
+wrong racks.

@@ -86,6 +86,42 @@ code=0
 test "$code" = 1
 tail -n 6 report | diff expected -
 
+# Draws as large a hall with a server in every slot, whose back is closed by a blank and a patch
+# panel. In each row, the front has `pdu` in the odd racks, and the rear has it in the even ones.
+draw_blocked() {
+  awk -v side="$1" 'BEGIN {
+    for (row = 1; row <= 40; row++) {
+      print "ROW", row, side
+      for (slot = 49; slot >= 1; slot--) {
+        line = slot == 49 ? "|" : slot " |"
+        for (n = 1; n <= 50; n++) {
+          rack = side == "FRONT" ? n : 51 - n
+          if (slot == 49) cell = "R" rack " 1000mm"
+          else if (slot == 48) cell = n % 2 ? "pdu 150mm 5W o" : "###"
+          else if (side == "FRONT") cell = "web" slot " 950mm 100W ^"
+          else cell = "### : patch" slot " 50mm 0W"
+          line = line " " cell " |"
+        }
+        print line
+      }
+    }
+  }'
+}
+
+cat > expected <<'END'
+Disagreements: 1000
+Collisions: 0
+Devices that blow hot air into the cold aisle: 0
+Other airflow problems: 94000
+Blank panels to fit: 0
+END
+
+code=0
+{ draw_blocked FRONT; draw_blocked REAR; } | "$PROGRAM" - > report || code=$?
+test "$code" = 1
+tail -n 5 report | diff expected -
+test "$(grep -c 'only in the front drawing in R1; counting both' report)" = 1000
+
 # The report is far larger than a pipe holds, so its reader is gone before it's all written.
 { "$PROGRAM" front rear 2> error || echo $? > code; } | head -n 1 > /dev/null
 test "$(cat code)" = 141
