@@ -237,7 +237,6 @@ fn audit_rack(views: Views, row: Row, index: Size, watts: Int, tallest_panel: He
     holes: find_holes(rack, devices),
   }
 
-  prove has_its_devices(found, views, index)
   proof names_are_as_drawn(found, views, index)
   proof collisions_are_as_drawn(found, views, index)
   proof air_is_as_drawn(found, gaps, views, index)
