@@ -26,6 +26,8 @@ None.
 14. I'm told of every front-to-rear device on the front rails whose whole back is closed.
 15. No accepted bay has two powers.
 
+These tell devices apart by name and rack alone, with the limits that README.md gives.
+
 ## Other rules
 - Where the drawings disagree, that's reported, and the checks use the deeper device, the shallower
   rack, the higher power, the worse airflow and the front drawing's position.
@@ -37,8 +39,8 @@ None.
   The same goes for two powers in one bay. A ditto mark's are refused under its device's name.
 - The report spells a device's name as its first bay does, in the front drawing if it's there.
 - A ditto mark's whole bay has to be below one device, which may be drawn there in several bays.
-- A name's letter or digit is one of Unicode's letters or decimal digits. So `²` and `Ⅳ` aren't names,
-  but `々` and `ʺ` are, though they can stand for a ditto mark.
+- A name's letter or digit is one of Unicode's letters or decimal digits. So `²` and `Ⅳ` aren't
+  names, but `々` and `ʺ` are, though they can stand for a ditto mark.
 - A bay that begins with an arrow, such as `^`, is told that a name has to come first.
 - Invisible characters, such as a zero-width space, are left out. A control character or a mark of
   text direction in a drawing is refused.

@@ -20,11 +20,11 @@ closed part of the front counts under the summary's other airflow problems. **Th
 reach the cold aisle by another way,** such as an open slot nearby.
 
 A device on the front rails that blows front to rear counts under other airflow problems if every
-point of its back is closed, as in `db expels air inside the rack, since the rear is closed`. A point
-is closed by a blank in the rear drawing, or by a device on the rear rails whose depth and its own add
-up to exactly the rack's depth. More than that is just a collision. Several of these may share the
-closing. **A back that's only partly closed passes, and so does one with any room before the device
-behind it,** even a millimeter.
+point of its back is closed, as in `db expels air inside the rack, since the rear is closed`. A
+point is closed by a blank in the rear drawing, or by a device on the rear rails whose depth and its
+own add up to exactly the rack's depth. More than that is just a collision. Several of these may
+share the closing. **A back that's only partly closed passes, and so does one with any room before
+the device behind it,** even a millimeter.
 
 ## The drawings
 
@@ -172,8 +172,8 @@ and writing are mostly only tested. src/drawn.stet says what the drawings mean, 
 `audit` compare the findings with that.
 
 The proofs tell devices apart by name and rack alone, as the rules above do. So **a slip in a name
-can still count one machine twice, or two as one, with no warning.** A machine that's drawn in its
-own rack and again in another counts twice too.
+can still count one machine twice, and a slip in a name or a rack can count two as one, with no
+warning.** A machine that's drawn in its own rack and again in another counts twice too.
 
 Proved, if the drawings are accepted:
 - No bay has two powers. In one rack of one drawing, a name has a power written beside it at most
@@ -199,8 +199,8 @@ Proved, if the drawings are accepted:
   it serves, and its length is the rack's depth less that device's.
 - A device is an airflow problem, once, if and only if either drawing gives it a fan that doesn't
   draw from the cold aisle, either straight or through ducts that reach its whole intake, or it's on
-  the front rails and blows at a back that's wholly closed. It counts as heating that aisle just when
-  it blows forward, and reaches the front or is behind an opening or a duct.
+  the front rails and blows at a back that's wholly closed. It counts as heating that aisle just
+  when it blows forward, and reaches the front or is behind an opening or a duct.
 - A duct is listed as a hole, once, if and only if some point of it reaches no intake.
 - Once the listed panels are fitted and drawn, nothing is open, no new duct collides, and every
   intake that was wholly open passes (src/refit.stet). The last two assume that the rear drawing has
@@ -219,7 +219,8 @@ Only tested:
 - Which lines are skipped, and which drawings are refused.
 - Which spellings are the same name, on which counting a device once depends.
 - That the files that are opened are the ones that were named, and that a refusal is printed.
-- The other disagreements, which sentence an airflow problem gets, and the length of duct that it names.
+- The other disagreements, which sentence an airflow problem gets, and the length of duct that it
+  names.
 - How an opening is divided into panels, and the order of the report's lines.
 - Turning the findings into the report's text, with its BTU figures and its summary.
 
