@@ -47,9 +47,29 @@ const tidy_report = """
 
   """
 
+// Gives `scene` a machine with the command on it, and the tidy row in the files `front` and `rear`.
 fn with_tool(scene: fn()) {
   scenarios.run(main, autostart: false, files: [("front", front), ("rear", rear)], scene)
 }
+
+// Runs the command on one written file, which is called row.txt.
+fn run_drawings(drawings: Str, options: Str = "") -> CommandResult {
+  var result = CommandResult {}
+  with_tool(() => {
+    scenarios.write_file("row.txt", drawings)
+    result = run_command("{options} row.txt")
+  })
+
+  result
+}
+
+// Draws a row with one rack. Each side is given as its slots' lines.
+fn one_rack(in_front: Str, in_rear: Str) -> Text {
+  "ROW A FRONT\n| A1 1000mm |\n{in_front}\nROW A REAR\n| A1 |\n{in_rear}\n"
+}
+
+// Draws the tidy row, with one piece of its text replaced.
+fn tidy_row_with(from: Str, to: Str) -> Text { (front + rear).replace(from, to) }
 
 fn refused(message: Str) -> CommandResult {
   CommandResult { exit_code: 2, stderr: "racks: {message}\n" }
@@ -92,33 +112,17 @@ test "the summary adds up the rows, which may use the same names" with scenarios
   })
 }
 
-// Runs the tool on the tidy row, with one piece of its text replaced.
-fn run_changed(from: Str, to: Str) -> CommandResult {
-  run_command("-", input: (front + rear).replace(from, to))
-}
-
 test "a device whose drawings disagree is reported, and still counted once" with scenarios {
-  with_tool(() => {
-    result = run_changed("web 400W", "web 450W")
-    expect result.exit_code == 1
-    expect result.stdout.contains("\nDisagreements between the drawings\n  A1 U1-2: web's power is")
-    expect result.stdout.contains("\n3 devices in 2 racks: 455 W, 1,553 BTU/h\nDisagreements: 1\n")
-  })
+  result = run_drawings(tidy_row_with("web 400W", "web 450W"))
+  expect result.exit_code == 1
+  expect result.stdout.contains("\nDisagreements between the drawings\n  A1 U1-2: web's power is")
+  expect result.stdout.contains("\n3 devices in 2 racks: 455 W, 1,553 BTU/h\nDisagreements: 1\n")
 }
 
 test "a device is counted once, though a zero-width space is in one of its labels" with scenarios {
-  with_tool(() => {
-    in_front = "ROW A FRONT\n| R 900mm |\n1 | web 400mm 100W o |\n"
-    in_rear = "ROW A REAR\n| R |\n1 | web\u{200b} 400mm 100W o |\n"
-    expect run_command("-", input: in_front + in_rear).stdout.contains("1 device in 1 rack: 100 W")
-  })
-}
-
-// Runs the tool on a row with one rack. Each side is given as its slots' lines.
-fn run_rack(in_front: Str, in_rear: Str) -> CommandResult {
-  text = "ROW A FRONT\n| A1 1000mm |\n{in_front}\nROW A REAR\n| A1 |\n{in_rear}\n"
-  scenarios.write_file("row.txt", text)
-  run_command("row.txt")
+  in_front = "ROW A FRONT\n| R 900mm |\n1 | web 400mm 100W o |\n"
+  in_rear = "ROW A REAR\n| R |\n1 | web\u{200b} 400mm 100W o |\n"
+  expect run_drawings(in_front + in_rear).stdout.contains("1 device in 1 rack: 100 W")
 }
 
 fn refused_for_power(line: Int, name: Str) -> CommandResult {
@@ -127,203 +131,191 @@ fn refused_for_power(line: Int, name: Str) -> CommandResult {
 }
 
 test "neighbors that each have one name and a power are refused" with scenarios {
-  with_tool(() => {
-    expect run_rack(
+  expect run_drawings(
+    one_rack(
       "3 | r640 700mm 400W ^ |\n2 | r640 700mm 400W ^ |\n1 | r640 700mm 400W ^ |",
       "3 | r640 v |\n2 | r640 v |\n1 | r640 v |",
-    ) == refused_for_power(4, "r640")
-    expect run_rack("1 | nuc 200mm 40W ^ : NUC 200mm 40W ^ |", "1 | nuc v : nuc v |")
-      == refused_for_power(3, "NUC")
-    expect run_rack("2 | patch 50mm 0W |\n1 | patch 50mm 0W |", "2 |  |\n1 |  |")
-      == refused_for_power(4, "patch")
-    expect run_rack(
-      "3 | db 700mm ^ |\n2 | \" |\n1 | \" |",
-      "3 | db v |\n2 | \" 900W |\n1 | db 900W |",
-    ) == refused_for_power(10, "db")
-  })
+    )
+  ) == refused_for_power(4, "r640")
+  expect run_drawings(one_rack("1 | nuc 200mm 40W ^ : NUC 200mm 40W ^ |", "1 | nuc v : nuc v |"))
+    == refused_for_power(3, "NUC")
+  expect run_drawings(one_rack("2 | patch 50mm 0W |\n1 | patch 50mm 0W |", "2 |  |\n1 |  |"))
+    == refused_for_power(4, "patch")
+  expect run_drawings(
+    one_rack("3 | db 700mm ^ |\n2 | \" |\n1 | \" |", "3 | db v |\n2 | \" 900W |\n1 | db 900W |")
+  ) == refused_for_power(10, "db")
 }
 
 test "two powers in one bay are refused, after a name or a ditto mark" with scenarios {
-  with_tool(() => {
-    expect run_rack("1 | db 700mm 400W 400W ^ |", "1 | db v |") == refused_for_power(3, "db")
-    expect run_rack("1 | db 700mm ^ |", "1 | db 0W v 00w |") == refused_for_power(6, "db")
-    expect run_rack("2 | db 700mm ^ |\n1 | \" 400W 400W |", "2 | |\n1 | |")
-      == refused_for_power(4, "db")
-  })
+  expect run_drawings(one_rack("1 | db 700mm 400W 400W ^ |", "1 | db v |"))
+    == refused_for_power(3, "db")
+  expect run_drawings(one_rack("1 | db 700mm ^ |", "1 | db 0W v 00w |"))
+    == refused_for_power(6, "db")
+  expect run_drawings(one_rack("2 | db 700mm ^ |\n1 | \" 400W 400W |", "2 | |\n1 | |"))
+    == refused_for_power(4, "db")
 }
 
 test "a stand-in for a ditto mark is refused, and isn't a second device" with scenarios {
   mark = each(`-"-`, ",,", "`", "``", "\u{275e}")
-  with_tool(() => {
-    result = run_rack("2 | db 700mm 400W ^ |\n1 | {mark} 700mm 400W ^ |", "2 | |\n1 | |")
-    expect (result.exit_code, result.stdout) == (2, "")
-    expect result.stderr.starts_with("racks: row.txt:4: `{mark}` isn't a name")
-  })
+  result =
+    run_drawings(one_rack("2 | db 700mm 400W ^ |\n1 | {mark} 700mm 400W ^ |", "2 | |\n1 | |"))
+  expect (result.exit_code, result.stdout) == (2, "")
+  expect result.stderr.starts_with("racks: row.txt:4: `{mark}` isn't a name")
 }
 
 test "a duct with a backward range, or in a rear drawing, is refused" with scenarios {
-  with_tool(() => {
-    expect run_rack("2 | ~~~ 550mm |\n1 | ~~~ 700-500mm |", "2 | sw 450mm 250W v |\n1 | \" |")
-      == refused("row.txt:4: `700-500mm` is backward: a duct's least length is first")
-    expect run_rack("1 | web 500mm 300W ^ |", "1 | ~~~ 500mm |")
-      == refused("row.txt:6: a duct can only be in the front drawing")
-  })
+  expect run_drawings(
+    one_rack("2 | ~~~ 550mm |\n1 | ~~~ 700-500mm |", "2 | sw 450mm 250W v |\n1 | \" |")
+  ) == refused("row.txt:4: `700-500mm` is backward: a duct's least length is first")
+  expect run_drawings(one_rack("1 | web 500mm 300W ^ |", "1 | ~~~ 500mm |"))
+    == refused("row.txt:6: a duct can only be in the front drawing")
 }
 
 test "a ditto mark or the other drawing may repeat a power, which counts once" with scenarios {
-  with_tool(() => {
-    result = run_rack(
+  result = run_drawings(
+    one_rack(
       "4 | db 900mm 900W ^ |\n3 | \" 900mm 900W ^ |\n2 | nas 500mm 300W ^ |\n1 | nas 500mm ^ |",
       "4 | db 900W v |\n3 | db v |\n2 | nas v |\n1 | nas 300W |",
     )
+  )
 
-    expect (result.exit_code, result.stderr) == (0, "")
-    expect result.stdout == """
-      ROW A
+  expect (result.exit_code, result.stderr) == (0, "")
+  expect result.stdout == """
+    ROW A
 
-      Inventory
-        Rack  Slots  Device  Rails  Seen   Depth   Heat  Airflow
-        A1    U3-4   db      front  both  900 mm  900 W  front to rear
-        A1    U1-2   nas     front  both  500 mm  300 W  front to rear
+    Inventory
+      Rack  Slots  Device  Rails  Seen   Depth   Heat  Airflow
+      A1    U3-4   db      front  both  900 mm  900 W  front to rear
+      A1    U1-2   nas     front  both  500 mm  300 W  front to rear
 
-      Heat
-        A1     1,200 W  4,095 BTU/h
-        Total  1,200 W  4,095 BTU/h
+    Heat
+      A1     1,200 W  4,095 BTU/h
+      Total  1,200 W  4,095 BTU/h
 
-      SUMMARY
+    SUMMARY
 
-      2 devices in 1 rack: 1,200 W, 4,095 BTU/h
-      Disagreements: 0
-      Collisions: 0
-      Devices that blow hot air into the cold aisle: 0
-      Other airflow problems: 0
-      Blank panels to fit: 0
+    2 devices in 1 rack: 1,200 W, 4,095 BTU/h
+    Disagreements: 0
+    Collisions: 0
+    Devices that blow hot air into the cold aisle: 0
+    Other airflow problems: 0
+    Blank panels to fit: 0
 
-      """
-  })
+    """
 }
 
 test "a collision is reported, and the exit code is 1" with scenarios {
-  with_tool(() => {
-    result = run_changed("pdu 80mm", "pdu 711mm")
-    expect result.exit_code == 1
-    expect result.stdout.contains(
-      "\nCollisions\n  A2 U1 (right 1/2): patch (90 mm) and pdu (711 mm)"
-    )
-    expect result.stdout.contains("\nCollisions: 1\n")
-  })
+  result = run_drawings(tidy_row_with("pdu 80mm", "pdu 711mm"))
+  expect result.exit_code == 1
+  expect result.stdout.contains("\nCollisions\n  A2 U1 (right 1/2): patch (90 mm) and pdu (711 mm)")
+  expect result.stdout.contains("\nCollisions: 1\n")
 }
 
 test "hot air in the cold aisle is counted apart from other airflow problems" with scenarios {
-  with_tool(() => {
-    reversed = run_changed("0W |", "0W v |")
-    expect reversed.exit_code == 1
-    expect reversed.stdout.contains(
-      "\n  A2 U1: patch draws from the hot aisle and blows hot air into the cold aisle\n"
-    )
-    expect reversed.stdout.contains("the cold aisle: 1\nOther airflow problems: 0\n")
+  reversed = run_drawings(tidy_row_with("0W |", "0W v |"))
+  expect reversed.exit_code == 1
+  expect reversed.stdout.contains(
+    "\n  A2 U1: patch draws from the hot aisle and blows hot air into the cold aisle\n"
+  )
+  expect reversed.stdout.contains("the cold aisle: 1\nOther airflow problems: 0\n")
 
-    sideways = run_changed("5W o", "5W >")
-    expect sideways.exit_code == 1
-    expect sideways.stdout.contains("the cold aisle: 0\nOther airflow problems: 1\n")
-  })
+  sideways = run_drawings(tidy_row_with("5W o", "5W >"))
+  expect sideways.exit_code == 1
+  expect sideways.stdout.contains("the cold aisle: 0\nOther airflow problems: 1\n")
 }
 
 test "hot air behind a blank isn't called trapped, since the next slot may be open" with scenarios {
-  with_tool(() => {
-    result = run_rack("2 |  |\n1 | ### |", "2 |  |\n1 | sw 400mm 200W ^ |")
-    expect (result.exit_code, result.stderr) == (1, "")
-    expect result.stdout == """
-      ROW A
+  result = run_drawings(one_rack("2 |  |\n1 | ### |", "2 |  |\n1 | sw 400mm 200W ^ |"))
+  expect (result.exit_code, result.stderr) == (1, "")
+  expect result.stdout == """
+    ROW A
 
-      Inventory
-        Rack  Slots  Device  Rails  Seen   Depth   Heat  Airflow
-        A1    U1     sw      rear   rear  400 mm  200 W  rear to front
+    Inventory
+      Rack  Slots  Device  Rails  Seen   Depth   Heat  Airflow
+      A1    U1     sw      rear   rear  400 mm  200 W  rear to front
 
-      Heat
-        A1     200 W  682 BTU/h
-        Total  200 W  682 BTU/h
+    Heat
+      A1     200 W  682 BTU/h
+      Total  200 W  682 BTU/h
 
-      Airflow problems
-        A1 U1: sw blows hot air toward the cold aisle, from behind a closed part of the front
+    Airflow problems
+      A1 U1: sw blows hot air toward the cold aisle, from behind a closed part of the front
 
-      Blank panels to fit, as seen from the front
-        A1  U2  1U  full width
+    Blank panels to fit, as seen from the front
+      A1  U2  1U  full width
 
-      SUMMARY
+    SUMMARY
 
-      1 device in 1 rack: 200 W, 682 BTU/h
-      Disagreements: 0
-      Collisions: 0
-      Devices that blow hot air into the cold aisle: 0
-      Other airflow problems: 1
-      Blank panels to fit: 1
-        1 x 1U, full width
+    1 device in 1 rack: 200 W, 682 BTU/h
+    Disagreements: 0
+    Collisions: 0
+    Devices that blow hot air into the cold aisle: 0
+    Other airflow problems: 1
+    Blank panels to fit: 1
+      1 x 1U, full width
 
-      """
-  })
+    """
 }
 
 test "nor is hot air behind a device, which may blow it on into the cold aisle" with scenarios {
-  with_tool(() => {
-    result = run_rack("1 | web 500mm 300W v |", "1 | sw 400mm 200W ^ |")
-    expect (result.exit_code, result.stderr) == (1, "")
-    expect result.stdout == """
-      ROW A
+  result = run_drawings(one_rack("1 | web 500mm 300W v |", "1 | sw 400mm 200W ^ |"))
+  expect (result.exit_code, result.stderr) == (1, "")
+  expect result.stdout == """
+    ROW A
 
-      Inventory
-        Rack  Slots  Device  Rails  Seen    Depth   Heat  Airflow
-        A1    U1     web     front  front  500 mm  300 W  rear to front
-        A1    U1     sw      rear   rear   400 mm  200 W  rear to front
+    Inventory
+      Rack  Slots  Device  Rails  Seen    Depth   Heat  Airflow
+      A1    U1     web     front  front  500 mm  300 W  rear to front
+      A1    U1     sw      rear   rear   400 mm  200 W  rear to front
 
-      Heat
-        A1     500 W  1,706 BTU/h
-        Total  500 W  1,706 BTU/h
+    Heat
+      A1     500 W  1,706 BTU/h
+      Total  500 W  1,706 BTU/h
 
-      Airflow problems
-        A1 U1: web draws from the hot aisle and blows hot air into the cold aisle
-        A1 U1: sw blows hot air toward the cold aisle, from behind a closed part of the front
+    Airflow problems
+      A1 U1: web draws from the hot aisle and blows hot air into the cold aisle
+      A1 U1: sw blows hot air toward the cold aisle, from behind a closed part of the front
 
-      SUMMARY
+    SUMMARY
 
-      2 devices in 1 rack: 500 W, 1,706 BTU/h
-      Disagreements: 0
-      Collisions: 0
-      Devices that blow hot air into the cold aisle: 1
-      Other airflow problems: 1
-      Blank panels to fit: 0
+    2 devices in 1 rack: 500 W, 1,706 BTU/h
+    Disagreements: 0
+    Collisions: 0
+    Devices that blow hot air into the cold aisle: 1
+    Other airflow problems: 1
+    Blank panels to fit: 0
 
-      """
-  })
+    """
 }
 
 test "blank panels are listed and added up by size" with scenarios {
-  with_tool(() => {
-    empty = "| R 900mm |\n4 | |\n3 | |\n2 | |\n1 | : ## : |\n"
-    result = run_command("--tallest-panel 2 -", input: "ROW A FRONT\n{empty}ROW A REAR\n{empty}")
-    expect result.exit_code == 1
-    expect result.stdout.ends_with("""
-      Blank panels to fit, as seen from the front
-        R  U4    1U  full width
-        R  U2-3  2U  full width
-        R  U1    1U  left 1/3
-        R  U1    1U  right 1/3
+  empty = "| R 900mm |\n4 | |\n3 | |\n2 | |\n1 | : ## : |\n"
+  result = run_drawings("ROW A FRONT\n{empty}ROW A REAR\n{empty}", options: "--tallest-panel 2")
+  expect result.exit_code == 1
+  expect result.stdout.ends_with("""
+    Blank panels to fit, as seen from the front
+      R  U4    1U  full width
+      R  U2-3  2U  full width
+      R  U1    1U  left 1/3
+      R  U1    1U  right 1/3
 
-      SUMMARY
+    SUMMARY
 
-      0 devices in 1 rack: 0 W, 0 BTU/h
-      Disagreements: 0
-      Collisions: 0
-      Devices that blow hot air into the cold aisle: 0
-      Other airflow problems: 0
-      Blank panels to fit: 4
-        1 x 2U, full width
-        1 x 1U, full width
-        2 x 1U, 1/3 width
+    0 devices in 1 rack: 0 W, 0 BTU/h
+    Disagreements: 0
+    Collisions: 0
+    Devices that blow hot air into the cold aisle: 0
+    Other airflow problems: 0
+    Blank panels to fit: 4
+      1 x 2U, full width
+      1 x 1U, full width
+      2 x 1U, 1/3 width
 
-      """)
-    expect run_command("--tallest-panel 0 front rear").exit_code == 2
-  })
+    """)
+}
+
+test "a panel can't be limited to no height" with scenarios {
+  with_tool(() => expect run_command("--tallest-panel 0 front rear").exit_code == 2)
 }
 
 test "nothing is reported if any input can't be understood" with scenarios {
@@ -707,9 +699,7 @@ test "a rack whose intakes are all ducted passes" with scenarios {
 
     """
 
-  with_tool(() => {
-    expect run_on([[drawings]]) == CommandResult { exit_code: 0, stdout: expected }
-  })
+  expect run_drawings(drawings) == CommandResult { exit_code: 0, stdout: expected }
 }
 
 test "a duct that's too short is a hole, and one that's too long collides" with scenarios {
@@ -763,9 +753,7 @@ test "a duct that's too short is a hole, and one that's too long collides" with 
 
     """
 
-  with_tool(() => {
-    expect run_on([[drawings]]) == CommandResult { exit_code: 1, stdout: expected }
-  })
+  expect run_drawings(drawings) == CommandResult { exit_code: 1, stdout: expected }
 }
 
 test "a duct to anything but an intake is a hole" with scenarios {
@@ -817,13 +805,11 @@ test "a duct to anything but an intake is a hole" with scenarios {
 
     """
 
-  with_tool(() => {
-    expect run_on([[drawings]]) == CommandResult { exit_code: 1, stdout: expected }
-  })
+  expect run_drawings(drawings) == CommandResult { exit_code: 1, stdout: expected }
 }
 
 test "a hole is something to mend, though nothing else is wrong" with scenarios {
-  with_tool(() => expect run_rack("1 | ~~~ 500mm |", "1 | |").exit_code == 1)
+  expect run_drawings(one_rack("1 | ~~~ 500mm |", "1 | |")).exit_code == 1
 }
 
 test "ducted panels keep to the height limit, and have their own lines in the summary"
@@ -889,10 +875,8 @@ test "ducted panels keep to the height limit, and have their own lines in the su
 
     """
 
-  with_tool(() => {
-    expect run_on([[drawings]], options: "--tallest-panel 2 ")
-      == CommandResult { exit_code: 1, stdout: expected }
-  })
+  expect run_drawings(drawings, options: "--tallest-panel 2")
+    == CommandResult { exit_code: 1, stdout: expected }
 }
 
 test "an intake that's partly closed gets a ducted panel for the rest" with scenarios {
@@ -951,9 +935,7 @@ test "an intake that's partly closed gets a ducted panel for the rest" with scen
 
     """
 
-  with_tool(() => {
-    expect run_on([[drawings]]) == CommandResult { exit_code: 1, stdout: expected }
-  })
+  expect run_drawings(drawings) == CommandResult { exit_code: 1, stdout: expected }
 }
 
 test "each intake gets its own panel, whose duct goes by the rack's lesser depth" with scenarios {
@@ -1012,9 +994,7 @@ test "each intake gets its own panel, whose duct goes by the rack's lesser depth
 
     """
 
-  with_tool(() => {
-    expect run_on([[drawings]]) == CommandResult { exit_code: 1, stdout: expected }
-  })
+  expect run_drawings(drawings) == CommandResult { exit_code: 1, stdout: expected }
 }
 
 // The report's lines that have these words, without the part of a slot that each names. That can
@@ -1071,13 +1051,6 @@ test "once the panels are fitted and drawn, nothing is open or worse, and open i
   })
 }
 
-fn expect_row(drawings: Str, expected: CommandResult) {
-  with_tool(() => {
-    scenarios.write_file("row.txt", drawings)
-    expect run_command("row.txt") == expected
-  })
-}
-
 test "each rack has its own pdu" with scenarios {
   drawings = """
     ROW A FRONT
@@ -1114,7 +1087,7 @@ test "each rack has its own pdu" with scenarios {
 
     """
 
-  expect_row(drawings, CommandResult { exit_code: 0, stdout: expected })
+  expect run_drawings(drawings) == CommandResult { exit_code: 0, stdout: expected }
 }
 
 test "each rack's device takes its figures from both drawings, and keeps its own spelling"
@@ -1154,7 +1127,7 @@ test "each rack's device takes its figures from both drawings, and keeps its own
 
     """
 
-  expect_row(drawings, CommandResult { exit_code: 0, stdout: expected })
+  expect run_drawings(drawings) == CommandResult { exit_code: 0, stdout: expected }
 }
 
 test "devices of one name have their own disagreements and collisions" with scenarios {
@@ -1203,7 +1176,7 @@ test "devices of one name have their own disagreements and collisions" with scen
 
     """
 
-  expect_row(drawings, CommandResult { exit_code: 1, stdout: expected })
+  expect run_drawings(drawings) == CommandResult { exit_code: 1, stdout: expected }
 }
 
 test "devices of one name have their own airflow and ducted panels" with scenarios {
@@ -1257,7 +1230,7 @@ test "devices of one name have their own airflow and ducted panels" with scenari
 
     """
 
-  expect_row(drawings, CommandResult { exit_code: 1, stdout: expected })
+  expect run_drawings(drawings) == CommandResult { exit_code: 1, stdout: expected }
 }
 
 test "a depth isn't taken from another rack's device" with scenarios {
@@ -1272,7 +1245,8 @@ test "a depth isn't taken from another rack's device" with scenarios {
     1 |                | pdu 5W o |
     """
 
-  expect_row(drawings, refused("row.txt:8: neither drawing gives the depth of pdu, such as 750mm"))
+  expect run_drawings(drawings)
+    == refused("row.txt:8: neither drawing gives the depth of pdu, such as 750mm")
 }
 
 test "a second power is refused within a rack" with scenarios {
@@ -1287,7 +1261,7 @@ test "a second power is refused within a rack" with scenarios {
     1 |    |    |
     """
 
-  expect_row(drawings, refused_for_power(4, "patch"))
+  expect run_drawings(drawings) == refused_for_power(4, "patch")
 }
 
 test "a name that isn't one rectangle is refused within a rack" with scenarios {
@@ -1304,10 +1278,8 @@ test "a name that isn't one rectangle is refused within a rack" with scenarios {
     1 |    |    |
     """
 
-  expect_row(
-    drawings,
-    refused("row.txt:3: patch isn't one rectangle: give each device in a rack its own name"),
-  )
+  expect run_drawings(drawings)
+    == refused("row.txt:3: patch isn't one rectangle: give each device in a rack its own name")
 }
 
 test "a shelf that the rear has in the wrong rack counts twice, with a warning" with scenarios {
@@ -1349,7 +1321,7 @@ test "a shelf that the rear has in the wrong rack counts twice, with a warning" 
 
     """
 
-  expect_row(drawings, CommandResult { exit_code: 1, stdout: expected })
+  expect run_drawings(drawings) == CommandResult { exit_code: 1, stdout: expected }
 }
 
 test "that warning names the leftmost rack, and follows the device's other lines" with scenarios {
@@ -1397,7 +1369,7 @@ test "that warning names the leftmost rack, and follows the device's other lines
 
     """
 
-  expect_row(drawings, CommandResult { exit_code: 1, stdout: expected })
+  expect run_drawings(drawings) == CommandResult { exit_code: 1, stdout: expected }
 }
 
 test "there's no such warning unless each drawing of one row has a device to itself"
@@ -1456,7 +1428,7 @@ test "there's no such warning unless each drawing of one row has a device to its
 
     """
 
-  expect_row(drawings, CommandResult { exit_code: 0, stdout: expected })
+  expect run_drawings(drawings) == CommandResult { exit_code: 0, stdout: expected }
 }
 
 test "a device whose whole back is closed is an airflow problem" with scenarios {
@@ -1510,7 +1482,7 @@ test "a device whose whole back is closed is an airflow problem" with scenarios 
 
     """
 
-  expect_row(drawings, CommandResult { exit_code: 1, stdout: expected })
+  expect run_drawings(drawings) == CommandResult { exit_code: 1, stdout: expected }
 }
 
 test "a back that's partly open passes, and so does one with room behind it" with scenarios {
@@ -1558,7 +1530,7 @@ test "a back that's partly open passes, and so does one with room behind it" wit
 
     """
 
-  expect_row(drawings, CommandResult { exit_code: 0, stdout: expected })
+  expect run_drawings(drawings) == CommandResult { exit_code: 0, stdout: expected }
 }
 
 test "a front pdu and a rear pdu in the next rack are taken for one, and a disagreement"
@@ -1600,20 +1572,18 @@ test "a front pdu and a rear pdu in the next rack are taken for one, and a disag
 
     """
 
-  expect_row(drawings, CommandResult { exit_code: 1, stdout: expected })
+  expect run_drawings(drawings) == CommandResult { exit_code: 1, stdout: expected }
 }
 
 test "so are two devices of one name at two heights of a rack" with scenarios {
-  with_tool(() => {
-    result = run_rack("2 | pdu 50mm 5W o |\n1 | db 980mm 500W ^ |", "2 | |\n1 | pdu 50mm 9W o |")
-    expect result.stdout.contains("\n  A1 U2: the rear drawing has pdu at A1 U1; using the front's")
-    expect result.stdout.contains(": 509 W, 1,737 BTU/h\nDisagreements: 2\nCollisions: 0\n")
-  })
+  result = run_drawings(
+    one_rack("2 | pdu 50mm 5W o |\n1 | db 980mm 500W ^ |", "2 | |\n1 | pdu 50mm 9W o |")
+  )
+  expect result.stdout.contains("\n  A1 U2: the rear drawing has pdu at A1 U1; using the front's")
+  expect result.stdout.contains(": 509 W, 1,737 BTU/h\nDisagreements: 2\nCollisions: 0\n")
 }
 
 test "two devices of one name that are back to back are taken for one" with scenarios {
-  with_tool(() => {
-    result = run_rack("1 | sw 600mm 200W ^ |", "1 | sw 600mm 200W v |")
-    expect result.exit_code == 0 and result.stdout.contains("\n1 device in 1 rack: 200 W")
-  })
+  result = run_drawings(one_rack("1 | sw 600mm 200W ^ |", "1 | sw 600mm 200W v |"))
+  expect result.exit_code == 0 and result.stdout.contains("\n1 device in 1 rack: 200 W")
 }
