@@ -1,6 +1,7 @@
 // Makes up rows of racks for tests, and draws them in all the ways that README.md allows. The two
 // drawings of a row may disagree, but can always be understood. Nothing here uses the program.
 import random { Rng }
+import unicode
 
 // A slot is divided into at most six columns, which are counted from the left of the front.
 pub const columns = 6
@@ -65,6 +66,13 @@ pub fn Plan.rack_depth(self, rack: Int) -> Int {
 }
 
 pub fn pick<T: Copy>(edit rng: Rng, choices: [T]) -> T { choices[rng.below(choices.size)] }
+
+// Any character of this Unicode property or category. Each range is as likely as the others.
+pub fn random_char(edit rng: Rng, property: Str) -> Char {
+  ranges = unicode.property_ranges(property) else panic("Unicode has this property")
+  at = 2 * rng.below(ranges.size / 2)
+  Char.of(u32(rng.between(ranges[at], ranges[at + 1]))) else panic("it isn't a surrogate")
+}
 
 fn random_patch(edit rng: Rng, plan: Plan) -> Patch {
   bottom = rng.between(plan.bottom, plan.top)
@@ -282,6 +290,30 @@ fn Sheet.random_labels(self, edit rng: Rng, step: Int) -> List<Text> {
   }
 
   labels
+}
+
+// Writes each device's figures again in some of its bays, beside its name or after a ditto mark.
+pub fn Sheet.repeat_figures(edit self, edit rng: Rng) {
+  for at, bay in @bays {
+    :device(id) = bay.content else continue
+    figures = @figures[id]
+    if figures.depth is some(depth) and rng.chance(0.3) { @labels[at].add(" {depth}mm") }
+    if figures.watts is some(watts) and rng.chance(0.15) { @labels[at].add(" {watts}W") }
+  }
+}
+
+// The first bay that has two powers, or that writes out a name and a power after an earlier one
+// gave that name a power.
+pub fn Sheet.second_power(self) -> Int? {
+  var powered = List<Content>()
+  for at, label in @labels {
+    if not label.has('W') { continue }
+    if label.count("W") > 1 { return at }
+    if not label.starts_with(`"`) and powered.has(@bays[at].content) { return at }
+    powered.push(@bays[at].content)
+  }
+
+  none
 }
 
 // Joins one text for each rack, in the order in which the viewer sees them.

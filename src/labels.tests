@@ -1,6 +1,6 @@
 import random
 import unicode
-import ./halls { pick }
+import ./halls { pick, random_char }
 import ./source { Mistake }
 
 fn label(text: Str, side: Side = :front) -> Label {
@@ -75,19 +75,12 @@ test "nothing that could be meant as a ditto mark is a device's name" {
   expect label("19{word}") == :device("19{word}", Facts {}, 0)
 }
 
-// Any character of one of these general categories. Each range is as likely as the others.
-fn random_char(edit rng: random.Rng, categories: [Str]) -> Char {
-  ranges = unicode.category_ranges(pick(edit rng, categories)) else panic("it's a category")
-  at = 2 * rng.below(ranges.size / 2)
-  Char.of(u32(rng.between(ranges[at], ranges[at + 1]))) else panic("it isn't a surrogate")
-}
-
 test "a word is a name just when it has a letter or a digit, in any script" (seed: u64) {
   var rng = random.new(seed)
 
   // With two or more, it's no arrow or ditto mark.
   var chars = List.filled_by(rng.between(2, 4), _ => {
-    random_char(edit rng, ["P", "S", "M", "Nl", "No", "Co"])
+    random_char(edit rng, pick(edit rng, ["P", "S", "M", "Nl", "No", "Co"]))
   })
 
   signs = chars.map(c => "{c}").join("")
@@ -95,7 +88,7 @@ test "a word is a name just when it has a letter or a digit, in any script" (see
     expect refusal("{signs} 9mm 0W").starts_with("`{signs}` isn't a name")
   }
 
-  chars.insert(rng.between(0, chars.size), random_char(edit rng, ["L", "Nd"]))
+  chars.insert(rng.between(0, chars.size), random_char(edit rng, pick(edit rng, ["L", "Nd"])))
   name = chars.map(c => "{c}").join("")
   expect label("{name} 9mm") == :device(name, Facts { depth: 9 }, 0)
 }

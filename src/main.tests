@@ -1,10 +1,12 @@
 // These tests run the real main on a simulated machine.
 import random
-import unicode
 import server/scenarios { CommandResult, run_command }
-import ./halls { Content, Hall, Plan, Sheet, pick, random_hall, random_plan }
-import ./model { expected_report }
-import ./slips { Place, bad_byte, is_drawn, is_slot_line, places_where, random_slip }
+import ./halls { Content, Hall, Plan, Sheet, pick, random_char, random_hall, random_plan }
+import ./model { expected_report, open_intakes }
+import ./slips {
+  Place, bad_byte, bad_rows, is_drawn, is_slot_line, other_line_ends, places_where, random_slip,
+  typos,
+}
 
 const front = """
   ROW A FRONT
@@ -361,13 +363,6 @@ fn expect_model_report(hall: Hall) {
   expect unaligned(result.stdout) == expected.lines
 }
 
-// Any character with this Unicode property. Each of its ranges is as likely as the others.
-fn random_char(edit rng: random.Rng, property: Str) -> Char {
-  ranges = unicode.property_ranges(property) else panic("Unicode has this property")
-  at = 2 * rng.below(ranges.size / 2)
-  Char.of(u32(rng.between(ranges[at], ranges[at + 1]))) else panic("it isn't a surrogate")
-}
-
 test "an invisible character changes nothing, wherever it is" (seed: u64) with scenarios {
   var rng = random.new(seed)
   var hall = random_hall(edit rng)
@@ -471,30 +466,6 @@ test "a mistake in any line is refused with its file and line, ahead of any late
   })
 }
 
-// Writes each device's figures again in some of its bays, beside its name or after a ditto mark.
-fn Sheet.repeat_figures(edit self, edit rng: random.Rng) {
-  for at, bay in @bays {
-    :device(id) = bay.content else continue
-    figures = @figures[id]
-    if figures.depth is some(depth) and rng.chance(0.3) { @labels[at].add(" {depth}mm") }
-    if figures.watts is some(watts) and rng.chance(0.15) { @labels[at].add(" {watts}W") }
-  }
-}
-
-// The first bay that has two powers, or that writes out a name and a power after an earlier one
-// gave that name a power.
-fn Sheet.second_power(self) -> Int? {
-  var powered = List<Content>()
-  for at, label in @labels {
-    if not label.has('W') { continue }
-    if label.count("W") > 1 { return at }
-    if not label.starts_with(`"`) and powered.has(@bays[at].content) { return at }
-    powered.push(@bays[at].content)
-  }
-
-  none
-}
-
 test "repeated figures change nothing, but a second power in a bay or by a name is refused" (
   seed: u64,
 ) with scenarios {
@@ -521,9 +492,6 @@ test "repeated figures change nothing, but a second power in a bay or by a name 
   })
 }
 
-// All that Unicode counts as the end of a line, apart from LF and CR LF.
-const other_line_ends = ["\r", "\u{b}", "\u{c}", "\u{85}", "\u{2028}", "\u{2029}"]
-
 test "a line after another kind of line end is refused, and never skipped" (seed: u64)
     with scenarios {
   var rng = random.new(seed)
@@ -543,20 +511,6 @@ test "a slot that's drawn twice is refused at its second line" (seed: u64) with 
   lines.insert(place.line, lines[place.line])
   with_tool(() => expect_refused(hall, Place { ..place, line: place.line + 1 }, "is out of order"))
 }
-
-// Each has a row's lines with `/` between them, the index of the one that's refused, and the
-// reason.
-const bad_rows = [
-  ("ROW Z REAR/| R 9mm |/1 | |", 0, "row Z is only drawn from the rear"),
-  ("ROW Z REAR/| R |/1 | |/ROW z REAR/| R |/1 | |", 3, "the rear of row z is already drawn"),
-  ("ROW Z REAR/| R | S |/1 | | |/ROW Z FRONT/| R | S |/1 | | |", 0, "in reverse order"),
-  ("ROW Z FRONT/| R |/1 | |/ROW Z REAR/| R |/2 | |", 3, "the rear has slots 2 to 2"),
-  ("ROW Z REAR/| R |/1 | |/ROW Z FRONT/| R |/1 | |", 3, "the depth of rack R"),
-  ("ROW Z FRONT/| R 9mm |/1 | x 0W |/ROW Z REAR/| R |/1 | x |", 2, "the depth of x"),
-  ("ROW Z FRONT/| R 9mm |/1 | |/ROW Z REAR/| R |/1 | x 9mm |", 5, "the power of x"),
-  ("ROW Z REAR/| R 9mm |/1 | x 9mm |/ROW Z FRONT/| R |/1 | x 5W |", 5, "gives x an arrow"),
-  ("ROW Z FRONT/| R 9mm |/1 | x 9mm 0W : : x |/ROW Z REAR/| R |/1 | |", 2, "isn't one rectangle"),
-]
 
 test "a mistake in a row as a whole keeps the good rows before it from being reported" (seed: u64)
     with scenarios {
@@ -613,26 +567,6 @@ test "a file that's cut short is refused, unless all that it lost is a whole row
     }
   })
 }
-
-const typos = [
-  "",
-  " ",
-  "|",
-  ":",
-  "\"",
-  "#",
-  "~",
-  "\n",
-  "\r",
-  "7",
-  "-",
-  "v",
-  "d1",
-  "ROW ",
-  "//",
-  "é",
-  bad_byte,
-]
 
 test "after any typing errors, there's a whole report or else a refusal with a place" (seed: u64)
     with scenarios {
@@ -1004,21 +938,6 @@ fn findings_with(report: Str, words: Str) -> Set<Text> {
     (place, finding) = line.cut(':')
     "{place.cut('(').0.trim()}:{finding else ""}"
   }))
-}
-
-// The racks and names of the devices whose intakes have nothing in front of them.
-fn open_intakes(plan: Plan) -> List<(Int, Text)> {
-  var intakes = List<(Int, Text)>()
-  for id, figures in plan.rear.figures {
-    if plan.front.figures.has(id) or figures.air != :backward { continue }
-    face = plan.rear.cells.keys().filter(cell => plan.rear.at(cell) == :device(id))
-    is_short = figures.depth is some(depth) and depth < plan.rack_depth(face[0].rack)
-    if is_short and face.all(cell => plan.front.at(cell) is :open) {
-      intakes.push((face[0].rack, plan.rear.name_of(id)))
-    }
-  }
-
-  intakes
 }
 
 test "once the panels are fitted and drawn, nothing is open or worse, and open intakes pass" (

@@ -423,3 +423,18 @@ pub fn expected_report(plans: [Plan], tallest: Int) -> Expected {
   work = found.disagreements.size + found.collisions.size + found.air.size + found.panels.size
   Expected { lines, exit_code: Int(work > 0), panels: found.panels }
 }
+
+// The racks and names of the devices whose intakes have nothing in front of them.
+pub fn open_intakes(plan: Plan) -> List<(Int, Text)> {
+  var intakes = List<(Int, Text)>()
+  for id, figures in plan.rear.figures {
+    if plan.front.figures.has(id) or figures.air != :backward { continue }
+    face = plan.rear.cells.keys().filter(cell => plan.rear.at(cell) == :device(id))
+    is_short = figures.depth is some(depth) and depth < plan.rack_depth(face[0].rack)
+    if is_short and face.all(cell => plan.front.at(cell) is :open) {
+      intakes.push((face[0].rack, plan.rear.name_of(id)))
+    }
+  }
+
+  intakes
+}

@@ -95,3 +95,41 @@ pub fn random_slip(edit rng: Rng, line: Str) -> Slip {
 
   pick(edit rng, slips)
 }
+
+// All that Unicode counts as the end of a line, apart from LF and CR LF.
+pub const other_line_ends = ["\r", "\u{b}", "\u{c}", "\u{85}", "\u{2028}", "\u{2029}"]
+
+// Each has a row's lines with `/` between them, the index of the one that's refused, and the
+// reason.
+pub const bad_rows = [
+  ("ROW Z REAR/| R 9mm |/1 | |", 0, "row Z is only drawn from the rear"),
+  ("ROW Z REAR/| R |/1 | |/ROW z REAR/| R |/1 | |", 3, "the rear of row z is already drawn"),
+  ("ROW Z REAR/| R | S |/1 | | |/ROW Z FRONT/| R | S |/1 | | |", 0, "in reverse order"),
+  ("ROW Z FRONT/| R |/1 | |/ROW Z REAR/| R |/2 | |", 3, "the rear has slots 2 to 2"),
+  ("ROW Z REAR/| R |/1 | |/ROW Z FRONT/| R |/1 | |", 3, "the depth of rack R"),
+  ("ROW Z FRONT/| R 9mm |/1 | x 0W |/ROW Z REAR/| R |/1 | x |", 2, "the depth of x"),
+  ("ROW Z FRONT/| R 9mm |/1 | |/ROW Z REAR/| R |/1 | x 9mm |", 5, "the power of x"),
+  ("ROW Z REAR/| R 9mm |/1 | x 9mm |/ROW Z FRONT/| R |/1 | x 5W |", 5, "gives x an arrow"),
+  ("ROW Z FRONT/| R 9mm |/1 | x 9mm 0W : : x |/ROW Z REAR/| R |/1 | |", 2, "isn't one rectangle"),
+]
+
+// What a typing error may put in place of a few characters.
+pub const typos = [
+  "",
+  " ",
+  "|",
+  ":",
+  "\"",
+  "#",
+  "~",
+  "\n",
+  "\r",
+  "7",
+  "-",
+  "v",
+  "d1",
+  "ROW ",
+  "//",
+  "é",
+  bad_byte,
+]
