@@ -25,7 +25,7 @@ test "a front device's back is closed by blanks, and by devices that just touch 
   expect fault("x 500mm 9W ^ :", ": ##") == :blows_at_closed_rear
 }
 
-test "an opening, any room or a collision leaves it unclosed" {
+test "an opening, any room or a collision leaves a front device's back unclosed" {
   rear = each("## :", "## : x", "a 399mm 0W", "a 401mm 0W", "## : a 401mm 0W")
   expect fault("x 500mm 9W ^", rear) == none
   expect fault("x 500mm 9W ^ :", "## :") == none

@@ -62,6 +62,6 @@ test "what's open in front of an intake gets a ducted panel, which serves one de
     == ["U1 (middle 1/3) 600 mm to a", "U1 (left 1/3)", "U1 (right 1/3)"]
 }
 
-test "any other short device on the rear rails gets a plain panel" {
+test "a short device on the rear rails gets a plain panel if it has no intake" {
   expect needed("/", "a 300mm 9W {each("^", "<", ">", "o")} /") == ["U1-2"]
 }

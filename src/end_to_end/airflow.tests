@@ -17,7 +17,7 @@ test "hot air in the cold aisle is counted apart from other airflow problems" wi
   expect sideways.stdout.contains("the cold aisle: 0\nOther airflow problems: 1\n")
 }
 
-test "hot air behind a blank isn't called trapped, since the next slot may be open" with scenarios {
+test "hot air that's blown forward at a blank counts under other airflow problems" with scenarios {
   result = run_drawings(one_rack("2 |  |\n1 | ### |", "2 |  |\n1 | sw 400mm 200W ^ |"))
   expect (result.exit_code, result.stderr) == (1, "")
   expect result.stdout == """
@@ -50,7 +50,7 @@ test "hot air behind a blank isn't called trapped, since the next slot may be op
     """
 }
 
-test "nor is hot air behind a device, which may blow it on into the cold aisle" with scenarios {
+test "hot air that's blown forward at a device counts under other airflow problems" with scenarios {
   result = run_drawings(one_rack("1 | web 500mm 300W v |", "1 | sw 400mm 200W ^ |"))
   expect (result.exit_code, result.stderr) == (1, "")
   expect result.stdout == """

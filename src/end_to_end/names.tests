@@ -280,7 +280,8 @@ test "a shelf that the rear has in the wrong rack counts twice, with a warning" 
   expect run_drawings(drawings) == CommandResult { exit_code: 1, stdout: expected }
 }
 
-test "that warning names the leftmost rack, and follows the device's other lines" with scenarios {
+test "a warning of a double count names the leftmost rack, and is its device's last line"
+    with scenarios {
   drawings = """
     ROW A FRONT
       | A1 1000mm | A2 1000mm        | A3 1000mm        | A4 1000mm |
@@ -328,7 +329,7 @@ test "that warning names the leftmost rack, and follows the device's other lines
   expect run_drawings(drawings) == CommandResult { exit_code: 1, stdout: expected }
 }
 
-test "there's no such warning unless each drawing of one row has a device to itself"
+test "a double count is only warned of if each drawing of one row has a device to itself"
     with scenarios {
   drawings = """
     ROW A FRONT
@@ -431,7 +432,8 @@ test "a front pdu and a rear pdu in the next rack are taken for one, and a disag
   expect run_drawings(drawings) == CommandResult { exit_code: 1, stdout: expected }
 }
 
-test "so are two devices of one name at two heights of a rack" with scenarios {
+test "two devices of one name at two heights of a rack are taken for one, and a disagreement"
+    with scenarios {
   result = run_drawings(
     one_rack("2 | pdu 50mm 5W o |\n1 | db 980mm 500W ^ |", "2 | |\n1 | pdu 50mm 9W o |")
   )
