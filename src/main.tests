@@ -79,6 +79,58 @@ test "the drawings come from files in any order, or from standard input" with sc
   })
 }
 
+test "untidy files and standard input can be mixed, and rows keep the order they're met in"
+    with scenarios {
+  untidy_rear = "// From the hot aisle\r\nrow hall 2 rear\r\n   | b2 | b1 |\r\n   +====+====+\r\n"
+    + "U0 | fw ← | DB ↓ |\r\nU1 | | \" |\r\n"
+  untidy_front = "\u{c}ROW Hall 2 FRONT\n   | B1 1000MM | B2 800mm |\n   +---+---+\n"
+    + "U1 | d\u{200b}b ↑ 900w 900mm | ### |\n\nU0 | db | fw 300mm 90W → |\n"
+  input = "ROW C FRONT\n| C1 600mm |\n1 | db 500mm 100W ^ |\nROW C REAR\n| C1 |\n1 | db v |\n"
+  expected = """
+    ROW Hall 2
+
+    Inventory
+      Rack  Slots  Device  Rails  Seen   Depth   Heat  Airflow
+      B1    U0-1   db      front  both  900 mm  900 W  front to rear
+      B2    U0     fw      front  both  300 mm   90 W  left to right
+
+    Heat
+      B1     900 W  3,071 BTU/h
+      B2      90 W    307 BTU/h
+      Total  990 W  3,378 BTU/h
+
+    Airflow problems
+      B2 U0: fw draws and expels air at the sides of the rack, and not in the aisles
+
+    ROW C
+
+    Inventory
+      Rack  Slots  Device  Rails  Seen   Depth   Heat  Airflow
+      C1    U1     db      front  both  500 mm  100 W  front to rear
+
+    Heat
+      C1     100 W  341 BTU/h
+      Total  100 W  341 BTU/h
+
+    SUMMARY
+
+    3 devices in 3 racks: 1,090 W, 3,719 BTU/h
+    Disagreements: 0
+    Collisions: 0
+    Devices that blow hot air into the cold aisle: 0
+    Other airflow problems: 1
+    Blank panels to fit: 0
+
+    """
+
+  with_tool(() => {
+    scenarios.write_file("rear.txt", untidy_rear)
+    scenarios.write_file("front.txt", untidy_front)
+    expect run_command("rear.txt - front.txt", input: input)
+      == CommandResult { exit_code: 1, stdout: expected }
+  })
+}
+
 const example: [u8] = embed "../examples/row-a.txt"
 const example_report: [u8] = embed "../examples/row-a.report"
 

@@ -165,6 +165,79 @@ test "a duct with a backward range, or in a rear drawing, is refused" with scena
     == refused("row.txt:6: a duct can only be in the front drawing")
 }
 
+test "a rack's lines about ducts follow its others, from the top down" with scenarios {
+  drawings = """
+    ROW A FRONT
+      | A1 1000mm              |
+    1 | ~~~ 900mm              |
+    2 | ~~~ 1001mm : ~~~ 500mm |
+    3 |                        |
+    4 |                        |
+    5 | db 600mm 400W ^        |
+    ROW A REAR
+      | A1                                |
+    1 | pdu 150mm 5W o : kvm 200mm 30W v  |
+    2 |                                   |
+    3 | sw 1000mm 200W ^ : tor 400mm 9W v |
+    4 |                  : "              |
+    5 | fan 400mm 20W v                   |
+    """
+
+  expected = """
+    ROW A
+
+    Inventory
+      Rack  Slots            Device  Rails  Seen     Depth   Heat  Airflow
+      A1    U5               db      front  front   600 mm  400 W  front to rear
+      A1    U5               fan     rear   rear    400 mm   20 W  front to rear
+      A1    U3-4 (left 1/2)  tor     rear   rear    400 mm    9 W  front to rear
+      A1    U3 (right 1/2)   sw      rear   rear   1000 mm  200 W  rear to front
+      A1    U1 (left 1/2)    kvm     rear   rear    200 mm   30 W  front to rear
+      A1    U1 (right 1/2)   pdu     rear   rear    150 mm    5 W  no fan
+
+    Heat
+      A1     664 W  2,266 BTU/h
+      Total  664 W  2,266 BTU/h
+
+    Disagreements between the drawings
+      A1 U3 (right 1/2): sw is deep enough to reach the front, but isn't in that drawing
+
+    Collisions
+      A1 U2 (left 1/2): duct needs 1001 mm, but the rack has 1000 mm
+      A1 U1 (left 1/2): duct (900 mm) and kvm (200 mm) need 1100 mm, but the rack has 1000 mm
+      A1 U1 (right 1/2): duct (900 mm) and pdu (150 mm) need 1050 mm, but the rack has 1000 mm
+
+    Airflow problems
+      A1 U5: db expels air inside the rack, since the rear is closed
+      A1 U5: fan draws in the hot air behind db
+      A1 U3-4 (left 1/2): tor draws cold air through an open slot, and needs a duct once that's closed
+      A1 U3 (right 1/2): sw draws from the hot aisle and blows hot air into the cold aisle
+      A1 U2 (left 1/2): duct isn't sealed to an intake
+      A1 U2 (right 1/2): duct isn't sealed to an intake
+      A1 U1: duct isn't sealed to an intake
+
+    Blank panels to fit, as seen from the front
+      A1  U4  1U  left 1/2   with a 600 mm duct to tor
+      A1  U4  1U  right 1/2
+      A1  U3  1U  left 1/2   with a 600 mm duct to tor
+
+    SUMMARY
+
+    6 devices in 1 rack: 664 W, 2,266 BTU/h
+    Disagreements: 1
+    Collisions: 3
+    Devices that blow hot air into the cold aisle: 1
+    Other airflow problems: 6
+    Blank panels to fit: 3
+      1 x 1U, 1/2 width
+      2 x 1U, 1/2 width, with a 600 mm duct
+
+    """
+
+  expect run_drawings(drawings, options: "--tallest-panel 1")
+    == CommandResult { exit_code: 1, stdout: expected }
+}
+
 // Ducted panels
 
 test "ducted panels keep to the height limit, and have their own lines in the summary"

@@ -49,6 +49,21 @@ test "two powers in one bay are refused, after a name or a ditto mark" with scen
     == refused_for_power(4, "db")
 }
 
+test "two powers after a ditto mark are refused under the device's name" with scenarios {
+  drawings = """
+    ROW A FRONT
+      | A1 1000mm   |
+    2 | db 700mm ^  |
+    1 | " 400W 400W |
+    ROW A REAR
+      | A1 |
+    2 |    |
+    1 |    |
+    """
+
+  expect run_drawings(drawings) == refused_for_power(4, "db")
+}
+
 test "neighbors that each have one name and a power are refused" with scenarios {
   expect run_drawings(
     one_rack(
