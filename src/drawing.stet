@@ -3,6 +3,7 @@
 import unicode
 import ./geometry { Area, Number, Side, Span, bay_span, max_bays }
 import ./labels { Airflow, Depth, Facts, Lengths, powers_in_bay, read_depth, read_label }
+import ./lines { Line, is_heading, is_line_of, split_cells, split_drawings }
 import ./source { Mistake, Source }
 
 // One bay of fitted duct, which runs back from the front rails.
@@ -43,31 +44,8 @@ pub data Drawing {
   sightings: Map<Key, Sighting> = Map(),
 }
 
-// `flaw` says why the line can't be read at all. That's only a failure once the line's turn comes,
-// so that an earlier mistake is shown first.
-data Line { source: Source, text: Text, flaw: Text? = none }
-
-fn Line.check(self) {
-  if @flaw is some(message) { fail @source.mistake(message) }
-}
-
 // A bay that holds a device, which a ditto mark on the next line may refer to.
 data Occupied { span: Span, name: Text }
-
-// An editor may show a new line after any of these characters, so what follows mustn't be skipped.
-fn is_comment(text: Str) -> Bool {
-  text.starts_with("//")
-    and not text.chars.any(c => c is '\r' | '\u{b}' | '\u{c}' | '\u{85}' | '\u{2028}' | '\u{2029}')
-}
-
-fn is_border(text: Str) -> Bool {
-  text.chars.all(c => c is '+' | '-' | '=' | '|' or c.is_space())
-    and (text.has('-') or text.has('='))
-}
-
-fn is_heading(line: Line) -> Bool {
-  unicode.words(line.text).first() is some(word) and word.lower_ascii() == "row"
-}
 
 fn read_heading(line: Line) -> (Text, Side) {
   line.check()
@@ -78,17 +56,6 @@ fn read_heading(line: Line) -> (Text, Side) {
   }
 
   fail line.source.mistake("expected a heading, such as `ROW A FRONT` or `ROW A REAR`")
-}
-
-// Returns what's before the first bar, and the cells between bars in the front's order.
-fn split_cells(line: Line, side: Side) -> (Str, List<Str>) {
-  parts = line.text.split('|').list()
-  if parts.size < 3 or not parts[parts.size - 1].is_empty() {
-    fail line.source.mistake("expected each rack to have a `|` before and after it")
-  }
-
-  cells = parts[1..parts.size - 1]
-  (unicode.trim(parts[0]), if side is :rear { cells.reversed() } else { copy cells })
 }
 
 fn read_racks(line: Line, side: Side) -> List<DrawnRack> {
@@ -382,54 +349,12 @@ fn read_drawing(lines: [Line]) -> Drawing {
   drawing
 }
 
-// Leaves out what can't be seen, such as a byte-order mark or a zero-width space. A mark of text
-// direction stays, to be refused, since it can make the bays appear in another order.
-fn visible(text: Str) -> Text {
-  if text.is_ascii() { return text }
-  unicode
-    .split_where(text, c => unicode.is_default_ignorable(c) and not c.is_unsafe_to_print())
-    .join("")
-}
-
-// Returns none for an empty line, a comment or a border.
-fn read_line(bytes: [u8], source: Source) -> Line? {
-  claim if result is some(line) { line.source == source }
-
-  whole = bytes.utf8()
-    else return Line { source, text: bytes.utf8_lossy(), flaw: "the line isn't UTF-8" }
-
-  seen = visible(whole)
-  text = unicode.trim(seen)
-  if text.is_empty() or is_comment(text) or is_border(text) { return none }
-
-  // Names are printed as they're written, so they mustn't be able to control a terminal.
-  if text.chars.any(c => c != '\t' and c.is_unsafe_to_print()) {
-    return Line { source, text, flaw: "the line has a control character" }
-  }
-
-  Line { source, text }
-}
-
-spec fn is_line_of(source: Source, file: Str, contents: [u8]) -> Bool {
-  source.file == file and 1 <= source.line <= contents.parts('\n').size
-}
-
 // Reads every drawing in a file. `file` is only used in messages.
 pub fn read_drawings(file: Str, contents: [u8]) -> List<Drawing> {
   // A refusal names this file, and one of its lines.
   claim if fails mistake { is_line_of(mistake.source, file, contents) }
 
-  var groups = List<List<Line>>()
-  for index, bytes in contents.split('\n').list() {
-    invariant every lines in groups {
-      every line in lines { is_line_of(line.source, file, contents) }
-    }
-
-    line = read_line(bytes, Source { file, line: index + 1 }) else continue
-    if groups.is_empty() or is_heading(line) { groups.push([]) }
-    groups[groups.size - 1].push(line)
-  }
-
+  groups = split_drawings(file, contents)
   if groups.is_empty() {
     fail Source { file, line: 1 }.mistake("the file has no drawing")
   }
