@@ -2,9 +2,10 @@
 // module, from the order of the racks to the arrows, is as seen from the front.
 import unicode
 import ./geometry { Area, Number, Side, Span, bay_span, max_bays }
-import ./labels { Airflow, Depth, Facts, Lengths, powers_in_bay, read_depth, read_label }
+import ./labels { Airflow, Depth, Facts, Lengths, read_depth, read_label }
 import ./lines { Line, is_heading, is_line_of, split_cells, split_drawings }
 import ./source { Mistake, Source }
+import ./written { Figure }
 
 // One bay of fitted duct, which runs back from the front rails.
 pub data Duct { area: Area, lengths: Lengths }
@@ -118,67 +119,6 @@ fn power_twice(name: Str, source: Source) -> Mistake {
   )
 }
 
-// Whether a bay of this rack writes out the name that has this key, and a power.
-spec fn names_with_power(bay: Str, side: Side, source: Source, rack: Int, key: Key) -> Bool {
-  read_label(bay, side, source) returns :device(name, facts, _)
-    and unicode.name_key(name) == key.name
-    and rack == key.rack
-    and facts.watts is not none
-}
-
-spec fn powers_in_cell(cell: Str, side: Side, source: Source, rack: Int, key: Key) -> Int {
-  cell.split(':').remaining().count(bay => names_with_power(bay, side, source, rack, key))
-}
-
-spec fn powers_in_line(line: Line, side: Side, key: Key) -> Int {
-  if split_cells(line, side) returns (_, cells) and cells.get(key.rack) is some(cell) {
-    powers_in_cell(cell, side, line.source, key.rack, key)
-  } else {
-    0
-  }
-}
-
-spec fn has_one_power_per_bay(cell: Str, source: Source) -> Bool {
-  every bay in cell.split(':').remaining() { powers_in_bay(bay, source) <= 1 }
-}
-
-spec fn line_has_one_power_per_bay(line: Line, side: Side) -> Bool {
-  split_cells(line, side) returns (_, cells)
-    and every cell in cells { has_one_power_per_bay(cell, line.source) }
-}
-
-spec fn Drawing.has_power(self, key: Key) -> Bool { @sightings.get(key)?.facts.watts is not none }
-
-type Figure = depth(Depth) | watts(Number) | arrow(Airflow)
-
-spec fn includes(facts: Facts?, figure: Figure) -> Bool {
-  match figure {
-    :depth(depth) => facts?.depth == depth
-    :watts(watts) => facts?.watts == watts
-    :arrow(airflow) => facts?.airflow == airflow
-  }
-}
-
-spec fn Drawing.has_figure(self, key: Key, figure: Figure) -> Bool {
-  includes(@sightings.get(key)?.facts, figure)
-}
-
-// Whether a bay writes this figure, after a name or a ditto mark.
-spec fn is_in_bay(figure: Figure, bay: Str, side: Side, source: Source) -> Bool {
-  (read_label(bay, side, source) returns :device(_, facts, _) and includes(facts, figure))
-    or (read_label(bay, side, source) returns :ditto(facts, _) and includes(facts, figure))
-}
-
-spec fn is_in_cell(figure: Figure, cell: Str, side: Side, source: Source) -> Bool {
-  any bay in cell.split(':').remaining() { is_in_bay(figure, bay, side, source) }
-}
-
-spec fn is_in_line(figure: Figure, line: Line, side: Side, rack: Int) -> Bool {
-  split_cells(line, side) returns (_, cells)
-    and cells.get(rack) is some(cell)
-    and is_in_cell(figure, cell, side, line.source)
-}
-
 // Adds one slot of one rack, and returns the bays that hold devices.
 fn Drawing.add_cell(
   edit self,
@@ -190,21 +130,22 @@ fn Drawing.add_cell(
 ) -> List<Occupied> {
   claim if fails mistake { mistake.source == source }
   claim @side == old @side
-  claim if succeeds { has_one_power_per_bay(cell, source) }
+  claim if succeeds { written.has_at_most_one_power_per_bay(cell, source) }
 
   // Only a name that had no power can be written out with one, and then it has one for good.
   claim if succeeds {
     every key: Key {
-      Int((old self).has_power(key)) + powers_in_cell(cell, @side, source, rack, key)
-        <= Int(@has_power(key))
+      Int(written.has_power(old self, key))
+          + written.nameplates_in_cell(cell, @side, source, rack, key)
+        <= Int(written.has_power(self, key))
     }
   }
 
   // A device only gains a figure if it's in this rack, and the figure is written here.
   claim if succeeds {
     every key: Key, figure: Figure {
-      if @has_figure(key, figure) and not (old self).has_figure(key, figure) {
-        key.rack == rack and is_in_cell(figure, cell, @side, source)
+      if written.has_figure(self, key, figure) and not written.has_figure(old self, key, figure) {
+        key.rack == rack and written.is_in_cell(figure, cell, @side, source)
       }
     }
   }
@@ -215,14 +156,14 @@ fn Drawing.add_cell(
   var occupied = List<Occupied>()
   for index, text in texts {
     invariant every key: Key {
-      Int((old self).has_power(key))
-          + texts[..index].count(it => names_with_power(it, @side, source, rack, key))
-        <= Int(@has_power(key))
+      Int(written.has_power(old self, key))
+          + texts[..index].count(it => written.is_nameplate(it, @side, source, rack, key))
+        <= Int(written.has_power(self, key))
     }
 
     invariant every key: Key, figure: Figure {
-      if @has_figure(key, figure) and not (old self).has_figure(key, figure) {
-        key.rack == rack and is_in_cell(figure, cell, @side, source)
+      if written.has_figure(self, key, figure) and not written.has_figure(old self, key, figure) {
+        key.rack == rack and written.is_in_cell(figure, cell, @side, source)
       }
     }
 
@@ -267,20 +208,22 @@ fn read_drawing(lines: [Line]) -> Drawing {
   // No two bays of one rack that each have a name and a power are taken for one device.
   claim if succeeds {
     every key: Key {
-      lines[2..].sum(line => powers_in_line(line, result.side, key)) <= 1
+      lines[2..].sum(line => written.nameplates_in_line(line, result.side, key)) <= 1
     }
   }
 
   // No bay has two powers.
   claim if succeeds {
-    every line in lines[2..] { line_has_one_power_per_bay(line, result.side) }
+    every line in lines[2..] {
+      written.line_has_at_most_one_power_per_bay(line, result.side)
+    }
   }
 
   // No device has a depth, a power or an arrow that isn't written in its own rack.
   claim if succeeds {
     every key: Key, figure: Figure {
-      if result.has_figure(key, figure) {
-        any line in lines[2..] { is_in_line(figure, line, result.side, key.rack) }
+      if written.has_figure(result, key, figure) {
+        any line in lines[2..] { written.is_in_line(figure, line, result.side, key.rack) }
       }
     }
   }
@@ -301,16 +244,19 @@ fn read_drawing(lines: [Line]) -> Drawing {
   var above = List.filled(racks.size, List<Occupied>())
   for index, line in lines[2..] {
     invariant every key: Key {
-      lines[2..][..index].sum(it => powers_in_line(it, side, key)) <= Int(drawing.has_power(key))
+      lines[2..][..index].sum(it => written.nameplates_in_line(it, side, key))
+        <= Int(written.has_power(drawing, key))
     }
 
     invariant every key: Key, figure: Figure {
-      if drawing.has_figure(key, figure) {
-        any it in lines[2..] { is_in_line(figure, it, side, key.rack) }
+      if written.has_figure(drawing, key, figure) {
+        any it in lines[2..] { written.is_in_line(figure, it, side, key.rack) }
       }
     }
 
-    invariant every it in lines[2..][..index] { line_has_one_power_per_bay(it, side) }
+    invariant every it in lines[2..][..index] {
+      written.line_has_at_most_one_power_per_bay(it, side)
+    }
 
     slot = read_slot(line)
     if index == 1 and slot > first { step = 1 }
@@ -329,18 +275,20 @@ fn read_drawing(lines: [Line]) -> Drawing {
 
     for rack, text in cells {
       invariant every key: Key {
-        lines[2..][..index].sum(it => powers_in_line(it, side, key))
-            + (if key.rack < rack { powers_in_line(line, side, key) } else { 0 })
-          <= Int(drawing.has_power(key))
+        lines[2..][..index].sum(it => written.nameplates_in_line(it, side, key))
+            + (if key.rack < rack { written.nameplates_in_line(line, side, key) } else { 0 })
+          <= Int(written.has_power(drawing, key))
       }
 
       invariant every key: Key, figure: Figure {
-        if drawing.has_figure(key, figure) {
-          any it in lines[2..] { is_in_line(figure, it, side, key.rack) }
+        if written.has_figure(drawing, key, figure) {
+          any it in lines[2..] { written.is_in_line(figure, it, side, key.rack) }
         }
       }
 
-      invariant every cell in cells[..rack] { has_one_power_per_bay(cell, line.source) }
+      invariant every cell in cells[..rack] {
+        written.has_at_most_one_power_per_bay(cell, line.source)
+      }
 
       above[rack] = drawing.add_cell(text, line.source, rack, slot, above[rack])
     }

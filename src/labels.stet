@@ -104,7 +104,7 @@ fn read_duct(words: [Str], side: Side, source: Source) -> Lengths {
 }
 
 // How many of a bay's words are powers.
-pub spec fn powers_in_bay(text: Str, source: Source) -> Int {
+pub spec fn power_words(text: Str, source: Source) -> Int {
   unicode.words(text).count(word => measurement(word, "w", source) returns some(_))
 }
 
@@ -113,8 +113,8 @@ pub fn read_label(text: Str, side: Side, source: Source) -> Label {
   claim if succeeds {
     match result {
       :device(_, facts, powers) | :ditto(facts, powers) =>
-        powers_in_bay(text, source) == powers and (facts.watts is none) == (powers == 0)
-      :empty | :blank | :duct(_) => powers_in_bay(text, source) <= 1
+        power_words(text, source) == powers and (facts.watts is none) == (powers == 0)
+      :empty | :blank | :duct(_) => power_words(text, source) <= 1
     }
   }
 
