@@ -2,7 +2,7 @@
 // module, from the order of the racks to the arrows, is as seen from the front.
 import unicode
 import ./geometry { Area, Number, Side, Span, bay_span, max_bays }
-import ./labels { Airflow, Depth, Facts, Lengths, read_depth, read_label }
+import ./labels { Airflow, Depth, Facts, Lengths, Mention, read_depth, read_label }
 import ./lines { Line, is_heading, is_line_of, split_cells, split_drawings }
 import ./source { Mistake, Source }
 import ./written { Figure }
@@ -91,19 +91,6 @@ fn read_slot(line: Line) -> Number {
   fail line.source.mistake("expected a slot's number before the first `|`")
 }
 
-fn Drawing.add_device(
-  edit self,
-  take key: Key,
-  name: Str,
-  facts: Facts,
-  bay: Area,
-  source: Source,
-) {
-  edit sighting = @sightings.get_or_insert(key, Sighting { name, source })
-  sighting.facts.add(facts, name, source)
-  sighting.bays.push(bay)
-}
-
 // The name of the device that fills all of `span` on the line above, in one bay or in several.
 fn device_above(above: [Occupied], span: Span) -> Text? {
   uppers = above.filter(it => it.span.left < span.right and span.left < it.span.right)
@@ -113,10 +100,26 @@ fn device_above(above: [Occupied], span: Span) -> Text? {
   if is_one_device and filled == span.right - span.left { name } else { none }
 }
 
-fn power_twice(name: Str, source: Source) -> Mistake {
-  source.mistake(
-    "{name} is given a power twice: give each device its own name, or write the power once"
-  )
+// A second power could be another supply, or another device with the same name, whose heat would be
+// lost. Only a ditto mark may repeat the power of an earlier bay.
+fn gives_second_power(mention: Mention, earlier: Facts) -> Bool {
+  mention.repeats_power
+    or (mention.name is not none and mention.facts.watts is not none and earlier.watts is not none)
+}
+
+// Adds one more bay of the device, which is called `name` there.
+fn Sighting.add_bay(edit self, name: Str, mention: Mention, bay: Area, source: Source) {
+  is_second_power = gives_second_power(mention, @facts)
+
+  // A plainer mistake, such as a different power, is shown ahead of a second power.
+  @facts.add(mention.facts, name, source)
+  if is_second_power {
+    fail source.mistake(
+      "{name} is given a power twice: give each device its own name, or write the power once"
+    )
+  }
+
+  @bays.push(bay)
 }
 
 // Adds one slot of one rack, and returns the bays that hold devices.
@@ -174,23 +177,13 @@ fn Drawing.add_cell(
       :empty => @racks[rack].empty_bays.push(bay)
       :blank => @racks[rack].blanks.push(bay)
       :duct(lengths) => @racks[rack].ducts.push(Duct { area: bay, lengths })
-      :device(name, facts, powers) => {
-        key = key_of(name, rack)
-        had_power = @sightings.get(key)?.facts.watts is not none
-        @add_device(key, name, facts, bay, source)
-
-        // A second power could be another supply, or another device with the same name, whose heat
-        // would be lost. It's checked last, so that a bay with a plainer mistake, such as a
-        // different power, is told of that.
-        if powers > 1 or (had_power and facts.watts is not none) { fail power_twice(name, source) }
-        occupied.push(Occupied { span, name })
-      }
-      :ditto(facts, powers) => {
-        name = device_above(above, span)
+      :device(mention) => {
+        name = mention.name
+          else device_above(above, span)
           else fail source.mistake("a ditto mark has to be right below one device")
 
-        @add_device(key_of(name, rack), name, facts, bay, source)
-        if powers > 1 { fail power_twice(name, source) }
+        edit sighting = @sightings.get_or_insert(key_of(name, rack), Sighting { name, source })
+        sighting.add_bay(name, mention, bay, source)
         occupied.push(Occupied { span, name })
       }
     }

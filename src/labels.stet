@@ -20,13 +20,18 @@ pub data Facts { depth: Depth? = none, watts: Number? = none, airflow: Airflow? 
 // The lengths that a duct telescopes between. They're equal if it's rigid.
 pub data Lengths { least: Depth, greatest: Depth } where least <= greatest
 
-// `powers` is how many times the bay writes its power.
+// What one bay says of a device.
+pub data Mention {
+  name: Text?,  // none for a ditto mark, which stands for the device on the line above
+  facts: Facts = Facts {},
+  repeats_power: Bool = false,
+}
+
 pub type Label =
   | empty
   | blank  // a blank panel that's already fitted
   | duct(Lengths)
-  | device(name: Text, Facts, powers: Int)
-  | ditto(Facts, powers: Int)  // the device on the line above
+  | device(Mention)
 
 // An arrow is drawn as its viewer sees it, so each one means the opposite in a rear drawing.
 table airflow_of(arrow: Str, side: Side) -> Airflow? {
@@ -110,11 +115,14 @@ pub spec fn power_words(text: Str, source: Source) -> Int {
 
 pub fn read_label(text: Str, side: Side, source: Source) -> Label {
   claim if fails mistake { mistake.source == source }
+
+  // No power that's written in a bay goes unnoticed, whether it's the first or a second.
   claim if succeeds {
-    match result {
-      :device(_, facts, powers) | :ditto(facts, powers) =>
-        power_words(text, source) == powers and (facts.watts is none) == (powers == 0)
-      :empty | :blank | :duct(_) => power_words(text, source) <= 1
+    if result is :device(mention) {
+      (mention.facts.watts is not none) == (power_words(text, source) > 0)
+        and mention.repeats_power == (power_words(text, source) > 1)
+    } else {
+      power_words(text, source) <= 1
     }
   }
 
@@ -136,15 +144,15 @@ pub fn read_label(text: Str, side: Side, source: Source) -> Label {
     )
   }
 
-  var facts = Facts {}, powers = 0
+  var facts = Facts {}, repeats_power = false
   for word in words[1..] {
     fact = read_fact(word, side, source) else fail source.mistake(
       "`{word}` isn't a depth (750mm), a power (400W) or an arrow (^ v < > o)"
     )
 
+    if fact.watts is not none and facts.watts is not none { repeats_power = true }
     facts.add(fact, name, source)
-    if fact.watts is not none { powers += 1 }
   }
 
-  if name == `"` { :ditto(facts, powers) } else { :device(name, facts, powers) }
+  :device(Mention { name: if name == `"` { none } else { name }, facts, repeats_power })
 }

@@ -15,14 +15,21 @@ fn refusal(text: Str) -> Text {
 test "a bay is empty, blanked, or holds a device" {
   expect label(" \t\u{a0}") == :empty
   expect label(" ### ## ") == :blank
-  expect label("web1") == :device("web1", Facts {}, 0)
-  expect label(` " 20W`) == :ditto(Facts { watts: 20 }, 1)
+  expect label("web1") == :device(Mention { name: "web1" })
+  expect label(` " 20W`) == :device(Mention { name: none, facts: Facts { watts: 20 } })
 }
 
 test "facts come in any order, and units in either case" {
   text = each("web1 750mm 400W ^", "web1 ↑ 400w 750MM", "web1 750mm 400W ^ 750mm")
-  expect label(text)
-    == :device("web1", Facts { depth: 750, watts: 400, airflow: :front_to_rear }, 1)
+  expect label(text) == :device(Mention {
+    name: "web1",
+    facts: Facts { depth: 750, watts: 400, airflow: :front_to_rear },
+  })
+}
+
+test "a label tells of a power that it repeats" {
+  expect label("a 5W 9mm 5W")
+    == :device(Mention { name: "a", facts: Facts { depth: 9, watts: 5 }, repeats_power: true })
 }
 
 test "one airflow is drawn with opposite arrows on the two sides" {
@@ -36,7 +43,8 @@ test "a duct has any number of tildes, and a length or a range" {
   expect label("{tildes} 620mm") == :duct(Lengths { least: 620, greatest: 620 })
   expect label("{tildes} 500-700MM") == :duct(Lengths { least: 500, greatest: 700 })
   expect label("{tildes} 1-1mm") == :duct(Lengths { least: 1, greatest: 1 })
-  expect label("{tildes}a 620mm") == :device("{tildes}a", Facts { depth: 620 }, 0)
+  expect label("{tildes}a 620mm")
+    == :device(Mention { name: "{tildes}a", facts: Facts { depth: 620 } })
 }
 
 test "a duct with anything but one length is refused" {
@@ -67,12 +75,12 @@ test "nothing that could be meant as a ditto mark is a device's name" {
   mark = each(quotation_marks() + "\u{2032}\u{2033}\u{3003}".char_list())
   word = "{mark}".repeat(each(1, 2))
   if word == `"` {
-    expect label("{word} 9mm") == :ditto(Facts { depth: 9 }, 0)
+    expect label("{word} 9mm") == :device(Mention { name: none, facts: Facts { depth: 9 } })
   } else {
     expect refusal("{word} 9mm").contains("write a ditto mark as")
   }
 
-  expect label("19{word}") == :device("19{word}", Facts {}, 0)
+  expect label("19{word}") == :device(Mention { name: "19{word}" })
 }
 
 test "a word is a name just when it has a letter or a digit, in any script" (seed: u64) {
@@ -90,7 +98,7 @@ test "a word is a name just when it has a letter or a digit, in any script" (see
 
   chars.insert(rng.between(0, chars.size), random_char(edit rng, pick(edit rng, ["L", "Nd"])))
   name = chars.map(c => "{c}").join("")
-  expect label("{name} 9mm") == :device(name, Facts { depth: 9 }, 0)
+  expect label("{name} 9mm") == :device(Mention { name, facts: Facts { depth: 9 } })
 }
 
 test refusal {

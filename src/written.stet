@@ -23,10 +23,11 @@ pub spec fn line_has_at_most_one_power_per_bay(line: Line, side: Side) -> Bool {
 
 // Whether a bay of this rack is a nameplate of the device that has this key.
 pub spec fn is_nameplate(bay: Str, side: Side, source: Source, rack: Int, key: Key) -> Bool {
-  read_label(bay, side, source) returns :device(name, facts, _)
+  read_label(bay, side, source) returns :device(mention)
+    and mention.name is some(name)
     and unicode.name_key(name) == key.name
     and rack == key.rack
-    and facts.watts is not none
+    and mention.facts.watts is not none
 }
 
 pub spec fn nameplates_in_cell(cell: Str, side: Side, source: Source, rack: Int, key: Key) -> Int {
@@ -63,8 +64,7 @@ pub spec fn has_figure(drawing: Drawing, key: Key, figure: Figure) -> Bool {
 
 // Whether a bay writes this figure, after a name or a ditto mark.
 spec fn is_in_bay(figure: Figure, bay: Str, side: Side, source: Source) -> Bool {
-  (read_label(bay, side, source) returns :device(_, facts, _) and includes(facts, figure))
-    or (read_label(bay, side, source) returns :ditto(facts, _) and includes(facts, figure))
+  read_label(bay, side, source) returns :device(mention) and includes(mention.facts, figure)
 }
 
 pub spec fn is_in_cell(figure: Figure, cell: Str, side: Side, source: Source) -> Bool {
