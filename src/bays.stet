@@ -1,4 +1,4 @@
-// Fills in a drawing's bays, a cell at a time. A cell is one slot of one rack.
+// Fills in a drawing's bays. A line has a cell for each rack, and a cell has one or more bays.
 part of drawing
 
 // A bay that holds a device, which a ditto mark on the next line may refer to.
@@ -35,10 +35,10 @@ fn Sighting.add_bay(edit self, name: Str, mention: Mention, bay: Area, source: S
   @bays.push(bay)
 }
 
-// Returns the cell's bays that hold devices.
+// Adds one slot of one rack from the text of each of its bays, and returns those that hold devices.
 fn Drawing.add_cell(
   edit self,
-  cell: Str,
+  texts: [Str],
   source: Source,
   rack: Size,
   slot: Number,
@@ -46,42 +46,13 @@ fn Drawing.add_cell(
 ) -> List<Occupied> {
   claim if fails mistake { mistake.source == source }
   claim @side == old @side
-  claim if succeeds { written.has_at_most_one_power_per_bay(cell, source) }
+  claim if succeeds { written.follows_bays(self, old self, texts, source, rack) }
 
-  // Only a name that had no power can be written out with one, and then it has one for good.
-  claim if succeeds {
-    every key: Key {
-      Int(written.has_power(old self, key))
-          + written.nameplates_in_cell(cell, @side, source, rack, key)
-        <= Int(written.has_power(self, key))
-    }
-  }
-
-  // A device only gains a figure if it's in this rack, and the figure is written here.
-  claim if succeeds {
-    every key: Key, figure: Figure {
-      if written.has_figure(self, key, figure) and not written.has_figure(old self, key, figure) {
-        key.rack == rack and written.is_in_cell(figure, cell, @side, source)
-      }
-    }
-  }
-
-  texts = cell.split(':').list()
   if texts.size > max_bays { fail source.mistake("a slot has at most {max_bays} bays") }
 
   var occupied = List<Occupied>()
   for index, text in texts {
-    invariant every key: Key {
-      Int(written.has_power(old self, key))
-          + texts[..index].count(it => written.is_nameplate(it, @side, source, rack, key))
-        <= Int(written.has_power(self, key))
-    }
-
-    invariant every key: Key, figure: Figure {
-      if written.has_figure(self, key, figure) and not written.has_figure(old self, key, figure) {
-        key.rack == rack and written.is_in_cell(figure, cell, @side, source)
-      }
-    }
+    invariant written.follows_bays(self, old self, texts[..index], source, rack)
 
     drawn = bay_span(index, texts.size)
     span = if @side is :rear { drawn.mirrored() } else { drawn }
@@ -103,4 +74,30 @@ fn Drawing.add_cell(
   }
 
   occupied
+}
+
+// Adds one slot of every rack. `above` has each rack's devices on the line before, and is left with
+// those on this one.
+fn Drawing.add_line(edit self, line: Line, slot: Number, edit above: List<List<Occupied>>) {
+  claim if fails mistake { mistake.source == line.source }
+  claim @side == old @side
+  claim if succeeds {
+    split_cells(line, @side) returns (_, cells)
+      and written.follows_cells(self, old self, cells, line.source)
+  }
+
+  (_, cells) = split_cells(line, @side)
+  if cells.size != @racks.size {
+    fail line.source.mistake(
+      "expected {@racks.size.with_noun("rack", "racks")}, but found {cells.size}"
+    )
+  }
+
+  @bottom = min(@bottom, slot)
+  @top = max(@top, slot)
+  for rack, cell in cells {
+    invariant written.follows_cells(self, old self, cells[..rack], line.source)
+
+    above[rack] = @add_cell(cell.split(':').list(), line.source, rack, slot, above[rack])
+  }
 }

@@ -134,20 +134,7 @@ fn read_drawing(lines: [Line]) -> Drawing {
   var drawing = Drawing { row, side, source, racks, bottom: first, top: first }
   var above = List.filled(racks.size, List<Occupied>())
   for index, line in lines[2..] {
-    invariant every key: Key {
-      lines[2..][..index].sum(it => written.nameplates_in_line(it, side, key))
-        <= Int(written.has_power(drawing, key))
-    }
-
-    invariant every key: Key, figure: Figure {
-      if written.has_figure(drawing, key, figure) {
-        any it in lines[2..] { written.is_in_line(figure, it, side, key.rack) }
-      }
-    }
-
-    invariant every it in lines[2..][..index] {
-      written.line_has_at_most_one_power_per_bay(it, side)
-    }
+    invariant written.follows_lines(drawing, lines[2..][..index])
 
     slot = read_slot(line)
     if index == 1 and slot > first { step = 1 }
@@ -155,34 +142,7 @@ fn read_drawing(lines: [Line]) -> Drawing {
       fail line.source.mistake("slot {slot} is out of order: draw each slot once, and skip none")
     }
 
-    drawing.bottom = min(drawing.bottom, slot)
-    drawing.top = max(drawing.top, slot)
-    (_, cells) = split_cells(line, side)
-    if cells.size != racks.size {
-      fail line.source.mistake(
-        "expected {racks.size.with_noun("rack", "racks")}, but found {cells.size}"
-      )
-    }
-
-    for rack, text in cells {
-      invariant every key: Key {
-        lines[2..][..index].sum(it => written.nameplates_in_line(it, side, key))
-            + (if key.rack < rack { written.nameplates_in_line(line, side, key) } else { 0 })
-          <= Int(written.has_power(drawing, key))
-      }
-
-      invariant every key: Key, figure: Figure {
-        if written.has_figure(drawing, key, figure) {
-          any it in lines[2..] { written.is_in_line(figure, it, side, key.rack) }
-        }
-      }
-
-      invariant every cell in cells[..rack] {
-        written.has_at_most_one_power_per_bay(cell, line.source)
-      }
-
-      above[rack] = drawing.add_cell(text, line.source, rack, slot, above[rack])
-    }
+    drawing.add_line(line, slot, edit above)
   }
 
   drawing

@@ -1,5 +1,5 @@
 // What a drawing's text says, in the terms that the claims on reading it use. None of this is ever
-// built. There's a section for each of three rules.
+// built. There's a section for each of three rules, and a last one for the steps that keep them.
 import unicode
 import ./drawing { Drawing, Key }
 import ./geometry { Number, Side }
@@ -9,7 +9,7 @@ import ./source { Source }
 
 // No bay has two powers.
 
-pub spec fn has_at_most_one_power_per_bay(cell: Str, source: Source) -> Bool {
+spec fn has_at_most_one_power_per_bay(cell: Str, source: Source) -> Bool {
   every bay in cell.split(':').remaining() { power_words(bay, source) <= 1 }
 }
 
@@ -22,7 +22,7 @@ pub spec fn line_has_at_most_one_power_per_bay(line: Line, side: Side) -> Bool {
 // mark is never one.
 
 // Whether a bay of this rack is a nameplate of the device that has this key.
-pub spec fn is_nameplate(bay: Str, side: Side, source: Source, rack: Int, key: Key) -> Bool {
+spec fn is_nameplate(bay: Str, side: Side, source: Source, rack: Int, key: Key) -> Bool {
   read_label(bay, side, source) returns :device(mention)
     and mention.name is some(name)
     and unicode.name_key(name) == key.name
@@ -30,19 +30,25 @@ pub spec fn is_nameplate(bay: Str, side: Side, source: Source, rack: Int, key: K
     and mention.facts.watts is not none
 }
 
-pub spec fn nameplates_in_cell(cell: Str, side: Side, source: Source, rack: Int, key: Key) -> Int {
+spec fn nameplates_in_cell(cell: Str, side: Side, source: Source, rack: Int, key: Key) -> Int {
   cell.split(':').remaining().count(bay => is_nameplate(bay, side, source, rack, key))
 }
 
+// `cells` has one for each rack, from the first.
+spec fn nameplates_in_cells(cells: [Str], side: Side, source: Source, key: Key) -> Int {
+  cell = cells.get(key.rack) else return 0
+  nameplates_in_cell(cell, side, source, key.rack, key)
+}
+
 pub spec fn nameplates_in_line(line: Line, side: Side, key: Key) -> Int {
-  if split_cells(line, side) returns (_, cells) and cells.get(key.rack) is some(cell) {
-    nameplates_in_cell(cell, side, line.source, key.rack, key)
+  if split_cells(line, side) returns (_, cells) {
+    nameplates_in_cells(cells, side, line.source, key)
   } else {
     0
   }
 }
 
-pub spec fn has_power(drawing: Drawing, key: Key) -> Bool {
+spec fn has_power(drawing: Drawing, key: Key) -> Bool {
   drawing.sightings.get(key)?.facts.watts is not none
 }
 
@@ -67,7 +73,7 @@ spec fn is_in_bay(figure: Figure, bay: Str, side: Side, source: Source) -> Bool 
   read_label(bay, side, source) returns :device(mention) and includes(mention.facts, figure)
 }
 
-pub spec fn is_in_cell(figure: Figure, cell: Str, side: Side, source: Source) -> Bool {
+spec fn is_in_cell(figure: Figure, cell: Str, side: Side, source: Source) -> Bool {
   any bay in cell.split(':').remaining() { is_in_bay(figure, bay, side, source) }
 }
 
@@ -75,4 +81,57 @@ pub spec fn is_in_line(figure: Figure, line: Line, side: Side, rack: Int) -> Boo
   split_cells(line, side) returns (_, cells)
     and cells.get(rack) is some(cell)
     and is_in_cell(figure, cell, side, line.source)
+}
+
+// How a drawing keeps to those three rules as it grows, by bays, by cells and by lines. Only a name
+// that had no power can get a nameplate, and then it has a power for good.
+
+// Whether `drawing` could be `before` with these bays of one rack added.
+pub spec fn follows_bays(
+  drawing: Drawing,
+  before: Drawing,
+  bays: [Str],
+  source: Source,
+  rack: Int,
+) -> Bool {
+  side = drawing.side
+  (every bay in bays { power_words(bay, source) <= 1 })
+    and (every key: Key {
+      bays.count(bay => is_nameplate(bay, side, source, rack, key))
+        <= Int(has_power(drawing, key)) - Int(has_power(before, key))
+    })
+    and every key: Key, figure: Figure {
+      if has_figure(drawing, key, figure) and not has_figure(before, key, figure) {
+        key.rack == rack and any bay in bays { is_in_bay(figure, bay, side, source) }
+      }
+    }
+}
+
+// Whether `drawing` could be `before` with these cells added, one to each of its first racks.
+pub spec fn follows_cells(drawing: Drawing, before: Drawing, cells: [Str], source: Source) -> Bool {
+  side = drawing.side
+  (every cell in cells { has_at_most_one_power_per_bay(cell, source) })
+    and (every key: Key {
+      nameplates_in_cells(cells, side, source, key)
+        <= Int(has_power(drawing, key)) - Int(has_power(before, key))
+    })
+    and every key: Key, figure: Figure {
+      if has_figure(drawing, key, figure) and not has_figure(before, key, figure) {
+        cells.get(key.rack) is some(cell) and is_in_cell(figure, cell, side, source)
+      }
+    }
+}
+
+// Whether `drawing` could have been filled in from just these lines.
+pub spec fn follows_lines(drawing: Drawing, lines: [Line]) -> Bool {
+  side = drawing.side
+  (every line in lines { line_has_at_most_one_power_per_bay(line, side) })
+    and (every key: Key {
+      lines.sum(line => nameplates_in_line(line, side, key)) <= Int(has_power(drawing, key))
+    })
+    and every key: Key, figure: Figure {
+      if has_figure(drawing, key, figure) {
+        any line in lines { is_in_line(figure, line, side, key.rack) }
+      }
+    }
 }
