@@ -203,7 +203,7 @@ Proved, if the drawings are accepted:
   when it blows forward, and reaches the front or is behind an opening or a duct.
 - A duct is listed as a hole, once, if and only if some point of it reaches no intake.
 - Once the listed panels are fitted and drawn, nothing is open, no new duct collides, and every
-  intake that was wholly open passes (src/refit.stet). The last two assume that the rear drawing has
+  intake that was wholly open passes (src/proofs/refit.stet). The last two assume that the rear drawing has
   at most one device in each place, which is only tested.
 - Every drawing that was read is checked with one from the other side, which has the same row, racks
   and slots. Only the report of those checks is printed. Once it's written, the exit code is 0 just

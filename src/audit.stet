@@ -1,5 +1,5 @@
 // Everything that's found out about one row.
-part refit, proofs/audit
+part proofs/audit, proofs/refit
 
 import ./air { AirProblem, find_air_problems, find_holes }
 import ./collisions { Collision, find_collisions, lists_devices, lists_ducts }
@@ -12,7 +12,7 @@ import ./inventory {
   Device, Rack, Row, is_as_drawn, is_inventory_of, is_rack_as_drawn, match_views,
 }
 import ./labels { Airflow, Lengths }
-import ./panels { Height, Panel, close_front, equipment_is_as_drawn, intakes_in, suits }
+import ./panels { Height, Panel, close_front, has_equipment, intakes_in, suits }
 import ./views { Views }
 
 pub data RackAudit {

@@ -1,9 +1,6 @@
 // Chooses the panels that close the front of a rack.
-import ./drawing { Key }
-import ./drawn
 import ./geometry { Area, Number, Span, covers, openings, whole_span }
-import ./inventory { Device, Rack, Row, is_inventory_of }
-import ./views { Views }
+import ./inventory { Device, Rack, Row }
 
 // A panel's height in slots.
 pub type Height = Int where it >= 1
@@ -126,33 +123,11 @@ fn choose_panels(
 
 // Whether equipment is in the way of a panel. A device on the rear rails is only in the way if it's
 // deep enough to come through to the front.
-spec fn has_equipment(row: Row, rack: Size, slot: Int, x: Int) -> Bool {
+pub spec fn has_equipment(row: Row, rack: Size, slot: Int, x: Int) -> Bool {
   any device in row.devices {
     device.key.rack == rack
       and device.area.has(slot, x)
       and (device.rails is :front or device.depth >= row.racks[rack].depth)
-  }
-}
-
-pub proof fn equipment_is_as_drawn(row: Row, views: Views, rack: Size) {
-  require is_inventory_of(row, views), rack < row.racks.size
-  claim every slot: Int, x: Int {
-    has_equipment(row, rack, slot, x) == drawn.has_equipment(views, rack, slot, x)
-  }
-
-  // Whatever its depth, a device in the front drawing is in the way.
-  claim every key: Key, slot: Int, x: Int {
-    if drawn.is_in_front(views, key)
-        and drawn.is_in_rack(views, key, rack)
-        and drawn.is_at(views, key, slot, x) {
-      has_equipment(row, rack, slot, x)
-    }
-  }
-
-  prove every key: Key {
-    if drawn.is_drawn(views, key) {
-      any device in row.devices { device.key == key }
-    }
   }
 }
 

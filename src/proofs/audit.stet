@@ -58,6 +58,28 @@ proof fn back_is_as_drawn(device: Device, found: RackAudit, views: Views, index:
   }
 }
 
+proof fn equipment_is_as_drawn(row: Row, views: Views, rack: Size) {
+  require is_inventory_of(row, views), rack < row.racks.size
+  claim every slot: Int, x: Int {
+    has_equipment(row, rack, slot, x) == drawn.has_equipment(views, rack, slot, x)
+  }
+
+  // Whatever its depth, a device in the front drawing is in the way.
+  claim every key: Key, slot: Int, x: Int {
+    if drawn.is_in_front(views, key)
+        and drawn.is_in_rack(views, key, rack)
+        and drawn.is_at(views, key, slot, x) {
+      has_equipment(row, rack, slot, x)
+    }
+  }
+
+  prove every key: Key {
+    if drawn.is_drawn(views, key) {
+      any device in row.devices { device.key == key }
+    }
+  }
+}
+
 proof fn panel_suits_drawing(panel: Panel, row: Row, views: Views, index: Size) {
   require is_inventory_of(row, views), index < row.racks.size
   require suits(panel, row.racks[index], intakes_in(row, index, row.racks[index]))
