@@ -5,8 +5,9 @@ import ./sketches { sketch }
 // The fault of the device called x, in a rack with one slot.
 fn fault(front: Str, rear: Str) -> Fault? {
   row = match_views(sketch("R 900mm / {front}", "R / {rear}"))
-  gaps = close_front(row, 0, 4).map(panel => panel.area)
-  problems = find_air_problems(row.racks[0], row.devices_in(0), gaps)
+  (rack, devices) = (row.racks[0], row.devices_in(0))
+  gaps = close_front(rack, devices, row.rack_face(), 4).map(panel => panel.area)
+  problems = find_air_problems(rack, devices, gaps)
   problems.first_where(problem => problem.device.name == "x")?.fault
 }
 

@@ -45,12 +45,16 @@ pub fn Audit.needs_work(self) -> Bool {
 }
 
 // The rack has each device that's drawn in it exactly once, just as it's drawn, and no others.
-spec fn has_its_devices(found: RackAudit, views: Views, rack: Int) -> Bool {
-  is_rack_as_drawn(found.rack, views, rack)
-    and (every device in found.devices { is_as_drawn(device, views) })
+spec fn is_filled_as_drawn(rack: Rack, devices: [Device], views: Views, index: Int) -> Bool {
+  is_rack_as_drawn(rack, views, index)
+    and (every device in devices { is_as_drawn(device, views) })
     and every key: Key {
-      found.devices.count(device => device.key == key) == Int(drawn.is_in_rack(views, key, rack))
+      devices.count(device => device.key == key) == Int(drawn.is_in_rack(views, key, index))
     }
+}
+
+spec fn has_its_devices(found: RackAudit, views: Views, rack: Int) -> Bool {
+  is_filled_as_drawn(found.rack, found.devices, views, rack)
 }
 
 // The same count, from just the names that each drawing has in each rack.
@@ -223,8 +227,8 @@ fn audit_rack(views: Views, row: Row, index: Size, watts: Int, tallest_panel: He
   rack = row.racks[index]
   devices = row.devices_in(index)
   proof sum_same(devices, it => Int(it.watts), it => drawn.watts(views, it.key))
-  proof equipment_is_as_drawn(row, views, index)
-  panels = close_front(row, index, tallest_panel)
+  proof equipment_is_as_drawn(rack, devices, views, index)
+  panels = close_front(rack, devices, row.rack_face(), tallest_panel)
   gaps = panels.map(panel => panel.area)
   found = RackAudit {
     rack,
@@ -241,7 +245,7 @@ fn audit_rack(views: Views, row: Row, index: Size, watts: Int, tallest_panel: He
   proof collisions_are_as_drawn(found, views, index)
   proof air_is_as_drawn(found, gaps, views, index)
   proof holes_are_as_drawn(found, views, index)
-  proof panels_suit_drawing(found.panels, row, views, index)
+  proof panels_suit_drawing(found, views, index)
   found
 }
 

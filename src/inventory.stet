@@ -2,7 +2,7 @@
 // hides no danger: the deeper device, the shallower rack, the higher power and the worse airflow.
 import ./drawing { Duct, Key, Sighting }
 import ./drawn
-import ./geometry { Area, Number, Side, outline }
+import ./geometry { Area, Number, Side, outline, whole_span }
 import ./labels { Airflow, Depth }
 import ./views { Views }
 
@@ -39,6 +39,9 @@ pub data Rack {
 }
 
 pub data Row { name: Text, bottom: Number, top: Number, racks: List<Rack>, devices: List<Device> }
+
+// All the slots of any one of the row's racks.
+pub fn Row.rack_face(self) -> Area { Area { bottom: @bottom, top: @top, span: whole_span } }
 
 fn larger(first: Number?, second: Number?) -> Number? {
   if first is some(a) and second is some(b) { max(a, b) } else { first else second }

@@ -1,6 +1,6 @@
 // Chooses the panels that close the front of a rack.
-import ./geometry { Area, Number, Span, covers, openings, whole_span }
-import ./inventory { Device, Rack, Row }
+import ./geometry { Area, Number, Span, covers, openings }
+import ./inventory { Device, Rack }
 
 // A panel's height in slots.
 pub type Height = Int where it >= 1
@@ -123,49 +123,37 @@ fn choose_panels(
 
 // Whether equipment is in the way of a panel. A device on the rear rails is only in the way if it's
 // deep enough to come through to the front.
-pub spec fn has_equipment(row: Row, rack: Size, slot: Int, x: Int) -> Bool {
-  any device in row.devices {
-    device.key.rack == rack
-      and device.area.has(slot, x)
-      and (device.rails is :front or device.depth >= row.racks[rack].depth)
+pub spec fn has_equipment(rack: Rack, devices: [Device], slot: Int, x: Int) -> Bool {
+  any device in devices {
+    device.area.has(slot, x) and (device.rails is :front or device.depth >= rack.depth)
   }
 }
 
-// The devices that have intakes in `rack`, which is at this index in the row.
-pub fn intakes_in(row: Row, index: Size, rack: Rack) -> List<Device> {
-  row.devices.filter(device => device.key.rack == index and device.has_intake(rack))
+pub fn intakes_in(rack: Rack, devices: [Device]) -> List<Device> {
+  devices.filter(device => device.has_intake(rack))
 }
 
-// The panels that one rack still needs.
-pub fn close_front(row: Row, rack: Size, tallest: Height) -> List<Panel> {
-  require rack < row.racks.size
-
+// The panels that a rack still needs. `devices` are those in it, and `front` is its whole face.
+pub fn close_front(rack: Rack, devices: [Device], front: Area, tallest: Height) -> List<Panel> {
   // No panel covers any equipment.
   claim every slot: Int, x: Int {
-    not has_equipment(row, rack, slot, x) or result.count(panel => panel.area.has(slot, x)) == 0
+    not has_equipment(rack, devices, slot, x) or result.count(panel => panel.area.has(slot, x)) == 0
   }
 
   // Each point of the front that has no equipment, fitted blank or duct gets exactly one panel.
   claim every slot: Int, x: Int {
     result.count(panel => panel.area.has(slot, x)) == Int(
-      row.bottom <= slot <= row.top
-        and whole_span.has(x)
-        and not covers(row.racks[rack].front_blanks, slot, x)
-        and (every duct in row.racks[rack].ducts { not duct.area.has(slot, x) })
-        and not has_equipment(row, rack, slot, x)
+      front.has(slot, x)
+        and not covers(rack.front_blanks, slot, x)
+        and (every duct in rack.ducts { not duct.area.has(slot, x) })
+        and not has_equipment(rack, devices, slot, x)
     )
   }
 
   claim result.all(panel => panel.area.height() <= tallest)
-  claim every panel in result {
-    suits(panel, row.racks[rack], intakes_in(row, rack, row.racks[rack]))
-  }
+  claim every panel in result { suits(panel, rack, intakes_in(rack, devices)) }
 
-  frame = row.racks[rack]
-  equipment = row.devices
-    .filter(device => device.key.rack == rack and device.reaches(:front, frame))
-    .map(device => device.area)
-  closed = frame.front_blanks + frame.ducts.map(duct => duct.area) + equipment
-  front = Area { bottom: row.bottom, top: row.top, span: whole_span }
-  choose_panels(front, closed, frame, intakes_in(row, rack, frame), tallest)
+  equipment = devices.filter(device => device.reaches(:front, rack)).map(device => device.area)
+  closed = rack.front_blanks + rack.ducts.map(duct => duct.area) + equipment
+  choose_panels(front, closed, rack, intakes_in(rack, devices), tallest)
 }

@@ -1,4 +1,4 @@
-import ./geometry { bay_span }
+import ./geometry { bay_span, whole_span }
 import ./inventory { match_views }
 import ./sketches { sketch }
 
@@ -35,7 +35,7 @@ test "closed areas may overlap" {
 
 fn needed(front: Str, rear: Str) -> List<Text> {
   row = match_views(sketch("R 900mm / {front}", "R / {rear}"))
-  close_front(row, 0, 4).map(panel => {
+  close_front(row.racks[0], row.devices_in(0), row.rack_face(), 4).map(panel => {
     panel.area.describe() + (panel.duct.map(it => " {it.length} mm to {it.device.name}") else "")
   })
 }

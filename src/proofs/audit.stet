@@ -33,12 +33,7 @@ proof fn overlap_is_as_drawn(duct: Duct, device: Device, views: Views) {
 }
 
 proof fn seal_is_as_drawn(duct: Duct, rack: Rack, devices: [Device], views: Views, index: Int) {
-  require is_rack_as_drawn(rack, views, index)
-  require every device in devices { is_as_drawn(device, views) }
-  require every key: Key {
-    devices.count(device => device.key == key) == Int(drawn.is_in_rack(views, key, index))
-  }
-
+  require is_filled_as_drawn(rack, devices, views, index)
   claim air.is_sealed_all_over(duct, rack, devices) == drawn.is_sealed(views, duct, index)
 
   prove every device in devices {
@@ -58,48 +53,48 @@ proof fn back_is_as_drawn(device: Device, found: RackAudit, views: Views, index:
   }
 }
 
-proof fn equipment_is_as_drawn(row: Row, views: Views, rack: Size) {
-  require is_inventory_of(row, views), rack < row.racks.size
+proof fn equipment_is_as_drawn(rack: Rack, devices: [Device], views: Views, index: Int) {
+  require is_filled_as_drawn(rack, devices, views, index)
   claim every slot: Int, x: Int {
-    has_equipment(row, rack, slot, x) == drawn.has_equipment(views, rack, slot, x)
+    has_equipment(rack, devices, slot, x) == drawn.has_equipment(views, index, slot, x)
   }
 
   // Whatever its depth, a device in the front drawing is in the way.
   claim every key: Key, slot: Int, x: Int {
     if drawn.is_in_front(views, key)
-        and drawn.is_in_rack(views, key, rack)
+        and drawn.is_in_rack(views, key, index)
         and drawn.is_at(views, key, slot, x) {
-      has_equipment(row, rack, slot, x)
+      has_equipment(rack, devices, slot, x)
     }
   }
 
   prove every key: Key {
-    if drawn.is_drawn(views, key) {
-      any device in row.devices { device.key == key }
+    if drawn.is_in_rack(views, key, index) {
+      any device in devices { device.key == key }
     }
   }
 }
 
-proof fn panel_suits_drawing(panel: Panel, row: Row, views: Views, index: Size) {
-  require is_inventory_of(row, views), index < row.racks.size
-  require suits(panel, row.racks[index], intakes_in(row, index, row.racks[index]))
+proof fn panel_suits_drawing(panel: Panel, found: RackAudit, views: Views, index: Int) {
+  require has_its_devices(found, views, index)
+  require suits(panel, found.rack, intakes_in(found.rack, found.devices))
   claim suits_its_place(panel, views, index)
 
   prove every key: Key {
     if drawn.has_intake(views, key, index) {
-      any device in intakes_in(row, index, row.racks[index]) { device.key == key }
+      any device in intakes_in(found.rack, found.devices) { device.key == key }
     }
   }
 }
 
-proof fn panels_suit_drawing(panels: [Panel], row: Row, views: Views, index: Size) {
-  require is_inventory_of(row, views), index < row.racks.size
-  require every panel in panels {
-    suits(panel, row.racks[index], intakes_in(row, index, row.racks[index]))
+proof fn panels_suit_drawing(found: RackAudit, views: Views, index: Int) {
+  require has_its_devices(found, views, index)
+  require every panel in found.panels {
+    suits(panel, found.rack, intakes_in(found.rack, found.devices))
   }
 
-  claim every panel in panels { suits_its_place(panel, views, index) } by {
-    panel_suits_drawing(panel, row, views, index)
+  claim every panel in found.panels { suits_its_place(panel, views, index) } by {
+    panel_suits_drawing(panel, found, views, index)
   }
 }
 
