@@ -206,11 +206,16 @@ fn is_sealed(duct: Duct, rack: Rack, devices: [Device]) -> Bool {
   duct.area.is_covered_by(intakes)
 }
 
-// The ducts that are holes in the front, since some point of each reaches no intake.
+// The ducts that are holes in the front, since some point of each reaches no intake. They're in
+// reading order.
 pub fn find_holes(rack: Rack, devices: [Device]) -> List<Duct> {
-  claim result == rack.ducts.filter(duct => not is_sealed_all_over(duct, rack, devices))
+  claim result == rack.ducts
+    .filter(duct => not is_sealed_all_over(duct, rack, devices))
+    .sorted_by(duct => duct.area.reading_order())
 
-  rack.ducts.filter(duct => not is_sealed(duct, rack, devices))
+  rack.ducts
+    .filter(duct => not is_sealed(duct, rack, devices))
+    .sorted_by(duct => duct.area.reading_order())
 }
 
 pub fn describe_hole(duct: Duct, rack: Rack) -> Text {

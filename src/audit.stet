@@ -15,6 +15,7 @@ import ./labels { Airflow, Lengths }
 import ./panels { Height, Panel, close_front, has_equipment, intakes_in, suits }
 import ./views { Views }
 
+// Each list is already in the order in which the report shows it.
 pub data RackAudit {
   rack: Rack,
   devices: List<Device>,
@@ -185,7 +186,10 @@ spec fn has_its_hot_air(found: RackAudit, views: Views, rack: Int) -> Bool {
 
 // Each duct with a point that reaches no intake is listed once, and no other is.
 spec fn has_its_holes(found: RackAudit, views: Views, rack: Int) -> Bool {
-  found.holes == drawn.ducts(views, rack).filter(duct => not drawn.is_sealed(views, duct, rack))
+  found.holes
+    == drawn.ducts(views, rack)
+      .filter(duct => not drawn.is_sealed(views, duct, rack))
+      .sorted_by(duct => duct.area.reading_order())
 }
 
 spec fn is_right(found: RackAudit, views: Views, rack: Int) -> Bool {

@@ -101,7 +101,7 @@ pub spec fn lists_ducts(found: [Collision], rack: Rack, devices: [Device]) -> Bo
   }
 }
 
-// From the top down, and then from left to right.
+// Returns them in reading order.
 fn duct_collisions(rack: Rack, devices: [Device]) -> List<Collision> {
   claim lists_ducts(result, rack, devices)
   claim every it in result { it is :with_duct(_, _) | :too_long(_) }

@@ -218,7 +218,7 @@ pub fn match_views(views: Views) -> Row {
   }
 }
 
-// A rack's devices from the top down, and then from left to right.
+// A rack's devices, in reading order.
 pub fn Row.devices_in(self, rack: Size) -> List<Device> {
   claim is_permutation(result, @devices.filter(device => device.key.rack == rack))
 
@@ -228,5 +228,5 @@ pub fn Row.devices_in(self, rack: Size) -> List<Device> {
 
   @devices
     .filter(device => device.key.rack == rack)
-    .sorted_by(device => (-device.area.top, device.area.span.left))
+    .sorted_by(device => device.area.reading_order())
 }

@@ -133,7 +133,8 @@ pub fn intakes_in(rack: Rack, devices: [Device]) -> List<Device> {
   devices.filter(device => device.has_intake(rack))
 }
 
-// The panels that a rack still needs. `devices` are those in it, and `front` is its whole face.
+// The panels that a rack still needs, in reading order. `devices` are those in it, and `front` is
+// its whole face.
 pub fn close_front(rack: Rack, devices: [Device], front: Area, tallest: Height) -> List<Panel> {
   // No panel covers any equipment.
   claim every slot: Int, x: Int {
@@ -155,5 +156,7 @@ pub fn close_front(rack: Rack, devices: [Device], front: Area, tallest: Height) 
 
   equipment = devices.filter(device => device.reaches(:front, rack)).map(device => device.area)
   closed = rack.front_blanks + rack.ducts.map(duct => duct.area) + equipment
-  choose_panels(front, closed, rack, intakes_in(rack, devices), tallest)
+  var panels = choose_panels(front, closed, rack, intakes_in(rack, devices), tallest)
+  panels.sort_by(panel => panel.area.reading_order())
+  panels
 }

@@ -53,16 +53,15 @@ fn collision_lines(audit: Audit) -> List<Text> {
 
 fn air_lines(audit: Audit) -> List<Text> {
   audit.racks.flat_map(it => {
-    holes = it.holes.sorted_by(duct => duct.area.reading_order())
     it.air_problems.map(problem => problem.describe(it.rack))
-      + holes.map(duct => describe_hole(duct, it.rack))
+      + it.holes.map(duct => describe_hole(duct, it.rack))
   })
 }
 
 fn panel_lines(audit: Audit) -> List<Text> {
   var rows = List<List<Text>>()
   for each_rack in audit.racks {
-    for panel in each_rack.panels.sorted_by(it => it.area.reading_order()) {
+    for panel in each_rack.panels {
       area = panel.area
       var row: List<Text> = [
         each_rack.rack.name,

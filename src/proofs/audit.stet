@@ -163,7 +163,9 @@ proof fn air_is_as_drawn(found: RackAudit, gaps: [Area], views: Views, index: In
 proof fn holes_are_as_drawn(found: RackAudit, views: Views, index: Int) {
   require has_its_devices(found, views, index)
   require found.holes
-    == found.rack.ducts.filter(duct => not air.is_sealed_all_over(duct, found.rack, found.devices))
+    == found.rack.ducts
+      .filter(duct => not air.is_sealed_all_over(duct, found.rack, found.devices))
+      .sorted_by(duct => duct.area.reading_order())
   claim has_its_holes(found, views, index)
 
   prove every duct in found.rack.ducts {
