@@ -144,11 +144,11 @@ spec fn has_its_panels(found: RackAudit, views: Views, rack: Int) -> Bool {
 // A ducted panel is all in front of one intake, and its duct fills the depth that the device
 // leaves. A plain panel closes no part of an intake.
 spec fn suits_its_place(panel: Panel, views: Views, rack: Int) -> Bool {
-  if panel.duct is some(duct) {
-    key = duct.device.key
-    is_as_drawn(duct.device, views)
+  if panel.feed is some(feed) {
+    key = feed.device.key
+    is_as_drawn(feed.device, views)
       and drawn.has_intake(views, key, rack)
-      and duct.length == drawn.rack_depth(views, rack) - drawn.depth(views, key)
+      and feed.length == drawn.rack_depth(views, rack) - drawn.depth(views, key)
       and every slot: Int, x: Int {
         if panel.area.has(slot, x) { drawn.is_at(views, key, slot, x) }
       }

@@ -27,13 +27,14 @@ fn compare_facts(device: Device, front: Facts, rear: Facts) -> List<Text?> {
 fn compare_places(views: Views, rack: Rack, device: Device, rear: Sighting) -> Text? {
   seen_in = views.across(device.key).rack
   rear_rack = views.rear.racks[seen_in]
-  stray = rear.bays.first_where(bay => seen_in != device.key.rack or not device.area.contains(bay))
-  if stray is some(bay) {
+  misplaced =
+    rear.bays.first_where(bay => seen_in != device.key.rack or not device.area.contains(bay))
+  if misplaced is some(bay) {
     return "the rear drawing has {device.name} at {rear_rack.name} {bay.describe()}; using the front's place"
   }
 
-  if rear_rack.empty_bays.first_where(bay => bay.overlaps(device.area)) is some(hole) {
-    return "the rear drawing leaves {hole.describe()} empty behind {device.name}; using the front's size"
+  if rear_rack.empty_bays.first_where(bay => bay.overlaps(device.area)) is some(empty) {
+    return "the rear drawing leaves {empty.describe()} empty behind {device.name}; using the front's size"
   }
 
   if not device.reaches(:rear, rack) { return none }

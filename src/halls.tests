@@ -338,7 +338,7 @@ pub fn Sheet.write(edit self, edit rng: Rng, row: Str) {
   }
 }
 
-fn drawn(edit rng: Rng, plan: Plan, take blank_sheet: Sheet) -> Sheet {
+fn draw_sheet(edit rng: Rng, plan: Plan, take blank_sheet: Sheet) -> Sheet {
   var sheet = blank_sheet
   (first, step) = if rng.chance(0.7) { (plan.top, -1) } else { (plan.bottom, 1) }
   slots = List.filled_by(plan.top - plan.bottom + 1, n => first + n * step)
@@ -354,7 +354,7 @@ fn drawn(edit rng: Rng, plan: Plan, take blank_sheet: Sheet) -> Sheet {
 // Draws the front again, with these things fitted in it.
 pub fn Plan.refit(edit self, edit rng: Rng, fitted: [(Patch, Content)]) {
   for (patch, content) in fitted { @front.paint(patch, content) }
-  @front = drawn(edit rng, self, Sheet { ..@front, bays: [] })
+  @front = draw_sheet(edit rng, self, Sheet { ..@front, bays: [] })
 }
 
 pub fn random_plan(edit rng: Rng, name: Str) -> Plan {
@@ -381,8 +381,8 @@ pub fn random_plan(edit rng: Rng, name: Str) -> Plan {
     if rng.chance(0.8) { plan.share_name(edit rng, spellings) }
   }
 
-  plan.front = drawn(edit rng, plan, plan.front)
-  plan.rear = drawn(edit rng, plan, plan.rear)
+  plan.front = draw_sheet(edit rng, plan, plan.front)
+  plan.rear = draw_sheet(edit rng, plan, plan.rear)
   plan
 }
 

@@ -117,11 +117,11 @@ fn Unit.disagreements(self, plan: Plan, rack: ModelRack) -> List<Text> {
     @air.text,
   )
 
-  stray = plan.rear.bays.first_where(
+  misplaced = plan.rear.bays.first_where(
     bay => bay.content == :device(@id) and shared_part(bay.place, @place) != bay.place
   )
 
-  hole = plan.rear.bays.first_where(
+  empty = plan.rear.bays.first_where(
     bay => bay.content is :open and shared_part(bay.place, @place) is not none
   )
 
@@ -129,10 +129,10 @@ fn Unit.disagreements(self, plan: Plan, rack: ModelRack) -> List<Text> {
     bay => bay.content is :blank and shared_part(bay.place, @place) is not none
   )
 
-  if stray is some(bay) {
+  if misplaced is some(bay) {
     place = "R{bay.place.rack} {place_text(bay.place)}"
     found.push("the rear drawing has {@name} at {place}; using the front's place")
-  } else if hole is some(bay) {
+  } else if empty is some(bay) {
     place = place_text(bay.place)
     found.push("the rear drawing leaves {place} empty behind {@name}; using the front's size")
   } else if blank is some(bay) and rack.extent(self).1 >= rack.depth {

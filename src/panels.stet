@@ -8,7 +8,7 @@ pub type Height = Int where it >= 1
 // The duct that comes with a panel, and the one device that it serves.
 pub data Feed { length: Int, device: Device }
 
-pub data Panel { area: Area, duct: Feed? = none }
+pub data Panel { area: Area, feed: Feed? = none }
 
 // How many of the panels cover a point.
 spec fn layers(panels: [Area], slot: Int, x: Int) -> Int {
@@ -33,9 +33,9 @@ fn cover(edit panels: List<Area>, slot: Number, span: Span, tallest: Height) {
   }
 }
 
-// The panels for the openings in `part` of the front, from the bottom up. `closed` is all that
-// already fills the front, in any order, and its areas may overlap.
-fn blank_panels(part: Area, closed: [Area], tallest: Height) -> List<Area> {
+// Divides the openings in `part` of the front among panels of either kind, from the bottom up.
+// `closed` is all that already fills the front, in any order, and its areas may overlap.
+fn lay_out_panels(part: Area, closed: [Area], tallest: Height) -> List<Area> {
   // Each open point is behind exactly one panel, and no other point is behind any.
   claim every slot: Int, x: Int {
     layers(result, slot, x) == Int(part.has(slot, x) and not covers(closed, slot, x))
@@ -66,11 +66,11 @@ fn blank_panels(part: Area, closed: [Area], tallest: Height) -> List<Area> {
 // A ducted panel is wholly in front of the intake that it serves, and its duct just reaches that. A
 // plain one is in front of no part of any.
 pub spec fn suits(panel: Panel, rack: Rack, intakes: [Device]) -> Bool {
-  if panel.duct is some(duct) {
-    intakes.has(duct.device)
-      and duct.length + duct.device.depth == rack.depth
+  if panel.feed is some(feed) {
+    intakes.has(feed.device)
+      and feed.length + feed.device.depth == rack.depth
       and every slot: Int, x: Int {
-        if panel.area.has(slot, x) { duct.device.area.has(slot, x) }
+        if panel.area.has(slot, x) { feed.device.area.has(slot, x) }
       }
   } else {
     every device in intakes {
@@ -113,12 +113,12 @@ fn choose_panels(
     }
 
     face = front.overlap(device.area) else panic("a device is in its rack's slots")
-    duct = Feed { length: device.duct_length(rack), device }
-    panels.append(blank_panels(face, taken, tallest).map(area => Panel { area, duct }))
+    feed = Feed { length: device.duct_length(rack), device }
+    panels.append(lay_out_panels(face, taken, tallest).map(area => Panel { area, feed }))
     taken.push(device.area)
   }
 
-  panels + blank_panels(front, taken, tallest).map(area => Panel { area })
+  panels + lay_out_panels(front, taken, tallest).map(area => Panel { area })
 }
 
 // Whether equipment is in the way of a panel. A device on the rear rails is only in the way if it's

@@ -3,7 +3,7 @@ import ./inventory { match_views }
 import ./sketches { sketch }
 
 fn listed(top: Number, closed: [Area], tallest: Height = 4) -> Text {
-  blank_panels(Area { bottom: 1, top, span: whole_span }, closed, tallest)
+  lay_out_panels(Area { bottom: 1, top, span: whole_span }, closed, tallest)
     .map(panel => panel.describe())
     .join("; ")
 }
@@ -36,7 +36,7 @@ test "closed areas may overlap" {
 fn needed(front: Str, rear: Str) -> List<Text> {
   row = match_views(sketch("R 900mm / {front}", "R / {rear}"))
   close_front(row.racks[0], row.devices_in(0), row.rack_face(), 4).map(panel => {
-    panel.area.describe() + (panel.duct.map(it => " {it.length} mm to {it.device.name}") else "")
+    panel.area.describe() + (panel.feed.map(it => " {it.length} mm to {it.device.name}") else "")
   })
 }
 

@@ -69,8 +69,8 @@ fn panel_lines(audit: Audit) -> List<Text> {
         "{area.height()}U",
         area.span.describe(),
       ]
-      if panel.duct is some(duct) {
-        row.push("with a {duct.length} mm duct to {duct.device.name}")
+      if panel.feed is some(feed) {
+        row.push("with a {feed.length} mm duct to {feed.device.name}")
       }
 
       rows.push(row)
@@ -85,9 +85,9 @@ fn panel_lines(audit: Audit) -> List<Text> {
 fn shopping_list(panels: [Panel]) -> Text {
   var counts = Map<(Int, Int, Int?), Int>()
   for panel in panels.sorted_by(
-    it => (-it.area.width(), -it.area.height(), it.duct?.length else 0)
+    it => (-it.area.width(), -it.area.height(), it.feed?.length else 0)
   ) {
-    counts.increment((panel.area.width(), panel.area.height(), panel.duct?.length))
+    counts.increment((panel.area.width(), panel.area.height(), panel.feed?.length))
   }
 
   counts

@@ -11,7 +11,7 @@ spec fn has_duct_of(views: Views, rack: Int, lengths: Lengths, slot: Int, x: Int
 }
 
 spec fn comes_with(panel: Panel, lengths: Lengths) -> Bool {
-  panel.duct is some(duct) and lengths.least == duct.length and lengths.greatest == duct.length
+  panel.feed is some(feed) and lengths.least == feed.length and lengths.greatest == feed.length
 }
 
 // Whether `after` has the devices that `before` has, however their slots are divided into bays.
@@ -37,7 +37,7 @@ spec fn is_refitted(before: Views, after: Views, rack: Int, panels: [Panel]) -> 
     and (every slot: Int, x: Int {
       has_blank(after, rack, slot, x)
         == (has_blank(before, rack, slot, x)
-          or any panel in panels { panel.area.has(slot, x) and panel.duct is none })
+          or any panel in panels { panel.area.has(slot, x) and panel.feed is none })
     })
     and every lengths: Lengths, slot: Int, x: Int {
       has_duct_of(after, rack, lengths, slot, x)
@@ -83,8 +83,8 @@ proof fn point_is_closed(
     // A duct that was fitted before is still there.
     prove has_duct_of(after, rack, duct.lengths, slot, x)
   } else if found.panels.first_where(panel => panel.area.has(slot, x)) is some(panel) {
-    if panel.duct is some(duct) {
-      prove has_duct_of(after, rack, Lengths { least: duct.length, greatest: duct.length }, slot, x)
+    if panel.feed is some(feed) {
+      prove has_duct_of(after, rack, Lengths { least: feed.length, greatest: feed.length }, slot, x)
     }
   }
 }
@@ -142,10 +142,10 @@ proof fn point_is_fed(
   prove any panel in found.panels { panel.area.has(slot, x) }
 
   if found.panels.first_where(panel => panel.area.has(slot, x)) is some(panel)
-      and panel.duct is some(duct) {
+      and panel.feed is some(feed) {
     // Only one intake is at this point, so the panel serves this one.
-    prove duct.device.key == key
-    prove has_duct_of(after, rack, Lengths { least: duct.length, greatest: duct.length }, slot, x)
+    prove feed.device.key == key
+    prove has_duct_of(after, rack, Lengths { least: feed.length, greatest: feed.length }, slot, x)
   }
 }
 
