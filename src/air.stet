@@ -5,11 +5,11 @@ import ./inventory { Device, Rack }
 
 pub type Fault =
   | heats_cold_aisle
-  | heats_cold_aisle_through_gap
+  | heats_cold_aisle_through_opening
   | heats_cold_aisle_through_duct
   | blows_forward  // at a closed part of the front, though the air may get out another way
   | draws_exhaust(from: Text)
-  | draws_through_gap
+  | draws_through_opening
   | draws_from_inside
   | needs_duct(length: Int)  // the ducts in front of it are too short, or leave part of it out
   | blows_sideways
@@ -18,17 +18,18 @@ pub type Fault =
 pub data AirProblem { device: Device, fault: Fault }
 
 pub fn Fault.reaches_cold_aisle(self) -> Bool {
-  self is :heats_cold_aisle | :heats_cold_aisle_through_gap | :heats_cold_aisle_through_duct
+  self is :heats_cold_aisle | :heats_cold_aisle_through_opening | :heats_cold_aisle_through_duct
 }
 
 fn Fault.describe(self) -> Text {
   match self {
     :heats_cold_aisle => "draws from the hot aisle and blows hot air into the cold aisle"
-    :heats_cold_aisle_through_gap => "blows hot air into the cold aisle through an open slot"
+    :heats_cold_aisle_through_opening => "blows hot air into the cold aisle through an open slot"
     :heats_cold_aisle_through_duct => "blows hot air into the cold aisle through a duct"
     :blows_forward => "blows hot air toward the cold aisle, from behind a closed part of the front"
     :draws_exhaust(from) => "draws in the hot air behind {from}"
-    :draws_through_gap => "draws cold air through an open slot, and needs a duct once that's closed"
+    :draws_through_opening =>
+      "draws cold air through an open slot, and needs a duct once that's closed"
     :draws_from_inside => "draws air from inside the rack, since the front is closed"
     :needs_duct(length) =>
       "draws air from inside the rack, and needs a {length} mm duct across its whole face"
@@ -91,8 +92,8 @@ fn has_closed_back(device: Device, rack: Rack, devices: [Device]) -> Bool {
   device.area.is_covered_by(blanks + touching)
 }
 
-// `devices` are all of those in the rack, and `gaps` are the open parts of its front.
-fn fault_of(device: Device, rack: Rack, devices: [Device], gaps: [Area]) -> Fault? {
+// `devices` are all of those in the rack, and `openings` are the open parts of its front.
+fn fault_of(device: Device, rack: Rack, devices: [Device], openings: [Area]) -> Fault? {
   // A fan is only right if it draws from the cold aisle, straight or through ducts, and its air can
   // get out.
   claim (result is none)
@@ -102,13 +103,13 @@ fn fault_of(device: Device, rack: Rack, devices: [Device], gaps: [Area]) -> Faul
         and not has_blocked_exhaust(device, rack, devices)))
 
   is_at_front = device.reaches(:front, rack)
-  is_behind_gap = gaps.any(gap => gap.overlaps(device.area))
+  is_behind_opening = openings.any(opening => opening.overlaps(device.area))
   is_behind_duct = rack.ducts.any(duct => duct.area.overlaps(device.area))
   match device.airflow {
     :no_fan => none
     :left_to_right | :right_to_left => :blows_sideways
     :rear_to_front if is_at_front => :heats_cold_aisle
-    :rear_to_front if is_behind_gap => :heats_cold_aisle_through_gap
+    :rear_to_front if is_behind_opening => :heats_cold_aisle_through_opening
     :rear_to_front if is_behind_duct => :heats_cold_aisle_through_duct
     :rear_to_front => :blows_forward
     :front_to_rear if device.rails is :front and has_closed_back(device, rack, devices) =>
@@ -118,7 +119,7 @@ fn fault_of(device: Device, rack: Rack, devices: [Device], gaps: [Area]) -> Faul
       ahead =
         devices.first_where(other => warms_air_behind(other) and other.area.overlaps(device.area))
       if ahead is some(other) { return :draws_exhaust(other.name) }
-      if is_behind_gap { return :draws_through_gap }
+      if is_behind_opening { return :draws_through_opening }
       if is_behind_duct { :needs_duct(device.duct_length(rack)) } else { :draws_from_inside }
     }
   }
@@ -148,14 +149,14 @@ pub spec fn is_problem(device: Device, rack: Rack, devices: [Device]) -> Bool {
   has_wrong_fan(device, rack) or has_blocked_exhaust(device, rack, devices)
 }
 
-pub spec fn is_exposed(device: Device, rack: Rack, gaps: [Area]) -> Bool {
+pub spec fn is_exposed(device: Device, rack: Rack, openings: [Area]) -> Bool {
   device.rails is :front
     or device.depth >= rack.depth
-    or (any gap in gaps { gap.overlaps(device.area) })
+    or (any opening in openings { opening.overlaps(device.area) })
     or any duct in rack.ducts { duct.area.overlaps(device.area) }
 }
 
-pub fn find_air_problems(rack: Rack, devices: [Device], gaps: [Area]) -> List<AirProblem> {
+pub fn find_air_problems(rack: Rack, devices: [Device], openings: [Area]) -> List<AirProblem> {
   // Every device that blows toward the cold aisle is listed, wherever it's mounted.
   claim every device in devices {
     if device.airflow is :rear_to_front { result.any(problem => problem.device == device) }
@@ -168,12 +169,12 @@ pub fn find_air_problems(rack: Rack, devices: [Device], gaps: [Area]) -> List<Ai
   // A device is said to heat the cold aisle just when it blows forward with nothing in the way.
   claim every problem in result {
     problem.fault.reaches_cold_aisle()
-      == (problem.device.airflow is :rear_to_front and is_exposed(problem.device, rack, gaps))
+      == (problem.device.airflow is :rear_to_front and is_exposed(problem.device, rack, openings))
   }
 
   var problems = List<AirProblem>()
   for device in devices {
-    if fault_of(device, rack, devices, gaps) is some(fault) {
+    if fault_of(device, rack, devices, openings) is some(fault) {
       problems.push(AirProblem { device, fault })
     }
   }

@@ -6,8 +6,8 @@ import ./sketches { sketch }
 fn fault(front: Str, rear: Str) -> Fault? {
   row = match_views(sketch("R 900mm / {front}", "R / {rear}"))
   (rack, devices) = (row.racks[0], row.devices_in(0))
-  gaps = close_front(rack, devices, row.rack_face(), 4).map(panel => panel.area)
-  problems = find_air_problems(rack, devices, gaps)
+  openings = close_front(rack, devices, row.rack_face(), 4).map(panel => panel.area)
+  problems = find_air_problems(rack, devices, openings)
   problems.first_where(problem => problem.device.name == "x")?.fault
 }
 
@@ -40,19 +40,19 @@ test "a closed back only matters to a device that blows toward it" {
 
 test "hot air from the rear rails reaches the cold aisle unless the front is closed" {
   expect fault("", "x 900mm 9W ^") == :heats_cold_aisle
-  expect fault("", "x 300mm 9W ^") == :heats_cold_aisle_through_gap
-  expect fault("## :", "x 300mm 9W ^") == :heats_cold_aisle_through_gap
+  expect fault("", "x 300mm 9W ^") == :heats_cold_aisle_through_opening
+  expect fault("## :", "x 300mm 9W ^") == :heats_cold_aisle_through_opening
   expect fault("## :", ": x 300mm 9W ^") == :blows_forward
   expect fault("a 100mm 0W", "x 300mm 9W ^") == :blows_forward
 }
 
 test "a short device on the rear rails draws whatever is in front of it" {
   expect fault("", "x 900mm 9W v") == none
-  expect fault("", "x 300mm 9W v") == :draws_through_gap
+  expect fault("", "x 300mm 9W v") == :draws_through_opening
   expect fault("##", "x 300mm 9W v") == :draws_from_inside
   expect fault("a 100mm 0W", "x 300mm 9W v") == :draws_from_inside
   expect fault("a 500mm 9W ^ :", "x 300mm 9W v") == :draws_exhaust("a")
-  expect fault("a 500mm 9W ^ :", "x 300mm 9W v :") == :draws_through_gap
+  expect fault("a 500mm 9W ^ :", "x 300mm 9W v :") == :draws_through_opening
 }
 
 test "an intake passes if ducts reach all of it, to the millimeter" {
@@ -66,13 +66,13 @@ test "an intake passes if ducts reach all of it, to the millimeter" {
 
 test "hot air and an open slot come before a duct that falls short" {
   expect fault("~ 600mm : : a 500mm 9W ^", "x 300mm 9W v") == :draws_exhaust("a")
-  expect fault("~ 600mm :", "x 300mm 9W v") == :draws_through_gap
+  expect fault("~ 600mm :", "x 300mm 9W v") == :draws_through_opening
 }
 
 test "a duct of any length lets hot air into the cold aisle" {
   expect fault("~ 1mm : ##", "x 300mm 9W ^") == :heats_cold_aisle_through_duct
   expect fault("~ 1mm : ##", "x 300mm 9W ^ :") == :blows_forward
-  expect fault("~ 1mm :", "x 300mm 9W ^") == :heats_cold_aisle_through_gap
+  expect fault("~ 1mm :", "x 300mm 9W ^") == :heats_cold_aisle_through_opening
   expect fault("~ 1mm", "x 900mm 9W ^") == :heats_cold_aisle
 }
 

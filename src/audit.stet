@@ -233,7 +233,9 @@ fn audit_rack(views: Views, row: Row, index: Size, watts: Int, tallest_panel: He
   proof sum_same(devices, it => Int(it.watts), it => drawn.watts(views, it.key))
   proof equipment_is_as_drawn(rack, devices, views, index)
   panels = close_front(rack, devices, row.rack_face(), tallest_panel)
-  gaps = panels.map(panel => panel.area)
+
+  // The panels aren't fitted yet, and they cover just what's open. So their areas are the openings.
+  openings = panels.map(panel => panel.area)
   found = RackAudit {
     rack,
     devices,
@@ -241,13 +243,13 @@ fn audit_rack(views: Views, row: Row, index: Size, watts: Int, tallest_panel: He
     disagreements: find_disagreements(views, index, rack, devices),
     collisions: find_collisions(rack, devices),
     panels,
-    air_problems: find_air_problems(rack, devices, gaps),
+    air_problems: find_air_problems(rack, devices, openings),
     holes: find_holes(rack, devices),
   }
 
   proof names_are_as_drawn(found, views, index)
   proof collisions_are_as_drawn(found, views, index)
-  proof air_is_as_drawn(found, gaps, views, index)
+  proof air_is_as_drawn(found, openings, views, index)
   proof holes_are_as_drawn(found, views, index)
   proof panels_suit_drawing(found, views, index)
   found

@@ -140,8 +140,8 @@ pub fn Area.is_covered_by(self, areas: [Area]) -> Bool {
   }
 
   for slot in @bottom..@top + 1 {
-    if openings(@span, areas, slot).first() is some(gap) {
-      prove @has(slot, gap.left) and not covers(areas, slot, gap.left)
+    if openings(@span, areas, slot).first() is some(opening) {
+      prove @has(slot, opening.left) and not covers(areas, slot, opening.left)
       return false
     }
   }

@@ -200,9 +200,9 @@ fn Plan.share_name(edit self, edit rng: Rng, spellings: [Str]) {
   }
 }
 
-// A duct that's often just long enough for this gap, or out by a millimeter.
-fn random_duct(edit rng: Rng, gap: Int) -> Content {
-  ends = List.filled_by(2, _ => max(gap + pick(edit rng, [0, 0, 0, 0, -1, 1, -150, 450]), 1))
+// A duct that's often just long enough for this room, or out by a millimeter.
+fn random_duct(edit rng: Rng, room: Int) -> Content {
+  ends = List.filled_by(2, _ => max(room + pick(edit rng, [0, 0, 0, 0, -1, 1, -150, 450]), 1))
   :duct(min(ends[0], ends[1]), max(ends[0], ends[1]))
 }
 
@@ -215,11 +215,11 @@ fn Plan.fit_ducts(edit self, edit rng: Rng) {
     if rng.chance(0.3) { continue }
     depth = figures.depth else panic("its only drawing gives its depth")
     face = @rear.cells.keys().filter(cell => @rear.at(cell) == :device(id))
-    gap = @rack_depth(face[0].rack) - depth
-    var duct = random_duct(edit rng, gap)
+    room = @rack_depth(face[0].rack) - depth
+    var duct = random_duct(edit rng, room)
     for cell in face {
       if rng.chance(0.1) {
-        duct = if rng.chance(0.3) { :open } else { random_duct(edit rng, gap) }
+        duct = if rng.chance(0.3) { :open } else { random_duct(edit rng, room) }
       }
 
       if @front.at(cell) is not :device(_) { @front.cells[cell] = duct }

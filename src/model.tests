@@ -286,7 +286,7 @@ fn ModelRack.is_closed_behind(self, plan: Plan, unit: Unit, cell: Cell) -> Bool 
 
 fn ModelRack.air_problem(self, plan: Plan, unit: Unit) -> Text? {
   is_at_front = @extent(unit).0 <= 0
-  is_behind_gap = unit.place.cells().any(cell => @is_open(plan, cell))
+  is_behind_opening = unit.place.cells().any(cell => @is_open(plan, cell))
   is_behind_duct = unit.place.cells().any(cell => plan.front.at(cell) is :duct(_, _))
   is_ducted = unit.place.cells().all(cell => @ducts.any(duct => @feeds(duct, unit, cell)))
   is_blocked = unit.on_front and unit.place.cells().all(cell => @is_closed_behind(plan, unit, cell))
@@ -301,13 +301,13 @@ fn ModelRack.air_problem(self, plan: Plan, unit: Unit) -> Text? {
     :still => return none
     :leftward | :rightward => "draws and expels air at the sides of the rack, and not in the aisles"
     :forward if is_at_front => "draws from the hot aisle and blows hot air into the cold aisle"
-    :forward if is_behind_gap => "blows hot air into the cold aisle through an open slot"
+    :forward if is_behind_opening => "blows hot air into the cold aisle through an open slot"
     :forward if is_behind_duct => "blows hot air into the cold aisle through a duct"
     :forward => "blows hot air toward the cold aisle, from behind a closed part of the front"
     :backward if is_blocked => "expels air inside the rack, since the rear is closed"
     :backward if is_at_front or is_ducted => return none
     :backward if heater is some(it) => "draws in the hot air behind {it.name}"
-    :backward if is_behind_gap =>
+    :backward if is_behind_opening =>
       "draws cold air through an open slot, and needs a duct once that's closed"
     :backward if is_behind_duct =>
       "draws air from inside the rack, and needs a {@extent(unit).0} mm duct across its whole face"

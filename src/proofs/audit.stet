@@ -119,25 +119,25 @@ proof fn collisions_are_as_drawn(found: RackAudit, views: Views, index: Int) {
   }
 }
 
-proof fn air_is_as_drawn(found: RackAudit, gaps: [Area], views: Views, index: Int) {
+proof fn air_is_as_drawn(found: RackAudit, openings: [Area], views: Views, index: Int) {
   require has_its_devices(found, views, index), has_its_panels(found, views, index)
-  require gaps == found.panels.map(panel => panel.area)
+  require openings == found.panels.map(panel => panel.area)
   require found.air_problems.map(problem => problem.device)
     == found.devices.filter(device => air.is_problem(device, found.rack, found.devices))
   require every problem in found.air_problems {
     problem.fault.reaches_cold_aisle()
       == (problem.device.airflow is :rear_to_front
-        and air.is_exposed(problem.device, found.rack, gaps))
+        and air.is_exposed(problem.device, found.rack, openings))
   }
 
   claim has_its_air_problems(found, views, index)
   claim has_its_hot_air(found, views, index)
 
   prove every device in found.devices {
-    (any gap in gaps { gap.overlaps(device.area) })
+    (any opening in openings { opening.overlaps(device.area) })
       == drawn.is_behind_opening(views, device.key, index)
   } by {
-    panels_are_openings(gaps, device, views, index)
+    panels_are_openings(openings, device, views, index)
   }
 
   prove every device in found.devices {
