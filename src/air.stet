@@ -157,7 +157,9 @@ pub spec fn is_exposed(device: Device, rack: Rack, openings: [Area]) -> Bool {
 }
 
 pub fn find_air_problems(rack: Rack, devices: [Device], openings: [Area]) -> List<AirProblem> {
-  // Every device that blows toward the cold aisle is listed, wherever it's mounted.
+  // Every device that blows toward the cold aisle is listed, wherever it's mounted. This follows
+  // from the next claim today. It stays because it's the harm that matters most, and doesn't go
+  // through `is_problem`, so it would catch an exception that's added there by mistake.
   claim every device in devices {
     if device.airflow is :rear_to_front { result.any(problem => problem.device == device) }
   }

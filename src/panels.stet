@@ -136,12 +136,8 @@ pub fn intakes_in(rack: Rack, devices: [Device]) -> List<Device> {
 // The panels that a rack still needs, in reading order. `devices` are those in it, and `front` is
 // its whole face.
 pub fn close_front(rack: Rack, devices: [Device], front: Area, tallest: Height) -> List<Panel> {
-  // No panel covers any equipment.
-  claim every slot: Int, x: Int {
-    not has_equipment(rack, devices, slot, x) or result.count(panel => panel.area.has(slot, x)) == 0
-  }
-
-  // Each point of the front that has no equipment, fitted blank or duct gets exactly one panel.
+  // Each point of the front that has no equipment, fitted blank or duct gets exactly one panel, and
+  // no other point gets any.
   claim every slot: Int, x: Int {
     result.count(panel => panel.area.has(slot, x)) == Int(
       front.has(slot, x)
