@@ -125,8 +125,11 @@ fn Plan.give_figures(edit self, edit rng: Rng, id: Int) {
   }
 }
 
-// The ids below this are for devices on the front rails, and the next few for the rear rails.
+// Devices on the front rails have the lowest ids, and those on the rear rails the next. The last
+// are for the covers that `close_backs` adds.
 const first_rear_id = 6
+const max_rear_devices = 4
+const first_cover_id = first_rear_id + max_rear_devices
 
 fn Plan.furnish(edit self, edit rng: Rng) {
   for _ in 0..rng.below(3) { @front.paint(random_patch(edit rng, self), :blank) }
@@ -143,12 +146,12 @@ fn Plan.furnish(edit self, edit rng: Rng) {
   }
 
   for _ in 0..rng.below(2) { @rear.paint(random_patch(edit rng, self), :blank) }
-  for id in first_rear_id..first_rear_id + rng.below(5) {
+  for id in first_rear_id..first_rear_id + rng.between(0, max_rear_devices) {
     patch = random_patch(edit rng, self)
     if @rear.has_room(patch, first_rear_id) { @rear.paint(patch, :device(id)) }
   }
 
-  for id in 0..first_rear_id + 4 { @give_figures(edit rng, id) }
+  for id in 0..first_cover_id { @give_figures(edit rng, id) }
 }
 
 // Nothing, a blank, or a new device that often fills this room exactly, or is out by a millimeter.
@@ -157,7 +160,7 @@ fn Sheet.random_cover(edit self, edit rng: Rng, room: Int) -> Content {
     return if rng.chance(0.5) { :open } else { :blank }
   }
 
-  id = first_rear_id + 4 + @figures.size
+  id = first_cover_id + @figures.size
   @figures[id] = Figures { depth: max(room + pick(edit rng, [0, 0, 0, 0, -1, 1]), 1), watts: 0 }
   :device(id)
 }
@@ -209,7 +212,7 @@ fn random_duct(edit rng: Rng, room: Int) -> Content {
 // Turns some devices on the rear rails to draw from the front, and fits ducts in front of all or
 // part of some, and elsewhere.
 fn Plan.fit_ducts(edit self, edit rng: Rng) {
-  for id in first_rear_id..first_rear_id + 4 {
+  for id in first_rear_id..first_cover_id {
     edit figures = @rear.figures.get(id) else continue
     if rng.chance(0.6) { figures.air = :backward }
     if rng.chance(0.3) { continue }
