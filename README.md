@@ -1,34 +1,15 @@
 # racks
 
-Reconciles the front and rear drawings of rows of equipment racks. It matches the two views into one
-inventory, and lists heat totals, disagreements between the drawings, depth collisions, airflow
-problems and the panels, plain or ducted, that would close the front.
+`racks` is a command for people who look after the cooling of equipment racks. You draw a row of
+racks as text, once from the cold aisle in front and once from the hot aisle behind. It matches the
+two drawings into one inventory and adds up the heat. Then it tells you where the drawings disagree,
+which devices don't fit, which move their air the wrong way, and which panels would close the front.
 
-    stet build                      # writes tmp/main
-    tmp/main examples/row-a.txt     # prints examples/row-a.report
-    tmp/main --tallest-panel 1 - < examples/row-a.txt
+## An example
 
-Give it any number of files, or `-` for standard input. A row's two drawings may be in one file or
-in two. Panels are at most 4U tall, unless `--tallest-panel` says otherwise.
-
-It exits with 0 if there's nothing to mend, 1 if there's a problem or a panel to fit, 2 if the input
-can't be read or understood, and 3 if the report couldn't be written. If the report's reader stops
-early, as `| head` does, it ends quietly with 141, as other commands do.
-
-Air isn't followed around a rack. A device that blows hot air toward the cold aisle from behind a
-closed part of the front counts under the summary's other airflow problems. **That air may still
-reach the cold aisle by another way,** such as an open slot nearby.
-
-A device on the front rails that blows front to rear counts under other airflow problems if every
-point of its back is closed, as in `db expels air inside the rack, since the rear is closed`. A
-point is closed by a blank in the rear drawing, or by a device on the rear rails whose depth and its
-own add up to exactly the rack's depth. More than that is just a collision. Several of these may
-share the closing. **A back that's only partly closed passes, and so does one with any room before
-the device behind it,** even a millimeter.
-
-## The drawings
-
-Draw each side as you see it from its aisle. Every row's front faces the cold aisle.
+This is examples/small.txt. Each side is drawn as you see it from its aisle. A device has a name, a
+depth, a power and an arrow for its air. `"` continues the device above, `:` divides a slot, and `#`
+is a blank panel.
 
 ```
 ROW A FRONT
@@ -47,7 +28,65 @@ ROW A REAR
  1 | ups v   | db v           |
 ```
 
-Here `db` is counted once, it collides with `pdu`, and two panels are needed.
+Build the program, and run it on that file:
+
+    stet build
+    tmp/main examples/small.txt
+
+It prints this report:
+
+```
+ROW A
+
+Inventory
+  Rack  Slots          Device  Rails  Seen   Depth   Heat  Airflow
+  A1    U3 (left 1/2)  nuc     front  both  200 mm   40 W  front to rear
+  A1    U1-2           db      front  both  900 mm  900 W  front to rear
+  A1    U2             pdu     rear   rear  150 mm    5 W  no fan
+  A2    U1             ups     front  both  800 mm  150 W  front to rear
+
+Heat
+  A1       945 W  3,224 BTU/h
+  A2       150 W    512 BTU/h
+  Total  1,095 W  3,736 BTU/h
+
+Collisions
+  A1 U2: db (900 mm) and pdu (150 mm) need 1050 mm, but the rack has 1000 mm
+
+Blank panels to fit, as seen from the front
+  A1  U3  1U  right 1/2
+  A2  U2  1U  full width
+
+SUMMARY
+
+4 devices in 2 racks: 1,095 W, 3,736 BTU/h
+Disagreements: 0
+Collisions: 1
+Devices that blow hot air into the cold aisle: 0
+Other airflow problems: 0
+Blank panels to fit: 2
+  1 x 1U, full width
+  1 x 1U, 1/2 width
+```
+
+`db` is in both drawings, but its heat counts once. It leaves too little room for `pdu` behind it,
+and two openings need panels. examples/row-a.txt is a larger row, whose report is in
+examples/row-a.report.
+
+## Running it
+
+    tmp/main [--tallest-panel N] FILE...
+
+Give it any number of files, or `-` for standard input. A row's two drawings may be in one file or
+in two. Panels are at most 4U tall, unless `--tallest-panel` says otherwise.
+
+It exits with 0 if there's nothing to mend, 1 if there's a problem or a panel to fit, 2 if the input
+can't be read or understood, and 3 if the report couldn't be written. If the report's reader stops
+early, as `| head` does, it ends quietly with 141, as other commands do.
+
+## The drawings
+
+Draw each side as you see it from its aisle. Every row's front faces the cold aisle.
 
 | Write | For |
 |-|-|
@@ -64,40 +103,53 @@ Here `db` is counted once, it collides with `pdu`, and two panels are needed.
 | `~~~ 620mm`, `~~~ 500-700mm` | a duct that's already fitted, in the front drawing |
 | nothing | an open slot or bay |
 
-- **Within a rack, a name is one device,** and has to be one rectangle. Use the same name in both
-  drawings. Case doesn't matter. Each depth, power and arrow only has to be in one of the two.
-  Devices are matched by name, so **a device with two names counts twice,** and so does its heat.
-- **A device's name needs a letter or a digit,** in any script. So a stand-in for the straight ditto
-  mark, such as `-"-`, `,,` or `”`, is refused. Racks and rows don't need one.
-- **Each rack may have its own `pdu`.** If either drawing has a name in several racks of a row, each
-  rack's is a device of its own, with its own depth, power and arrow. A missing one is refused, even
-  if another rack's has it. The report spells the name as its own rack does. Such a name is matched
-  rack by rack, so **if one side has it in the wrong rack, it counts twice, and you're warned.** A
-  device that's only in the rear drawing is a disagreement if another rack of its row has one of
-  that name that's only in the front drawing, in any slot. The line names the leftmost such rack,
-  and follows the device's other disagreements. If they really are two devices, **different names
-  clear it.**
-- **A name that each drawing has in just one rack is one device.** If they aren't the same rack,
-  that's reported as a disagreement, and the front's place is used.
-- **Write a power beside a name only once in each rack of a drawing.** A bay with a name and a
-  power, even `0W`, is refused if an earlier bay there gave the name a power, since it could be a
-  second device. A ditto mark may repeat the power, and so may the other drawing. The name again
-  with no power goes on with the same device, with or without its depth and arrow.
-- **A bay has at most one power,** after a name or a ditto mark. `db 400W 400W` is refused, so for
-  two supplies write their total. A depth or an arrow may be repeated.
-- **The front drawing has only what's on the front rails.** The rear drawing has what's on the rear
-  rails, and whatever you can see of the rest. Don't draw a rear device that shows through an open
-  front slot: it would be taken to be on the front rails, and **that slot would get no panel.**
-- Numbers are whole, with at most nine digits. The bars needn't line up. Empty lines, border lines
-  and lines that begin with `//` are skipped.
+Numbers are whole, with at most nine digits. The bars needn't line up. Empty lines, border lines and
+lines that begin with `//` are skipped.
 
-The drawings can't tell one device that's seen twice from two with one name. That leaves two limits,
-and different names avoid both:
-- **Two devices of one name that are back to back count as one, with no warning.** A front
-  `sw 600mm 200W ^` and another `sw 600mm 200W v` behind it give 200 W and no collision.
-- **A front device and a rear one of the same name elsewhere can count as one.** A front `pdu` in A1
-  and a rear `pdu` in A2, with no others in the row, give a disagreement, but **the lesser heat and
-  the rear one's collisions are lost.** The same goes for one name at two heights of a rack.
+The front drawing has only what's on the front rails. The rear drawing has what's on the rear rails,
+and whatever you can see of the rest. Each depth, power and arrow only has to be in one of the two.
+One that's in neither is refused, and never guessed.
+
+### Names
+
+- Within a rack, a name is one device, which has to be one rectangle. Use the same name in both
+  drawings. Case doesn't matter.
+- A device's name needs a letter or a digit, in any script. So a stand-in for the straight ditto
+  mark, such as `-"-`, `,,` or `”`, is refused. The names of racks and rows don't need one.
+- A name that each drawing has in just one rack is one device. If they aren't the same rack, that's
+  reported as a disagreement, and the front's place is used.
+- Each rack may have its own `pdu`. If either drawing has a name in several racks of a row, each
+  rack's is a device of its own, with its own depth, power and arrow. A missing figure is refused,
+  even if another rack's device has it. The report spells the name as its own rack does.
+- Such a name is matched rack by rack, so if one side has it in the wrong rack, it counts twice, and
+  you're warned. A device that's only in the rear drawing is a disagreement if another rack of its
+  row has one of that name that's only in the front drawing, in any slot. The line names the
+  leftmost such rack, and follows the device's other disagreements. If they really are two devices,
+  different names clear the warning.
+
+### Powers
+
+- A bay has at most one power, after a name or a ditto mark. `db 400W 400W` is refused, so for two
+  supplies write their total. A depth or an arrow may be repeated.
+- Write a power beside a name only once in each rack of a drawing. A bay with a name and a power,
+  even `0W`, is refused if an earlier bay there gave the name a power, since it could be a second
+  device. A ditto mark may repeat the power, and so may the other drawing. The name again with no
+  power goes on with the same device, with or without its depth and arrow.
+
+## What it reports
+
+- **Disagreements.** Where the drawings differ, you're told, and the checks use the deeper device,
+  the shallower rack, the higher power, the worse airflow and the front drawing's position.
+- **Collisions.** Two devices collide if they'd need the same space. A device that's deeper than its
+  rack is listed here too.
+- **Airflow problems.** A fan is a problem unless it draws from the cold aisle, straight or through
+  ducts. The summary counts the devices that blow hot air into the cold aisle apart from the rest.
+- **Closed backs.** A device on the front rails that blows front to rear counts under other airflow
+  problems if every point of its back is closed, as in
+  `db expels air inside the rack, since the rear is closed`. A point is closed by a blank in the
+  rear drawing, or by a device on the rear rails whose depth and its own add up to exactly the
+  rack's depth. More than that is just a collision. Several of these may share the closing.
+- **Panels.** Every open part of a rack's front gets a panel, which is plain or comes with a duct.
 
 ## Ducts
 
@@ -141,7 +193,7 @@ Blank panels to fit, as seen from the front
   A1  U4  1U  full width  with a 620 mm duct to tor
 ```
 
-- **Collisions.** A duct collides with a device behind it if its least length and the device's depth
+- **A duct collides with a device** behind it if its least length and the device's depth
   exceed the rack's depth. It's also listed if that length alone does.
 - **A duct reaches a device** behind it if its greatest length and the device's depth add up to the
   rack's depth or more. A device passes if every point of its intake is behind a duct that reaches
@@ -159,23 +211,46 @@ Blank panels to fit, as seen from the front
   ducted panels follow the plain ones of their size, shortest duct first, as in
   `2 x 1U, full width, with a 620 mm duct`. The device stays a problem until you draw its duct.
 
-There are two limits:
-- **A few listed panels can't be drawn,** since a slot has at most 24 bays. With fifths in the front
+## Limits
+
+The program tells devices apart by name and rack alone. So a slip in a name can count one machine
+twice, and a slip in a name or a rack can count two as one, with no warning. Giving each device one
+name of its own avoids most of these.
+- A device with two names counts twice, and so does its heat. That includes spellings that only look
+  alike.
+- A machine that's drawn in its own rack and again in another counts twice.
+- Two devices of one name that are back to back count as one, with no warning. A front
+  `sw 600mm 200W ^` and another `sw 600mm 200W v` behind it give 200 W and no collision.
+- Neighbors of one name count as one, with no warning, unless one drawing gives them both a power.
+  A ditto mark never adds a device or any heat, even with figures after it.
+- A front device and a rear one of the same name elsewhere can count as one. A front `pdu` in A1 and
+  a rear `pdu` in A2, with no others in the row, give a disagreement, but the lesser heat and the
+  rear one's collisions are lost. The same goes for one name at two heights of a rack.
+
+It takes whatever is in the front drawing to be on the front rails. So don't draw a rear device that
+shows through an open front slot, or that slot will get no panel.
+
+It doesn't follow air around a rack.
+- A device that blows hot air toward the cold aisle from behind a closed part of the front counts
+  under the summary's other airflow problems. That air may still reach the cold aisle by another
+  way, such as an open slot nearby.
+- A back that's only partly closed passes, and so does one with any room before the device behind
+  it, even a millimeter.
+
+Ducts have two limits of their own.
+- A few listed panels can't be drawn, since a slot has at most 24 bays. With fifths in the front
   and an intake in sevenths behind, the panels are right, but drawing them would take 35.
-- **One telescoping duct may serve two intakes of different depths,** and then both pass, though a
+- One telescoping duct may serve two intakes of different depths, and then both pass, though a
   real duct is set to one length.
 
 ## What's proved, and what's tested
 
-The proofs cover the checks that come between reading the drawings and writing the report. Reading
-and writing are mostly only tested. src/drawn.stet says what the drawings mean, and the claims on
-`audit` compare the findings with that.
+The compiler proves, for every input, the checks that come between reading the drawings and writing
+the report. Reading and writing are mostly only tested. src/drawn.stet says what the drawings mean,
+and the claims on `audit` compare the findings with that. The proofs tell devices apart by name and
+rack alone, so the limits above apply to them too.
 
-The proofs tell devices apart by name and rack alone, as the rules above do. So **a slip in a name
-can still count one machine twice, and a slip in a name or a rack can count two as one, with no
-warning.** A machine that's drawn in its own rack and again in another counts twice too.
-
-Proved, if the drawings are accepted:
+These things are proved if the drawings are accepted:
 - No bay has two powers. In one rack of one drawing, a name has a power written beside it at most
   once.
 - If either drawing has a name in several racks, every rack that has it, in front or behind, gets
@@ -185,13 +260,13 @@ Proved, if the drawings are accepted:
   behind, the second rack has a disagreement. Its words are only tested.
 - A device in the front drawing is on the front rails, just where that drawing has it. Any other is
   on the rear rails, just where the rear drawing has it.
-- Where the drawings differ, a device gets the greater depth, the higher power and the worse airflow,
-  and a rack gets the lesser depth.
+- Where the drawings differ, a device gets the greater depth, the higher power and the worse
+  airflow, and a rack gets the lesser depth.
 - The heat of each rack and of each row counts each device once.
-- Two devices are listed as a collision, once, if and only if they'd need the same space. A device is
-  listed as too deep if and only if it's deeper than its rack.
-- A duct is listed as a collision if and only if, at its shortest, it runs into a device or is longer
-  than the rack is deep. Each such collision is listed once.
+- Two devices are listed as a collision, once, if and only if they'd need the same space. A device
+  is listed as too deep if and only if it's deeper than its rack.
+- A duct is listed as a collision if and only if, at its shortest, it runs into a device or is
+  longer than the rack is deep. Each such collision is listed once.
 - The panels, plain and ducted, cover each open point of a rack's front exactly once, and none is
   taller than the limit. None covers a fitted blank or duct, a device in the front drawing, or one
   that comes through from the rear.
@@ -203,18 +278,18 @@ Proved, if the drawings are accepted:
   when it blows forward, and reaches the front or is behind an opening or a duct.
 - A duct is listed as a hole, once, if and only if some point of it reaches no intake.
 - Once the listed panels are fitted and drawn, nothing is open, no new duct collides, and every
-  intake that was wholly open passes (src/proofs/refit.stet). The last two assume that the rear drawing has
-  at most one device in each place, which is only tested.
+  intake that was wholly open passes (src/proofs/refit.stet). The last two assume that the rear
+  drawing has at most one device in each place, which is only tested.
 - Every drawing that was read is checked with one from the other side, which has the same row, racks
   and slots. Only the report of those checks is printed. Once it's written, the exit code is 0 just
   when they found nothing.
 
-Proved, if the drawings are refused:
+These are proved if the drawings are refused:
 - Nothing goes to standard output, and the exit code is 2.
 - A mistake that's found while a file's lines are read names that file and one of its lines. That
   it's the right line is only tested, and so is the place of a mistake in a row as a whole.
 
-Only tested:
+These are only tested:
 - Finding a drawing's bays, reading their words and mirroring the rear.
 - Which lines are skipped, and which drawings are refused.
 - Which spellings are the same name, on which counting a device once depends.
@@ -237,3 +312,6 @@ they add mistakes (src/slips.tests), cut files short and make typing errors, and
 refusal's file and line. A script runs the built program on 2,000 racks of servers, on as many that
 all have the same names, on as many with ducts, and on as many with closed backs and names in the
 wrong racks.
+
+src/end_to_end has worked examples of the whole command, in a file for each subject. To run all of
+the proofs and tests, use `stet prove --thorough` and then `stet test --thorough --scripts`.

@@ -131,6 +131,16 @@ test "untidy files and standard input can be mixed, and rows keep the order they
   })
 }
 
+const readme: [u8] = embed "../README.md"
+const small_example: [u8] = embed "../examples/small.txt"
+
+test "README.md shows the small example, and the whole report that it gives" with scenarios {
+  result = run_drawings(small_example.utf8_lossy())
+  expect (result.exit_code, result.stderr) == (1, "")
+  expect readme.contains("```\n{small_example.utf8_lossy()}```")
+  expect readme.contains("```\n{result.stdout}```")
+}
+
 const example: [u8] = embed "../examples/row-a.txt"
 const example_report: [u8] = embed "../examples/row-a.report"
 
