@@ -232,10 +232,12 @@ fn audit_rack(views: Views, row: Row, index: Size, watts: Int, tallest_panel: He
   devices = row.devices_in(index)
   proof sum_same(devices, it => Int(it.watts), it => drawn.watts(views, it.key))
   proof equipment_is_as_drawn(rack, devices, views, index)
-  panels = close_front(rack, devices, row.rack_face(), tallest_panel)
+  var panels = close_front(rack, devices, row.rack_face(), tallest_panel)
 
   // The panels aren't fitted yet, and they cover just what's open. So their areas are the openings.
+  // They're taken before the sort, since an intake's opening is found sooner in that order.
   openings = panels.map(panel => panel.area)
+  panels.sort_by(panel => panel.area.reading_order())
   found = RackAudit {
     rack,
     devices,

@@ -133,8 +133,8 @@ pub fn intakes_in(rack: Rack, devices: [Device]) -> List<Device> {
   devices.filter(device => device.has_intake(rack))
 }
 
-// The panels that a rack still needs, in reading order. `devices` are those in it, and `front` is
-// its whole face.
+// The panels that a rack still needs, with the ducted ones first. `devices` are those in it, and
+// `front` is its whole face.
 pub fn close_front(rack: Rack, devices: [Device], front: Area, tallest: Height) -> List<Panel> {
   // Each point of the front that has no equipment, fitted blank or duct gets exactly one panel, and
   // no other point gets any.
@@ -152,7 +152,5 @@ pub fn close_front(rack: Rack, devices: [Device], front: Area, tallest: Height) 
 
   equipment = devices.filter(device => device.reaches(:front, rack)).map(device => device.area)
   closed = rack.front_blanks + rack.ducts.map(duct => duct.area) + equipment
-  var panels = choose_panels(front, closed, rack, intakes_in(rack, devices), tallest)
-  panels.sort_by(panel => panel.area.reading_order())
-  panels
+  choose_panels(front, closed, rack, intakes_in(rack, devices), tallest)
 }

@@ -57,9 +57,9 @@ test "a device on the rear rails closes the front only if it comes through" {
 test "what's open in front of an intake gets a ducted panel, which serves one device" {
   expect needed("/", "a 899mm 9W v / b 899mm 9W v") == ["U2 1 mm to a", "U1 1 mm to b"]
   expect needed("/ / ## : :", "/ a 300mm 9W v / a")
-    == ["U3", "U2 600 mm to a", "U1 (right 2/3) 600 mm to a"]
+    == ["U1 (right 2/3) 600 mm to a", "U2 600 mm to a", "U3"]
   expect needed("", ": a 300mm 9W v :")
-    == ["U1 (left 1/3)", "U1 (middle 1/3) 600 mm to a", "U1 (right 1/3)"]
+    == ["U1 (middle 1/3) 600 mm to a", "U1 (left 1/3)", "U1 (right 1/3)"]
 }
 
 test "a short device on the rear rails gets a plain panel if it has no intake" {

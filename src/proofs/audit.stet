@@ -120,8 +120,11 @@ proof fn collisions_are_as_drawn(found: RackAudit, views: Views, index: Int) {
 }
 
 proof fn air_is_as_drawn(found: RackAudit, openings: [Area], views: Views, index: Int) {
-  require has_its_devices(found, views, index), has_its_panels(found, views, index)
-  require openings == found.panels.map(panel => panel.area)
+  require has_its_devices(found, views, index)
+  require every slot: Int, x: Int {
+    openings.count(area => area.has(slot, x)) == Int(drawn.is_open(views, index, slot, x))
+  }
+
   require found.air_problems.map(problem => problem.device)
     == found.devices.filter(device => air.is_problem(device, found.rack, found.devices))
   require every problem in found.air_problems {
