@@ -250,6 +250,9 @@ fn audit_rack(views: Views, row: Row, index: Size, watts: Int, tallest_panel: He
   }
 
   proof names_are_as_drawn(found, views, index)
+
+  // Without this step, the claim about double counts takes a long search.
+  proof double_counts_are_as_drawn(found, views, index)
   proof collisions_are_as_drawn(found, views, index)
   proof air_is_as_drawn(found, openings, views, index)
   proof holes_are_as_drawn(found, views, index)

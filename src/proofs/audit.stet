@@ -104,6 +104,25 @@ proof fn names_are_as_drawn(found: RackAudit, views: Views, index: Int) {
   claim borrows_nothing(found, views, index)
 }
 
+proof fn double_counts_are_as_drawn(found: RackAudit, views: Views, index: Int) {
+  require has_its_devices(found, views, index)
+  require every device in found.devices {
+    if device.rails is :rear
+        and not device.is_seen_twice
+        and views.front_only.has(device.key.name) {
+      not found.disagreements.is_empty()
+    }
+  }
+
+  claim warns_of_double_counts(found, views, index)
+
+  prove every key: Key {
+    if drawn.is_in_rack(views, key, index) {
+      any device in found.devices { device.key == key }
+    }
+  }
+}
+
 proof fn collisions_are_as_drawn(found: RackAudit, views: Views, index: Int) {
   require has_its_devices(found, views, index)
   require lists_devices(found.collisions, found.rack, found.devices)
