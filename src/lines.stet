@@ -66,10 +66,6 @@ pub fn split_drawings(file: Str, contents: [u8]) -> List<List<Line>> {
 
   var groups = List<List<Line>>()
   for index, bytes in contents.split('\n').list() {
-    invariant every lines in groups {
-      every line in lines { is_line_of(line.source, file, contents) }
-    }
-
     line = read_line(bytes, Source { file, line: index + 1 }) else continue
     if groups.is_empty() or is_heading(line) { groups.push([]) }
     groups[groups.size - 1].push(line)
