@@ -1,12 +1,13 @@
 # Notes
 
 ## Rules that must always hold
-1. A device that I drew from both sides is counted once in the heat total, and no device is left out.
-   One that a drawing has in the wrong rack of its row is never counted twice without a disagreement.
+1. A device that I drew from both sides is counted once in the heat total, and no device is left
+   out. One that a drawing has in the wrong rack of its row is never counted twice without a
+   disagreement.
 2. Devices that one drawing shows under one name in different racks never take each other's depth,
    power or arrow.
-3. No accepted bay has two powers. Within one rack of one drawing, two bays that each write out a name
-   and a power are never counted as one device.
+3. No accepted bay has two powers. Within one rack of one drawing, two bays that each write out a
+   name and a power are never counted as one device.
 4. Two devices share a slot only if their widths or depths allow it. I'm told of every pair that
    doesn't fit, and of no pair that does.
 5. The listed panels, plain and ducted, cover every open front slot exactly: no gap is left, and no
@@ -14,9 +15,9 @@
    intake.
 6. If I fit the listed panels and draw them, the next report has no panel and no new collision, and
    every intake that was wholly open passes.
-7. I'm told of every machine that blows its hot air toward the cold aisle, and of every front-to-rear
-   device on the front rails whose whole back is closed. A device passes as ducted only if ducts
-   reach its whole intake.
+7. I'm told of every machine that blows its hot air toward the cold aisle, and of every
+   front-to-rear device on the front rails whose whole back is closed. A device passes as ducted
+   only if ducts reach its whole intake.
 8. The rear drawing is read as a mirror image: its racks, its shared slots and its arrows.
 9. A drawing that can't be understood is refused with its file and line, and never half reported.
 
@@ -39,8 +40,8 @@ Reading the drawings:
 Refusals:
 - One mistake is shown, and it isn't always the first in the input. Lines are read in order, but a
   line's racks are read in the front's order, which is right to left in a rear drawing. Once every
-  line has been read, all the rows are checked for a side that's drawn twice, then for a missing side
-  or sides whose racks or slots differ, and last for a missing figure or a device that isn't a
+  line has been read, all the rows are checked for a side that's drawn twice, then for a missing
+  side or sides whose racks or slots differ, and last for a missing figure or a device that isn't a
   rectangle.
 - A second power, in one bay or beside a name in one rack, is refused at the bay that has it, under
   the name as it's spelled there. A ditto mark's is refused under its device's name. If that bay has

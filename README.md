@@ -108,7 +108,7 @@ lines that begin with `//` are skipped.
 
 The front drawing has only what's on the front rails. The rear drawing has what's on the rear rails,
 and whatever you can see of the rest. Each depth, power and arrow only has to be in one of the two.
-One that's in neither is refused, and never guessed.
+One that's needed and is in neither is refused, and never guessed.
 
 ### Names
 
@@ -193,8 +193,8 @@ Blank panels to fit, as seen from the front
   A1  U4  1U  full width  with a 620 mm duct to tor
 ```
 
-- **A duct collides with a device** behind it if its least length and the device's depth
-  exceed the rack's depth. It's also listed if that length alone does.
+- **A duct collides with a device** behind it if its least length and the device's depth exceed the
+  rack's depth. It's also listed if that length alone does.
 - **A duct reaches a device** behind it if its greatest length and the device's depth add up to the
   rack's depth or more. A device passes if every point of its intake is behind a duct that reaches
   it, and several ducts may share that job. Otherwise you're told of hot air from a device in front
@@ -203,8 +203,8 @@ Blank panels to fit, as seen from the front
   aisle. Unless it reaches the front or is behind an open slot, the report says
   `sw blows hot air into the cold aisle through a duct`.
 - **A duct is a hole in the front** unless every point of it reaches an intake. That counts under
-  other airflow problems. In both sections, a rack's lines about ducts follow its other lines, from
-  the top down and then left to right.
+  other airflow problems. There and among the collisions, a rack's lines about ducts follow its
+  other lines, from the top down and then left to right.
 - **Whatever is open in front of an intake gets a ducted panel,** and all else a plain one. A ducted
   panel serves one device, and its length is the rack's depth less the device's. Both kinds are
   filled from the bottom, keep to the height limit and share one list and count. In the summary,
@@ -221,8 +221,8 @@ name of its own avoids most of these.
 - A machine that's drawn in its own rack and again in another counts twice.
 - Two devices of one name that are back to back count as one, with no warning. A front
   `sw 600mm 200W ^` and another `sw 600mm 200W v` behind it give 200 W and no collision.
-- Neighbors of one name count as one, with no warning, unless one drawing gives them both a power.
-  A ditto mark never adds a device or any heat, even with figures after it.
+- Neighbors of one name count as one, with no warning, unless one drawing gives them both a power
+  and so is refused. A ditto mark is never a second device, even with all three figures after it.
 - A front device and a rear one of the same name elsewhere can count as one. A front `pdu` in A1 and
   a rear `pdu` in A2, with no others in the row, give a disagreement, but the lesser heat and the
   rear one's collisions are lost. The same goes for one name at two heights of a rack.
@@ -245,10 +245,10 @@ Ducts have two limits of their own.
 
 ## What's proved, and what's tested
 
-The compiler proves, for every input, the checks that come between reading the drawings and writing
-the report. Reading and writing are mostly only tested. src/drawn.stet says what the drawings mean,
-and the claims on `audit` compare the findings with that. The proofs tell devices apart by name and
-rack alone, so the limits above apply to them too.
+What's proved holds for every input, and what's tested only for the inputs that were tried. The
+proofs cover the checks that come between reading the drawings and writing the report. Reading and
+writing are mostly only tested. src/drawn.stet says what the drawings mean, and the claims on
+`audit` compare the findings with that. The limits above apply to the proofs too.
 
 These things are proved if the drawings are accepted:
 - No bay has two powers. In one rack of one drawing, a name has a power written beside it at most
